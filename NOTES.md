@@ -1,0 +1,15 @@
+# Notes
+
+## Open questions
+- **What is an idle worker?** The spec doesn't say. Here, effort counts only if it produced coverage. A batch with no hits is idle, whatever time or executions it reports, and a batch is credited with no more executions than it has hits. A worker that is busy but stuck on the same few branches isn't idle, and its effort counts.
+- **Does a hit count mean executions or passes?** The estimate needs the number of executions that reached a branch. A count above the batch's executions can only come from a loop, and is taken as "every execution". Smaller loop counts can't be told apart, and make the estimate too hopeful, so workers should count a branch once for each execution.
+- **When is a campaign exhausted?** The spec gives no threshold. Each campaign has its own, which by default is one new branch in a million executions.
+- **What may a client see?** Progress and the overall discovery curve, but not branch names, input IDs or strategies, which may point at a finding that hasn't been reported yet.
+
+## Rules that must always hold
+1. Replaying the replay set reaches every branch that any saved input reaches.
+2. No input can be taken out of the replay set without losing a branch.
+3. Coverage from different builds is never merged.
+4. Idle workers never make a campaign look exhausted.
+5. A batch counts exactly once, however often it's sent, and one that was acknowledged is never lost.
+6. Nobody sees or changes an engagement that they aren't on, and a client can only read its progress.

@@ -1,0 +1,3 @@
+# Fuzzing Campaign Progress
+
+An HTTP service that merges coverage from randomized contract testing. SPEC.md describes it.

@@ -12,3 +12,7 @@ pub fn Engagement.new(name: Title, creator: Str) -> Engagement {
   people[creator] = :auditor
   Engagement { name, creator, people }
 }
+
+pub fn Engagement.has_auditor(self) -> Bool { @people.any((_, role) => role is :auditor) }
+
+pub fn Engagement.is_auditor(self, member: Str) -> Bool { @people.get(member) is some(:auditor) }

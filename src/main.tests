@@ -1,28 +1,31 @@
 // These tests run the real server on a simulated network, disk and clock.
+import tasks
 import server/access_test { Customer }
 import server/request_search
-import server/scenarios { TestClient, anonymous, as_user }
+import server/scenarios { anonymous }
+import ./scenes { sign_up, start_audit }
 
 fn with_server(scene: fn()) { scenarios.run(main, scene) }
 
-fn sign_up(name: Str) -> TestClient {
-  as_user(name).with_login(anonymous().post("/join", "name={name}&password={name}+password", :form))
-}
-
-fn log_in(name: Str) -> TestClient {
-  as_user(name)
-    .with_login(anonymous().post("/login", "name={name}&password={name}+password", :form))
-}
-
 // Creates one customer for the tests that find every route by themselves.
 fn set_up_customer(name: Str) -> Customer {
-  (owner, spare) = (sign_up(name), log_in(name))
-  Customer { people: [owner], leavers: [(spare, spare.new_request("POST", "/logout", ""))] }
+  audit = start_audit(name)
+  (client, _) = audit.add_person("{name}-client", "client")
+  (spare, spare_path) = audit.add_person("{name}-spare", "auditor")
+  Customer {
+    people: [audit.auditor, client],
+    refused: [(client, "/engagements/:engagement/*")],
+    leavers: [(spare, audit.auditor.new_request("DELETE", spare_path, ""))],
+  }
 }
 
 test "each route keeps customers apart" with scenarios {
   set_time_limit(5m)
-  access_test.run(with_server, set_up_customer)
+
+  // Accounts belong to no engagement, so an auditor may add any member by name.
+  access_test.run(with_server, set_up_customer, [
+    :shared_input("POST /engagements/:engagement/people", "name"),
+  ])
 }
 
 test "no sequence of requests breaks a rule" (seed: request_search.Seed) with scenarios {
@@ -35,5 +38,32 @@ test "whoever creates an engagement is its auditor" with scenarios {
     expect ann.post("/engagements", `{"name":"Vault audit"}`).text_at("role") == "auditor"
     expect ann.post("/engagements", `{"name":""}`).status() == 400
     expect anonymous().post("/engagements", `{"name":"Vault audit"}`).status() == 401
+  })
+}
+
+test "an auditor adds a client, who can leave but can't manage people" with scenarios {
+  with_server(() => {
+    audit = start_audit("ann")
+    (cy, cy_path) = audit.add_person("cy", "client")
+    expect cy.get("/engagements").text_at("items.0.role") == "client"
+    expect audit.auditor.get("{audit.path}/people").text_at("items.1.name") == "cy"
+    expect audit.set_role("nobody", "client").text_at("error") == "unknown_member"
+    expect cy.post("{audit.path}/people", `{"name":"cy","role":"auditor"}`).status() == 403
+
+    expect cy.delete(cy_path).status() == 204
+    expect cy.get("/engagements").int_at("items.size") == 0
+    expect cy.get("{audit.path}/people").status() == 404
+  })
+}
+
+test "when two auditors step down at once, one of them stays" with scenarios {
+  with_server(() => {
+    audit = start_audit("ann")
+    (bo, bo_path) = audit.add_person("bo", "auditor")
+    statuses = simulate(only: [], () => tasks.map_index(2, i => {
+      if i == 0 { audit.set_role("ann", "client").status() } else { bo.delete(bo_path).status() }
+    }))
+
+    expect statuses == [200, 409] or statuses == [409, 204]
   })
 }

@@ -3,10 +3,13 @@ import server/saved_state { Tx }
 import server/store
 import ./engagement { Engagement }
 
-pub data EngagementIndexes { creator: store.Index<Text> }
+pub data EngagementIndexes { creator: store.Index<Text>, person: store.Index<Text> }
 
 pub EngagementIndexes is store.Indexes<Text, Engagement> {
-  fn add_keys(edit self, _id: Text, row: Engagement) { @creator.add(row.creator) }
+  fn add_keys(edit self, _id: Text, row: Engagement) {
+    @creator.add(row.creator)
+    for member, _ in row.people { @person.add(member) }
+  }
 }
 
 pub type State {
@@ -17,23 +20,46 @@ pub State is store.Tables
 
 pub const database = saved_state.Database<State>.new()
 
+pub fn State.is_auditor(self, member: Str, engagement: Str) -> Bool {
+  @engagements.get(engagement) is some(row) and row.is_auditor(member)
+}
+
 pub State is saved_state.Stored {
   keeps_members = true
 
   fn rules(before: State, after: State, edit tx: Tx) {
     // A new table won't compile until it's listed here.
-    State { engagements } = after
-
-    within_quota = engagements.all_new_values(
-      before.engagements,
-      row => row.creator,
-      creator => engagements.count_by(it => it.creator, creator) <= 1_000,
-    )
-
-    tx.guard_rule(
-      "a member creates at most 1,000 engagements",
-      within_quota,
-      message: "You have created too many engagements.",
-    )
+    State { engagements: _ } = after
+    guard_engagements(before, after, edit tx)
   }
+}
+
+fn guard_engagements(before: State, after: State, edit tx: Tx) {
+  (was, now) = (before.engagements, after.engagements)
+  by_auditor = now.all_changes(was, (_, old_row, new_row) => {
+    existing = old_row else return new_row?.creator == tx.user_id
+    var without_user = copy existing
+    _ = without_user.people.swap_remove(tx.user_id)
+    existing.is_auditor(tx.user_id) or new_row == some(without_user)
+  })
+
+  tx.guard_rule("only its auditors change an engagement, though anyone may leave", by_auditor)
+
+  tx.guard_rule(
+    "an engagement always has an auditor",
+    now.all_new_values(was, row => row.has_auditor(), has_one => has_one),
+    message: "An engagement can't lose its last auditor.",
+  )
+
+  tx.guard_rule(
+    "an engagement has at most 200 people",
+    now.all_new_values(was, row => row.people.size, size => size <= 200),
+    message: "The engagement has too many people.",
+  )
+
+  tx.guard_rule(
+    "a member creates at most 1,000 engagements",
+    now.all_new_values(was, row => row.creator, id => now.count_by(it => it.creator, id) <= 1_000),
+    message: "You have created too many engagements.",
+  )
 }

@@ -1,0 +1,45 @@
+// Who may do what. Only this module can make a Reader or an Auditor, so a function that takes one
+// can't be called for someone who hasn't that right.
+import error
+import ./engagement { Role }
+import ./state { State }
+
+// The right to read an engagement's progress, which its clients and its auditors have.
+pub check Reader { pub readonly engagement: Text, pub readonly role: Role }
+
+// The right to read and manage all of an engagement.
+pub check Auditor { pub readonly engagement: Text }
+
+spec fn role_of(state: State, member: Str, engagement: Str) -> Role? {
+  row = try state.engagements.row(engagement)
+  row.people.get(member)
+}
+
+// Someone who isn't on the engagement gets 404, as if it didn't exist.
+pub fn reader(state: State, member: Str, engagement: Str) -> Reader {
+  claim succeeds == (role_of(state, member, engagement) is not none)
+  claim if succeeds {
+    result.engagement == engagement and role_of(state, member, engagement) == some(result.role)
+  }
+
+  row = state.engagements.get(engagement) else fail error.not_found()
+  role = row.people.get(member) else fail error.not_found()
+  Reader { engagement, role }
+}
+
+pub fn auditor(state: State, member: Str, engagement: Str) -> Auditor {
+  claim succeeds == (role_of(state, member, engagement) is some(:auditor))
+  claim if succeeds { result.engagement == engagement }
+
+  if reader(state, member, engagement).role is not :auditor {
+    fail error.forbidden("Only the engagement's auditors may do that.", code: "auditors_only")
+  }
+
+  Auditor { engagement }
+}
+
+// An auditor may remove anyone, and anyone may leave.
+pub fn permit_removal(state: State, member: Str, engagement: Str, removed: Str) {
+  _ = reader(state, member, engagement)
+  if removed != member { _ = auditor(state, member, engagement) }
+}

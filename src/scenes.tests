@@ -1,0 +1,26 @@
+// Helpers for the tests that run the real server on a simulated network, disk and clock.
+import json
+import server/scenarios { Reply, TestClient, anonymous, as_user }
+
+pub fn sign_up(name: Str) -> TestClient {
+  as_user(name).with_login(anonymous().post("/join", "name={name}&password={name}+password", :form))
+}
+
+// An engagement and the auditor who created it. `path` is the engagement's.
+pub data Audit { auditor: TestClient, path: Text }
+
+pub fn start_audit(name: Str) -> Audit {
+  auditor = sign_up(name)
+  created = auditor.post("/engagements", json.object().put("name", "{name}'s audit").finish())
+  Audit { auditor, path: "/engagements/{created.text_at("id")}" }
+}
+
+pub fn Audit.set_role(self, name: Str, role: Str) -> Reply {
+  @auditor.post("{@path}/people", json.object().put("name", name).put("role", role).finish())
+}
+
+// Signs someone up and adds them. Returns their client, and the path that removes them.
+pub fn Audit.add_person(self, name: Str, role: Str) -> (TestClient, Text) {
+  person = sign_up(name)
+  (person, "{@path}/people/{@set_role(name, role).text_at("id")}")
+}

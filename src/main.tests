@@ -12,9 +12,13 @@ fn set_up_customer(name: Str) -> Customer {
   audit = start_audit(name)
   (client, _) = audit.add_person("{name}-client", "client")
   (spare, spare_path) = audit.add_person("{name}-spare", "auditor")
+  _ = audit.add_campaign("{name}-build")
   Customer {
     people: [audit.auditor, client],
-    refused: [(client, "/engagements/:engagement/*")],
+    refused: [
+      (client, "POST DELETE /engagements/:engagement/*"),
+      (client, "GET /engagements/:engagement/people"),
+    ],
     leavers: [(spare, audit.auditor.new_request("DELETE", spare_path, ""))],
   }
 }
@@ -65,5 +69,17 @@ test "when two auditors step down at once, one of them stays" with scenarios {
     }))
 
     expect statuses == [200, 409] or statuses == [409, 204]
+  })
+}
+
+test "a client reads the campaigns of their own engagement, and no other" with scenarios {
+  with_server(() => {
+    (audit, other) = (start_audit("ann"), start_audit("bo"))
+    (campaign, hidden) = (audit.add_campaign("v1"), other.add_campaign("v1"))
+    (cy, _) = audit.add_person("cy", "client")
+    expect cy.get(campaign).text_at("build") == "v1"
+    expect cy.get("{audit.path}/campaigns").int_at("items.size") == 1
+    expect cy.get(hidden).status() == 404
+    expect cy.get(hidden.replace(other.path, audit.path)).status() == 404
   })
 }

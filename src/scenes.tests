@@ -24,3 +24,12 @@ pub fn Audit.add_person(self, name: Str, role: Str) -> (TestClient, Text) {
   person = sign_up(name)
   (person, "{@path}/people/{@set_role(name, role).text_at("id")}")
 }
+
+// Returns the new campaign's path. It's exhausted at one new branch in 1,000 executions.
+pub fn Audit.add_campaign(self, build: Str) -> Text {
+  body = json.object()
+    .put("name", "{@auditor.name}'s campaign")
+    .put("build", build)
+    .put("stop_at_one_in", 1_000)
+  "{@path}/campaigns/{@auditor.post("{@path}/campaigns", body.finish()).text_at("id")}"
+}

@@ -1,6 +1,7 @@
 // The stored data, and the rules that every change to it has to pass.
 import server/saved_state { Tx }
 import server/store
+import ./campaigns { Campaigns }
 import ./engagement { Engagement }
 
 pub data EngagementIndexes { creator: store.Index<Text>, person: store.Index<Text> }
@@ -14,6 +15,7 @@ pub EngagementIndexes is store.Indexes<Text, Engagement> {
 
 pub type State {
   pub engagements: store.Table<Text, Engagement, store.InMemory, EngagementIndexes> = store.Table(),
+  pub campaigns: Campaigns = Campaigns(),
 }
 
 pub State is store.Tables
@@ -29,8 +31,9 @@ pub State is saved_state.Stored {
 
   fn rules(before: State, after: State, edit tx: Tx) {
     // A new table won't compile until it's listed here.
-    State { engagements: _ } = after
+    State { engagements: _, campaigns: _ } = after
     guard_engagements(before, after, edit tx)
+    campaigns.guard_rules(before.campaigns, after.campaigns, edit tx)
   }
 }
 

@@ -1,6 +1,7 @@
 // The routes for engagements and their people.
 import error
 import json { Json }
+import server/api_keys
 import server/http { Created, Reply, Request, Response, SignedIn }
 import server/saved_state { Tx }
 import server/verbs { Verbs }
@@ -89,9 +90,14 @@ fn remove_person(
   })
 }
 
-// Call this after a member's role has changed. Unless they're an auditor now, they can no longer
-// fetch an auditor's reply by repeating its idempotency key.
+// Call this after a member's role has changed. Unless they're an auditor now, the worker keys
+// that they made stop working, and they can't fetch an auditor's reply by repeating its request.
 fn end_lost_rights(state: State, edit tx: Tx, engagement: Str, member: Str) {
   if state.is_auditor(member, engagement) { return }
   tx.withhold_stored_responses(member)
+  for key in api_keys.list(tx.members, :team(engagement)) {
+    if key.creator is some(creator) and creator == member {
+      api_keys.revoke(edit tx, :team(engagement), key.id)
+    }
+  }
 }

@@ -12,11 +12,13 @@ import server/saved_state
 import ./accounts
 import ./campaign_routes
 import ./engagement_routes
+import ./key_routes
 import ./state { database }
 
 fn add_routes(edit router: http.Router<Text>) {
   accounts.add_routes(edit router)
   engagement_routes.add_routes(edit router)
+  key_routes.add_routes(edit router)
   campaign_routes.add_routes(edit router)
   router.health("/healthz", () => true)
 }
@@ -33,7 +35,7 @@ fn main() {
 
   http_config = http.Config {
     max_body: 65_536,
-    logged_params: ["engagement", "member", "campaign"],
+    logged_params: ["engagement", "member", "key", "campaign"],
   }
 
   // Check the settings first, since opening the data may upgrade it, and that can't be undone.

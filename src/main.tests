@@ -3,7 +3,7 @@ import tasks
 import server/access_test { Customer }
 import server/request_search
 import server/scenarios { anonymous }
-import ./scenes { sign_up, start_audit }
+import ./scenes { Audit, sign_up, start_audit }
 
 fn with_server(scene: fn()) { scenarios.run(main, scene) }
 
@@ -13,11 +13,13 @@ fn set_up_customer(name: Str) -> Customer {
   (client, _) = audit.add_person("{name}-client", "client")
   (spare, spare_path) = audit.add_person("{name}-spare", "auditor")
   _ = audit.add_campaign("{name}-build")
+  _ = audit.add_worker()
   Customer {
     people: [audit.auditor, client],
     refused: [
       (client, "POST DELETE /engagements/:engagement/*"),
       (client, "GET /engagements/:engagement/people"),
+      (client, "GET /engagements/:engagement/keys"),
     ],
     leavers: [(spare, audit.auditor.new_request("DELETE", spare_path, ""))],
   }
@@ -81,5 +83,25 @@ test "a client reads the campaigns of their own engagement, and no other" with s
     expect cy.get("{audit.path}/campaigns").int_at("items.size") == 1
     expect cy.get(hidden).status() == 404
     expect cy.get(hidden.replace(other.path, audit.path)).status() == 404
+  })
+}
+
+test "a worker's key ends when its maker stops being an auditor" with scenarios {
+  with_server(() => {
+    audit = start_audit("ann")
+    (bo, bo_path) = audit.add_person("bo", "auditor")
+    _ = audit.add_worker()
+    _ = Audit { ..audit, auditor: bo }.add_worker()
+    expect audit.set_role("bo", "auditor").status() == 200
+    expect audit.auditor.get("{audit.path}/keys").int_at("items.size") == 2
+
+    _ = if each(true, false) {
+      audit.set_role("bo", "client")
+    } else {
+      audit.auditor.delete(bo_path)
+    }
+
+    keys = audit.auditor.get("{audit.path}/keys")
+    expect keys.int_at("items.size") == 1 and keys.text_at("items.0.label") == "ann-worker"
   })
 }

@@ -33,3 +33,10 @@ pub fn Audit.add_campaign(self, build: Str) -> Text {
     .put("stop_at_one_in", 1_000)
   "{@path}/campaigns/{@auditor.post("{@path}/campaigns", body.finish()).text_at("id")}"
 }
+
+// Returns a worker who has a new key.
+pub fn Audit.add_worker(self) -> TestClient {
+  name = "{@auditor.name}-worker"
+  created = @auditor.post("{@path}/keys", json.object().put("label", name).finish())
+  as_user(name).with_header("authorization", "Bearer {created.text_at("key")}")
+}

@@ -1,9 +1,6 @@
 // A campaign is all the fuzzing of one build.
+import ./batch { Label }
 import ./engagement { Title }
-
-// A build, a strategy, a batch, a branch or an input, as workers name it. Two are the same only if
-// they're spelled the same.
-pub type Label = Text where 1 <= it.size <= 200
 
 pub type Odds = Int where 1 <= it <= 1_000_000_000_000_000
 

@@ -3,7 +3,8 @@ import json { Json }
 import server/http { Created, Reply, Request, Response, SignedIn }
 import server/verbs { Verbs }
 import ./access
-import ./campaign { Campaign, Label, Odds }
+import ./batch { Label }
+import ./campaign { Campaign, Odds }
 import ./engagement { Title }
 import ./paging { Page, Wanted }
 import ./state { database }

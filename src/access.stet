@@ -1,6 +1,9 @@
-// Who may do what. Only this module can make a Reader or an Auditor, so a function that takes one
-// can't be called for someone who hasn't that right.
+// Who may do what. Only this module can make a Reader, an Auditor or a Worker, so a function that
+// takes one can't be called for someone who hasn't that right.
 import error
+import server/api_keys
+import server/http
+import server/members
 import ./engagement { Role }
 import ./state { State }
 
@@ -9,6 +12,9 @@ pub check Reader { pub readonly engagement: Text, pub readonly role: Role }
 
 // The right to read and manage all of an engagement.
 pub check Auditor { pub readonly engagement: Text }
+
+// The right to post batches to an engagement's campaigns.
+pub check Worker { pub readonly engagement: Text }
 
 spec fn role_of(state: State, member: Str, engagement: Str) -> Role? {
   row = try state.engagements.row(engagement)
@@ -42,4 +48,12 @@ pub fn auditor(state: State, member: Str, engagement: Str) -> Auditor {
 pub fn permit_removal(state: State, member: Str, engagement: Str, removed: Str) {
   _ = reader(state, member, engagement)
   if removed != member { _ = auditor(state, member, engagement) }
+}
+
+pub fn worker(accounts: members.Members, caller: http.SignedIn<Text>, engagement: Str) -> Worker {
+  if api_keys.team_of(accounts, caller) is some(team) and team == engagement {
+    return Worker { engagement }
+  }
+
+  fail error.not_found()
 }

@@ -13,6 +13,7 @@ pub fn add_routes(edit router: http.Router<Text>) {
   router.write("POST /engagements/:engagement/campaigns", create)
   router.read("GET /engagements/:engagement/campaigns", list)
   router.read("GET /engagements/:engagement/campaigns/:campaign", show)
+  router.read("GET /engagements/:engagement/campaigns/:campaign/branches", list_branches)
 }
 
 data NewCampaign is Json { name: Title, build: Label, stop_at_one_in: Odds = 1_000_000 }
@@ -48,5 +49,23 @@ fn show(caller: SignedIn<Text>, request: Request, engagement: Str, campaign: Str
   database.read(request, state => {
     reader = access.reader(state, caller.id, engagement)
     view(campaign, state.campaigns.get(reader, campaign))
+  })
+}
+
+data BranchView is Json { name: Text, hits: Int }
+
+fn list_branches(
+  caller: SignedIn<Text>,
+  request: Request,
+  engagement: Str,
+  campaign: Str,
+  wanted: Wanted,
+) -> Page<BranchView> {
+  database.read(request, state => {
+    auditor = access.auditor(state, caller.id, engagement)
+    state.campaigns.list_branches(auditor, campaign, wanted, (name, row) => BranchView {
+      name,
+      hits: row.overall.hits,
+    })
   })
 }

@@ -3,12 +3,28 @@
 import error
 import server/saved_state { Tx }
 import server/store
-import ./access { Auditor, Reader }
+import ./access { Auditor, Reader, Worker }
+import ./batch { Batch, Count, Digest }
+import ./branch { Branch, Spent }
 import ./campaign { Campaign }
 import ./paging { Page, Wanted }
 
-// Each key begins with the engagement's id and the campaign's.
-pub type Campaigns { campaigns: store.Table<(Text, Text), Campaign> = store.Table() }
+const max_branches = 50_000
+const max_batches = 1_000_000
+const max_strategies = 16
+
+// The engagement's id and the campaign's.
+type CampaignKey = (Text, Text)
+
+// A campaign's key, and the label of one of its branches or batches.
+type RowKey = (Text, Text, Text)
+
+pub type Campaigns {
+  campaigns: store.Table<CampaignKey, Campaign> = store.Table(),
+  branches: store.Table<RowKey, Branch> = store.Table(),
+  batches: store.Table<RowKey, Digest> = store.Table(),  // those that have been merged
+}
+
 pub Campaigns is store.Tables
 
 pub fn Campaigns.new() -> Campaigns { Campaigns {} }
@@ -31,16 +47,92 @@ pub fn Campaigns.get(self, reader: Reader, id: Str) -> Campaign {
   error.found(@campaigns.get((reader.engagement, id)))
 }
 
+pub type Outcome = merged | duplicate | idle
+
+// Merges a batch into a campaign. `digest` is the batch's. If this fails, the change that it's in
+// has to be dropped.
+pub fn Campaigns.record(
+  edit self,
+  worker: Worker,
+  id: Str,
+  batch: Batch,
+  digest: Digest,
+  now: Moment,
+) -> Outcome {
+  key: CampaignKey = (worker.engagement, id)
+  var row = error.found(@campaigns.get(key))
+  if batch.build != row.build {
+    fail error.conflict("This campaign is for another build.", code: "wrong_build")
+  }
+
+  // Counting a retry would turn the branches seen once into branches seen twice, and the campaign
+  // would look exhausted. So a batch's id is kept for good, unlike an idempotency key.
+  if @batches.get((key.0, key.1, batch.id)) is some(earlier) {
+    if earlier == digest { return :duplicate }
+    fail error.conflict("Another batch has that id.", code: "batch_conflict")
+  }
+
+  effort = batch.counted_effort() else return :idle
+  spent = row.add_effort(batch.strategy, effort, now)
+  @campaigns.put(key, row)
+  @batches.insert((key.0, key.1, batch.id), digest)
+  merge_hits(edit @branches, key, batch, spent)
+  :merged
+}
+
+fn merge_hits(
+  edit branches: store.Table<RowKey, Branch>,
+  key: CampaignKey,
+  batch: Batch,
+  spent: Spent,
+) {
+  for name, count in batch.hits {
+    if count == 0 { continue }
+    branch_key: RowKey = (key.0, key.1, name)
+    var row = branches.get(branch_key) else Branch(spent)
+    row.add_hits(batch.counted_hits(count), spent)
+    branches.put(branch_key, row)
+  }
+}
+
+pub fn Campaigns.list_branches<T: Owned>(
+  self,
+  auditor: Auditor,
+  id: Str,
+  wanted: Wanted,
+  view: fn(Text, Branch) -> T,
+) -> Page<T> {
+  if not @campaigns.has((auditor.engagement, id)) { fail error.not_found() }
+  rows = @branches.all().under((auditor.engagement, id))
+  Page(rows.page(wanted.from, wanted.limit, ((_, _, name), row) => some(view(name, row))))
+}
+
 // This is part of `State.rules`.
 pub fn guard_rules(before: Campaigns, after: Campaigns, edit tx: Tx) {
   // A new table won't compile until it's listed here.
-  Campaigns { campaigns } = after
+  Campaigns { campaigns, branches, batches } = after
 
   same_build = campaigns.all_changes(before.campaigns, (_, old_row, new_row) => {
     old_row is none or new_row?.build == old_row?.build
   })
 
   tx.guard_rule("a campaign keeps its build", same_build)
+  tx.guard_rule(
+    "a merged batch is never forgotten",
+    batches.all_old_rows(before.batches, _ => false),
+  )
+
+  // Each batch changes its campaign's row, so this tests every campaign that has grown.
+  tx.guard_rule(
+    "a campaign has at most 50,000 branches, 1,000,000 batches and 16 strategies",
+    campaigns.all_changes(before.campaigns, (key, _, new_row) => {
+      row = new_row else return true
+      branches.count_under(key) <= max_branches
+        and batches.count_under(key) <= max_batches
+        and row.strategies.size <= max_strategies
+    }),
+    message: "The campaign has too many branches, batches or strategies.",
+  )
 
   tx.guard_rule(
     "an engagement has at most 1,000 campaigns",

@@ -1,4 +1,5 @@
 // These tests break each rule in `guard_rules` on purpose.
+import ./batch { Effort }
 
 fn add_campaign(edit tables: Campaigns, id: Str, build: Str) {
   tables.campaigns.put(("e", id), Campaign { name: "Vault", build, stop_at_one_in: 100 })
@@ -8,6 +9,7 @@ fn add_campaign(edit tables: Campaigns, id: Str, build: Str) {
 fn is_allowed(make_edit: fn(edit Campaigns)) -> Bool {
   var before = Campaigns()
   add_campaign(edit before, "c", "v1")
+  before.batches.put(("e", "c", "first"), [0; 32])
   var after = copy before, tx = saved_state.fake_tx("ann", Moment.epoch())
   make_edit(edit after)
   guard_rules(before, after, edit tx)
@@ -22,4 +24,24 @@ test "a campaign keeps its build" {
 test "an engagement has at most 1,000 campaigns" {
   expect is_allowed(tables => for i in 0..999 { add_campaign(edit tables, "{i}", "v1") })
   expect not is_allowed(tables => for i in 0..1_000 { add_campaign(edit tables, "{i}", "v1") })
+}
+
+test "a merged batch is never forgotten" {
+  expect not is_allowed(tables => tables.batches.remove(("e", "c", "first")))
+  expect not is_allowed(tables => tables.batches.put(("e", "c", "first"), [1; 32]))
+}
+
+// Gives campaign "c" this many branches and strategies.
+fn grow(edit tables: Campaigns, branches: Int, strategies: Int) {
+  var row = tables.campaigns.get(("e", "c")) else panic("there's no campaign")
+  for i in 1..strategies { _ = row.add_effort("{i}", Effort {}, Moment.epoch()) }
+  spent = row.add_effort("last", Effort {}, Moment.epoch())
+  for i in 0..branches { tables.branches.put(("e", "c", "{i}"), Branch(spent)) }
+  tables.campaigns.put(("e", "c"), row)
+}
+
+test "a campaign has at most 50,000 branches and 16 strategies" {
+  expect is_allowed(tables => grow(edit tables, 50_000, 16))
+  expect not is_allowed(tables => grow(edit tables, 50_001, 1))
+  expect not is_allowed(tables => grow(edit tables, 1, 17))
 }

@@ -10,6 +10,7 @@ import server/http
 import server/members
 import server/saved_state
 import ./accounts
+import ./batch_routes
 import ./campaign_routes
 import ./engagement_routes
 import ./key_routes
@@ -20,6 +21,7 @@ fn add_routes(edit router: http.Router<Text>) {
   engagement_routes.add_routes(edit router)
   key_routes.add_routes(edit router)
   campaign_routes.add_routes(edit router)
+  batch_routes.add_routes(edit router)
   router.health("/healthz", () => true)
 }
 

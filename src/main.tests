@@ -1,25 +1,31 @@
 // These tests run the real server on a simulated network, disk and clock.
+import json
 import tasks
 import server/access_test { Customer }
 import server/request_search
 import server/scenarios { anonymous }
-import ./scenes { Audit, sign_up, start_audit }
+import ./scenes { Audit, sign_up, start_audit, start_run }
 
 fn with_server(scene: fn()) { scenarios.run(main, scene) }
 
 // Creates one customer for the tests that find every route by themselves.
 fn set_up_customer(name: Str) -> Customer {
-  audit = start_audit(name)
+  run = start_run(name)
+  audit = run.audit
   (client, _) = audit.add_person("{name}-client", "client")
   (spare, spare_path) = audit.add_person("{name}-spare", "auditor")
-  _ = audit.add_campaign("{name}-build")
-  _ = audit.add_worker()
+  _ = run.post("{name}-batch", 3, json.object().put("{name}-branch", 1).finish(), "{name}-strategy")
   Customer {
-    people: [audit.auditor, client],
+    people: [audit.auditor, client, run.worker],
     refused: [
       (client, "POST DELETE /engagements/:engagement/*"),
       (client, "GET /engagements/:engagement/people"),
       (client, "GET /engagements/:engagement/keys"),
+      (client, "GET /engagements/:engagement/campaigns/:campaign/branches"),
+      (
+        run.worker,
+        "/* except /engagements/:engagement/campaigns/:campaign/batches /join /login /healthz",
+      ),
     ],
     leavers: [(spare, audit.auditor.new_request("DELETE", spare_path, ""))],
   }

@@ -40,3 +40,23 @@ pub fn Audit.add_worker(self) -> TestClient {
   created = @auditor.post("{@path}/keys", json.object().put("label", name).finish())
   as_user(name).with_header("authorization", "Bearer {created.text_at("key")}")
 }
+
+// A campaign of build "v1", and a worker for it. `path` is the campaign's.
+pub data Run { audit: Audit, worker: TestClient, path: Text }
+
+pub fn start_run(name: Str) -> Run {
+  audit = start_audit(name)
+  Run { audit, worker: audit.add_worker(), path: audit.add_campaign("v1") }
+}
+
+// Posts a batch that took 2 ms for each execution. `hits` is JSON.
+pub fn Run.post(self, id: Str, executions: Int, hits: Str, strategy: Str = "random") -> Reply {
+  @worker.post(
+    "{@path}/batches",
+    "\{\"id\":\"{id}\",\"build\":\"v1\",\"strategy\":\"{strategy}\",\"executions\":{executions},"
+      + "\"cpu_ms\":{executions * 2},\"hits\":{hits}}",
+  )
+}
+
+// Reads the campaign, or one of its reports, as its auditor.
+pub fn Run.get(self, report: Str = "") -> Reply { @audit.auditor.get(@path + report) }

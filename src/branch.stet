@@ -1,0 +1,26 @@
+// What a campaign knows about one branch of its build.
+import ./batch { Count, Effort }
+
+// `found_at` is the effort that had been spent by the end of the first batch that hit the branch.
+pub data Sighting { hits: Count, found_at: Effort }
+
+// `by_strategy` has the strategies that hit the branch, by their positions in the campaign. Each
+// one's `found_at` is in its own effort.
+pub data Branch { overall: Sighting, by_strategy: List<(Size, Sighting)> = [] }
+
+// The effort spent so far, by the whole campaign and by the strategy at position `strategy`.
+pub data Spent { overall: Effort, strategy: Size, by_strategy: Effort }
+
+pub fn Branch.new(spent: Spent) -> Branch {
+  Branch { overall: Sighting { hits: 0, found_at: spent.overall } }
+}
+
+pub fn Branch.add_hits(edit self, hits: Count, spent: Spent) {
+  claim @overall.hits == old @overall.hits + hits and @overall.found_at == old @overall.found_at
+
+  @overall.hits += hits
+  match @by_strategy.find_where(((strategy, _)) => strategy == spent.strategy) {
+    some(at) => @by_strategy[at].1.hits += hits
+    none => @by_strategy.push((spent.strategy, Sighting { hits, found_at: spent.by_strategy }))
+  }
+}

@@ -15,6 +15,8 @@ pub fn Branch.new(spent: Spent) -> Branch {
   Branch { overall: Sighting { hits: 0, found_at: spent.overall } }
 }
 
+pub fn Branch.is_seen_once(self) -> Bool { @overall.hits == 1 }
+
 pub fn Branch.add_hits(edit self, hits: Count, spent: Spent) {
   claim @overall.hits == old @overall.hits + hits and @overall.found_at == old @overall.found_at
 

@@ -1,4 +1,4 @@
-// The routes that start campaigns and report on them.
+// The routes that start campaigns and list what they hold.
 import json { Json }
 import server/http { Created, Reply, Request, Response, SignedIn }
 import server/verbs { Verbs }

@@ -47,6 +47,11 @@ pub fn Campaigns.get(self, reader: Reader, id: Str) -> Campaign {
   error.found(@campaigns.get((reader.engagement, id)))
 }
 
+// Returns the campaign's branches, without their names.
+pub fn Campaigns.coverage(self, reader: Reader, id: Str) -> List<Branch> {
+  @branches.all().under((reader.engagement, id)).values()
+}
+
 pub type Outcome = merged | duplicate | idle
 
 // Merges a batch into a campaign. `digest` is the batch's. If this fails, the change that it's in

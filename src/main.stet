@@ -14,6 +14,7 @@ import ./batch_routes
 import ./campaign_routes
 import ./engagement_routes
 import ./key_routes
+import ./report_routes
 import ./state { database }
 
 fn add_routes(edit router: http.Router<Text>) {
@@ -22,6 +23,7 @@ fn add_routes(edit router: http.Router<Text>) {
   key_routes.add_routes(edit router)
   campaign_routes.add_routes(edit router)
   batch_routes.add_routes(edit router)
+  report_routes.add_routes(edit router)
   router.health("/healthz", () => true)
 }
 

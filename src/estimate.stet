@@ -1,0 +1,36 @@
+// Whether more running is likely to find anything new. This depends on executions and hits alone,
+// and never on the time that has passed.
+import ./batch { Count }
+import ./campaign { Odds }
+
+// The Good-Turing estimate of the chance that the next execution reaches a new branch. It's none
+// until something has run. One execution can find several branches, so the ratio can be above 1.
+pub fn chance_of_new(seen_once: Count, executions: Count) -> F64? {
+  if executions == 0 { return none }
+  F64(min(seen_once, executions)) / F64(executions)
+}
+
+pub type Verdict = not_started | discovering | exhausted
+
+// This allows for one more branch seen once than there is. Otherwise two executions that took the
+// same path would give a chance of 0, and end the campaign.
+pub fn verdict(seen_once: Count, executions: Count, stop_at_one_in: Odds) -> Verdict {
+  claim (result is :not_started) == (executions == 0)
+  claim (result is :exhausted) == ((seen_once + 1) * stop_at_one_in <= executions)
+
+  // Nobody is told to stop before they've run as many executions as their odds speak of.
+  claim if result is :exhausted { executions >= stop_at_one_in }
+
+  if executions == 0 { return :not_started }
+  if seen_once < executions / stop_at_one_in { :exhausted } else { :discovering }
+}
+
+expect chance_of_new(0, 0) is none
+expect chance_of_new(0, 8) == 0.0
+expect chance_of_new(2, 8) == 0.25
+expect chance_of_new(30, 1) == 1.0
+
+expect verdict(0, 0, 1) is :not_started
+expect verdict(0, 2, 1_000) is :discovering
+expect verdict(3, 3_999, 1_000) is :discovering
+expect verdict(3, 4_000, 1_000) is :exhausted

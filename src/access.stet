@@ -13,6 +13,8 @@ pub check Reader { pub readonly engagement: Text, pub readonly role: Role }
 // The right to read and manage all of an engagement.
 pub check Auditor { pub readonly engagement: Text }
 
+pub fn Auditor.as_reader(self) -> Reader { Reader { engagement: @engagement, role: :auditor } }
+
 // The right to post batches to an engagement's campaigns.
 pub check Worker { pub readonly engagement: Text }
 

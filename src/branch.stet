@@ -17,6 +17,12 @@ pub fn Branch.new(spent: Spent) -> Branch {
 
 pub fn Branch.is_seen_once(self) -> Bool { @overall.hits == 1 }
 
+// Returns none if that strategy has never hit the branch.
+pub fn Branch.sighting_by(self, strategy: Size) -> Sighting? {
+  (_, sighting) = try @by_strategy.first_where(((each_strategy, _)) => each_strategy == strategy)
+  sighting
+}
+
 pub fn Branch.add_hits(edit self, hits: Count, spent: Spent) {
   claim @overall.hits == old @overall.hits + hits and @overall.found_at == old @overall.found_at
 

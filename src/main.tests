@@ -22,6 +22,7 @@ fn set_up_customer(name: Str) -> Customer {
       (client, "GET /engagements/:engagement/people"),
       (client, "GET /engagements/:engagement/keys"),
       (client, "GET /engagements/:engagement/campaigns/:campaign/branches"),
+      (client, "GET /engagements/:engagement/campaigns/:campaign/strategies/*"),
       (
         run.worker,
         "/* except /engagements/:engagement/campaigns/:campaign/batches /join /login /healthz",

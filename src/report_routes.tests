@@ -44,3 +44,33 @@ test "idle workers and passing time leave the progress as it was" {
     expect progress.int_at("executions") == 501 and progress.text_at("verdict") == "discovering"
   })
 }
+
+test "the campaign has a discovery curve, and so has each strategy, in its own effort" {
+  with_run(run => {
+    _ = run.post("1", 10, `{"a":10,"b":1}`)
+    _ = run.post("2", 5, `{"a":5,"c":1}`, "guided/deep")
+    _ = run.post("3", 20, `{"a":20}`)
+    origin = `{"executions":0,"cpu_ms":0,"branches":0}`
+    expect run.get("/curve").json_at("points")
+      == "[{origin},"
+        + `{"executions":10,"cpu_ms":20,"branches":2},{"executions":15,"cpu_ms":30,"branches":3},`
+        + `{"executions":35,"cpu_ms":70,"branches":3}]`
+
+    expect run.get("/strategies/guided%2Fdeep/curve").json_at("points")
+      == "[{origin}," + `{"executions":5,"cpu_ms":10,"branches":2}]`
+
+    expect run.get("/strategies/unknown/curve").status() == 404
+  })
+}
+
+// The access test knows a leak by the text in it, and a curve has only numbers.
+test "a client reads the campaign's curve but not a strategy's, and a stranger reads neither" {
+  with_run(run => {
+    _ = run.post("1", 10, `{"a":10}`)
+    paths = ["{run.path}/curve", "{run.path}/strategies/random/curve"]
+    (cy, _) = run.audit.add_person("cy", "client")
+    stranger = start_run("bo").audit.auditor
+    expect paths.map(path => cy.get(path).status()) == [200, 403]
+    expect paths.map(path => stranger.get(path).status()) == [404, 404]
+  })
+}

@@ -17,6 +17,10 @@ pub fn Branch.new(spent: Spent) -> Branch {
 
 pub fn Branch.is_seen_once(self) -> Bool { @overall.hits == 1 }
 
+pub fn Branch.is_exclusive_to(self, strategy: Size) -> Bool {
+  @by_strategy.size == 1 and @by_strategy[0].0 == strategy
+}
+
 // Returns none if that strategy has never hit the branch.
 pub fn Branch.sighting_by(self, strategy: Size) -> Sighting? {
   (_, sighting) = try @by_strategy.first_where(((each_strategy, _)) => each_strategy == strategy)

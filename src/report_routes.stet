@@ -3,6 +3,7 @@ import error
 import server/http { Request, SignedIn }
 import server/verbs { Verbs }
 import ./access
+import ./comparison { Comparison }
 import ./curve { Curve }
 import ./progress { Progress }
 import ./state { database }
@@ -10,6 +11,7 @@ import ./state { database }
 pub fn add_routes(edit router: http.Router<Text>) {
   router.read("GET /engagements/:engagement/campaigns/:campaign/progress", show_progress)
   router.read("GET /engagements/:engagement/campaigns/:campaign/curve", show_curve)
+  router.read("GET /engagements/:engagement/campaigns/:campaign/strategies", compare_strategies)
   router.read(
     "GET /engagements/:engagement/campaigns/:campaign/strategies/:strategy*/curve",
     show_strategy_curve,
@@ -53,5 +55,17 @@ fn show_strategy_curve(
       branches.filter_map(branch => branch.sighting_by(at)?.found_at),
       row.strategies[at].effort,
     )
+  })
+}
+
+fn compare_strategies(
+  caller: SignedIn<Text>,
+  request: Request,
+  engagement: Str,
+  campaign: Str,
+) -> Comparison {
+  database.read(request, state => {
+    reader = access.auditor(state, caller.id, engagement).as_reader()
+    Comparison(state.campaigns.get(reader, campaign), state.campaigns.coverage(reader, campaign))
   })
 }

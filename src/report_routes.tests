@@ -74,3 +74,26 @@ test "a client reads the campaign's curve but not a strategy's, and a stranger r
     expect paths.map(path => stranger.get(path).status()) == [404, 404]
   })
 }
+
+test "a strategy that has only run longer doesn't win at equal effort" {
+  with_run(run => {
+    expect run.get("/strategies").int_at("strategies.size") == 0
+    _ = run.post("1", 100, `{"a":100,"b":1}`)
+    _ = run.post("2", 900, `{"a":900,"c":2,"d":5}`)
+    _ = run.post("3", 100, `{"a":100,"b":1,"e":1}`, "guided")
+    _ = run.post("4", 0, "\{}", "asleep")
+
+    comparison = run.get("/strategies")
+    expect comparison.json_at("common_effort") == `{"executions":100,"cpu_ms":200}`
+    expect comparison.int_at("strategies.size") == 2
+    expect comparison.json_at("strategies.0")
+      == `{"name":"random","executions":1000,"cpu_ms":2000,"branches":4,"exclusive_branches":2,`
+        + `"branches_at_common_executions":2,"branches_at_common_cpu_ms":2,`
+        + `"seen_once":0,"chance_of_new":0}`
+
+    expect comparison.json_at("strategies.1")
+      == `{"name":"guided","executions":100,"cpu_ms":200,"branches":3,"exclusive_branches":1,`
+        + `"branches_at_common_executions":3,"branches_at_common_cpu_ms":3,`
+        + `"seen_once":1,"chance_of_new":0.01}`
+  })
+}

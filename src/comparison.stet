@@ -1,0 +1,55 @@
+// Compares the strategies of one campaign, and so of one build.
+import json { Json }
+import ./batch { Effort }
+import ./branch { Branch }
+import ./campaign { Campaign }
+import ./estimate
+
+// A strategy that has run longer usually has more branches, so each is also measured at
+// `common_effort`: the executions and the time that every one of them has had.
+pub data Comparison { common_effort: Effort, strategies: List<Standing> }
+pub Comparison is Json { writes_null = true }
+
+// `seen_once` and `chance_of_new` are about what would be new to the whole campaign, so they show
+// which strategy is worth running more.
+pub data Standing {
+  name: Text,
+  executions: Int,
+  cpu_ms: Int,
+  branches: Int,
+  exclusive_branches: Int,
+  branches_at_common_executions: Int,
+  branches_at_common_cpu_ms: Int,
+  seen_once: Int,
+  chance_of_new: F64?,
+}
+
+pub fn Comparison.new(campaign: Campaign, branches: [Branch]) -> Comparison {
+  common_effort = Effort {
+    executions: campaign.strategies.map(strategy => strategy.effort.executions).min() else 0,
+    cpu_ms: campaign.strategies.map(strategy => strategy.effort.cpu_ms).min() else 0,
+  }
+
+  var strategies = List<Standing>()
+  for at, strategy in campaign.strategies {
+    sightings = branches.filter_map(branch => branch.sighting_by(at))
+    seen_once = branches.count(branch => branch.is_seen_once() and branch.is_exclusive_to(at))
+    strategies.push(Standing {
+      name: strategy.name,
+      executions: strategy.effort.executions,
+      cpu_ms: strategy.effort.cpu_ms,
+      branches: sightings.size,
+      exclusive_branches: branches.count(branch => branch.is_exclusive_to(at)),
+      branches_at_common_executions: sightings.count(
+        seen => seen.found_at.executions <= common_effort.executions
+      ),
+      branches_at_common_cpu_ms: sightings.count(
+        seen => seen.found_at.cpu_ms <= common_effort.cpu_ms
+      ),
+      seen_once,
+      chance_of_new: estimate.chance_of_new(seen_once, strategy.effort.executions),
+    })
+  }
+
+  Comparison { common_effort, strategies }
+}

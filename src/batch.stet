@@ -17,7 +17,8 @@ pub fn Effort.plus(self, more: Effort) -> Effort {
   Effort { executions: @executions + more.executions, cpu_ms: @cpu_ms + more.cpu_ms }
 }
 
-// All that a worker has done since its last batch. `hits` has a count for each branch.
+// All that a worker has done since its last batch. `hits` has a count for each branch, and
+// `inputs` has all the branches that each saved input reaches.
 pub data Batch {
   id: Label,
   build: Label,
@@ -25,6 +26,21 @@ pub data Batch {
   executions: BatchCount,
   cpu_ms: BatchCount,
   hits: Map<Label, Count>,
+  inputs: Map<Label, List<Label>> = Map(),
+}
+  where inputs_were_run(executions, hits, inputs),
+    "each input must reach at least one branch, and only those that the batch hit"
+
+fn inputs_were_run(
+  executions: Int,
+  hits: Map<Label, Count>,
+  inputs: Map<Label, List<Label>>,
+) -> Bool {
+  inputs.all((_, reached) => {
+    executions > 0
+      and not reached.is_empty()
+      and reached.all(branch => hits.get(branch) is some(count) and count > 0)
+  })
 }
 
 pub Batch is Json
@@ -59,5 +75,6 @@ pub type Digest = [u8; 32]
 // Tells a retry from another batch that has the same id. The order of the JSON makes no difference.
 pub fn Batch.digest(self) -> Digest {
   hits = @hits.map((branch, count) => (copy branch, count)).sorted()
-  sha256.sha256(json.encode((@build, @strategy, @executions, @cpu_ms, hits)))
+  inputs = @inputs.map((input, reached) => (copy input, reached.sorted())).sorted()
+  sha256.sha256(json.encode((@build, @strategy, @executions, @cpu_ms, hits, inputs)))
 }

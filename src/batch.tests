@@ -36,6 +36,7 @@ test "a digest changes with the contents, and not with their order" {
     Batch { ..first, executions: 11 },
     Batch { ..first, cpu_ms: 51 },
     Batch { ..first, strategy: "guided" },
+    Batch { ..first, inputs: Map.of_pairs([("x", ["a"])]) },
   ]
 
   expect others.all(other => other.digest() != first.digest())

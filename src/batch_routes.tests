@@ -74,3 +74,23 @@ test "only a live key of the campaign's own engagement can post, and it can't re
     expect run.post("1", 1, `{"a":1}`).status() == 401
   })
 }
+
+test "an input has to reach something, and only what its batch hit" {
+  with_run(run => {
+    unsound = each(`{"x":[]}`, `{"x":["a","other"]}`, `{"x":["never"]}`)
+    expect run.post("1", 1, `{"a":1,"never":0}`, inputs: unsound).status() == 400
+    expect run.post("1", 0, `{"a":1}`, inputs: `{"x":["a"]}`).status() == 400
+  })
+}
+
+test "an input may be reported again, but a batch that changes it is refused whole" {
+  with_run(run => {
+    hits = `{"a":1,"b":1}`
+    expect run.post("1", 1, hits, inputs: `{"x":["a","b"]}`).status() == 201
+    expect run.post("2", 1, hits, inputs: `{"x":["b","a","b"]}`).status() == 201
+    expect run.post("3", 1, hits, inputs: `{"y":["b"],"x":["a"]}`).text_at("error")
+      == "input_conflict"
+    expect run.get("/branches").int_at("items.0.hits") == 2
+    expect run.get("/replay").int_at("saved_inputs") == 1
+  })
+}

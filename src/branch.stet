@@ -1,18 +1,23 @@
 // What a campaign knows about one branch of its build.
 import ./batch { Count, Effort }
+import ./replay { BranchNumber }
 
 // `found_at` is the effort that had been spent by the end of the first batch that hit the branch.
 pub data Sighting { hits: Count, found_at: Effort }
 
 // `by_strategy` has the strategies that hit the branch, by their positions in the campaign. Each
-// one's `found_at` is in its own effort.
-pub data Branch { overall: Sighting, by_strategy: List<(Size, Sighting)> = [] }
+// one's `found_at` is in its own effort. Saved inputs refer to the branch by its `number`.
+pub data Branch {
+  number: BranchNumber,
+  overall: Sighting,
+  by_strategy: List<(Size, Sighting)> = [],
+}
 
 // The effort spent so far, by the whole campaign and by the strategy at position `strategy`.
 pub data Spent { overall: Effort, strategy: Size, by_strategy: Effort }
 
-pub fn Branch.new(spent: Spent) -> Branch {
-  Branch { overall: Sighting { hits: 0, found_at: spent.overall } }
+pub fn Branch.new(number: BranchNumber, spent: Spent) -> Branch {
+  Branch { number, overall: Sighting { hits: 0, found_at: spent.overall } }
 }
 
 pub fn Branch.is_seen_once(self) -> Bool { @overall.hits == 1 }

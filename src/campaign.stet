@@ -1,5 +1,5 @@
 // A campaign is all the fuzzing of one build, by any number of strategies.
-import ./batch { Effort, Label }
+import ./batch { Count, Effort, Label }
 import ./branch { Spent }
 import ./engagement { Title }
 
@@ -15,6 +15,7 @@ pub data Campaign {
   effort: Effort = Effort {},
   strategies: List<Strategy> = [],  // Branches refer to these by position, so only add at the end.
   last_active_at: Moment? = none,
+  saved_reach: Count = 0,  // The lengths of its saved inputs' lists of branches, added up.
 }
 
 pub fn Campaign.find_strategy(self, name: Str) -> Size? {

@@ -4,25 +4,29 @@ import error
 import server/saved_state { Tx }
 import server/store
 import ./access { Auditor, Reader, Worker }
-import ./batch { Batch, Count, Digest }
+import ./batch { Batch, Count, Digest, Label }
 import ./branch { Branch, Spent }
 import ./campaign { Campaign }
 import ./paging { Page, Wanted }
+import ./replay { BranchNumber, Reach }
 
 const max_branches = 50_000
 const max_batches = 1_000_000
 const max_strategies = 16
+const max_inputs = 100_000
+const max_saved_reach = 5_000_000
 
 // The engagement's id and the campaign's.
 type CampaignKey = (Text, Text)
 
-// A campaign's key, and the label of one of its branches or batches.
+// A campaign's key, and the label of one of its branches, batches or inputs.
 type RowKey = (Text, Text, Text)
 
 pub type Campaigns {
   campaigns: store.Table<CampaignKey, Campaign> = store.Table(),
   branches: store.Table<RowKey, Branch> = store.Table(),
   batches: store.Table<RowKey, Digest> = store.Table(),  // those that have been merged
+  inputs: store.Table<RowKey, Reach> = store.Table(),
 }
 
 pub Campaigns is store.Tables
@@ -79,25 +83,68 @@ pub fn Campaigns.record(
 
   effort = batch.counted_effort() else return :idle
   spent = row.add_effort(batch.strategy, effort, now)
+  numbers = merge_hits(edit @branches, key, batch, spent)
+  row.saved_reach += save_inputs(edit @inputs, key, batch, numbers)
   @campaigns.put(key, row)
   @batches.insert((key.0, key.1, batch.id), digest)
-  merge_hits(edit @branches, key, batch, spent)
   :merged
 }
 
+// Returns the number of each branch that the batch hit.
 fn merge_hits(
   edit branches: store.Table<RowKey, Branch>,
   key: CampaignKey,
   batch: Batch,
   spent: Spent,
-) {
+) -> Map<Text, BranchNumber> {
+  var numbers = Map<Text, BranchNumber>(), known = branches.count_under(key)
   for name, count in batch.hits {
     if count == 0 { continue }
     branch_key: RowKey = (key.0, key.1, name)
-    var row = branches.get(branch_key) else Branch(spent)
+    var row = branches.get(branch_key) else Branch(BranchNumber(known), spent)
+    if row.number == known { known += 1 }
     row.add_hits(batch.counted_hits(count), spent)
+    numbers[name] = row.number
     branches.put(branch_key, row)
   }
+
+  numbers
+}
+
+// Returns how much this adds to the campaign's `saved_reach`.
+fn save_inputs(
+  edit inputs: store.Table<RowKey, Reach>,
+  key: CampaignKey,
+  batch: Batch,
+  numbers: Map<Text, BranchNumber>,
+) -> Count {
+  var added: Count = 0
+  for id, names in batch.inputs {
+    var reach: Reach =
+      names.map(name => numbers.get(name) else panic("a batch hits all that its inputs reach"))
+    reach.sort()
+    reach.dedup()
+
+    // Two inputs that share an id would be taken for one, and replaying it would miss branches.
+    input_key: RowKey = (key.0, key.1, id)
+    if inputs.get(input_key) is some(earlier) {
+      if earlier == reach { continue }
+      fail error.conflict(
+        "An input with that id was saved with other branches.",
+        code: "input_conflict",
+      )
+    }
+
+    added += reach.size
+    inputs.insert(input_key, reach)
+  }
+
+  added
+}
+
+// Returns each saved input's id and branches, in the order of their ids.
+pub fn Campaigns.saved_inputs(self, auditor: Auditor, id: Str) -> List<(Text, Reach)> {
+  @inputs.all().under((auditor.engagement, id)).map(row => (row.key().2, row.value()))
 }
 
 pub fn Campaigns.list_branches<T: Owned>(
@@ -115,7 +162,7 @@ pub fn Campaigns.list_branches<T: Owned>(
 // This is part of `State.rules`.
 pub fn guard_rules(before: Campaigns, after: Campaigns, edit tx: Tx) {
   // A new table won't compile until it's listed here.
-  Campaigns { campaigns, branches, batches } = after
+  Campaigns { campaigns, branches, batches, inputs } = after
 
   same_build = campaigns.all_changes(before.campaigns, (_, old_row, new_row) => {
     old_row is none or new_row?.build == old_row?.build
@@ -127,7 +174,9 @@ pub fn guard_rules(before: Campaigns, after: Campaigns, edit tx: Tx) {
     batches.all_old_rows(before.batches, _ => false),
   )
 
-  // Each batch changes its campaign's row, so this tests every campaign that has grown.
+  tx.guard_rule("a saved input never changes", inputs.all_old_rows(before.inputs, _ => false))
+
+  // Each batch changes its campaign's row, so these two test every campaign that has grown.
   tx.guard_rule(
     "a campaign has at most 50,000 branches, 1,000,000 batches and 16 strategies",
     campaigns.all_changes(before.campaigns, (key, _, new_row) => {
@@ -137,6 +186,15 @@ pub fn guard_rules(before: Campaigns, after: Campaigns, edit tx: Tx) {
         and row.strategies.size <= max_strategies
     }),
     message: "The campaign has too many branches, batches or strategies.",
+  )
+
+  tx.guard_rule(
+    "a campaign has at most 100,000 inputs, which list at most 5,000,000 branches",
+    campaigns.all_changes(before.campaigns, (key, _, new_row) => {
+      row = new_row else return true
+      inputs.count_under(key) <= max_inputs and row.saved_reach <= max_saved_reach
+    }),
+    message: "The campaign has no room for these inputs. Send the batch without them.",
   )
 
   tx.guard_rule(

@@ -10,6 +10,7 @@ fn is_allowed(make_edit: fn(edit Campaigns)) -> Bool {
   var before = Campaigns()
   add_campaign(edit before, "c", "v1")
   before.batches.put(("e", "c", "first"), [0; 32])
+  before.inputs.put(("e", "c", "first"), [0])
   var after = copy before, tx = saved_state.fake_tx("ann", Moment.epoch())
   make_edit(edit after)
   guard_rules(before, after, edit tx)
@@ -36,7 +37,10 @@ fn grow(edit tables: Campaigns, branches: Int, strategies: Int) {
   var row = tables.campaigns.get(("e", "c")) else panic("there's no campaign")
   for i in 1..strategies { _ = row.add_effort("{i}", Effort {}, Moment.epoch()) }
   spent = row.add_effort("last", Effort {}, Moment.epoch())
-  for i in 0..branches { tables.branches.put(("e", "c", "{i}"), Branch(spent)) }
+  for i in 0..branches {
+    tables.branches.put(("e", "c", "{i}"), Branch(u32(i), spent))
+  }
+
   tables.campaigns.put(("e", "c"), row)
 }
 
@@ -44,4 +48,21 @@ test "a campaign has at most 50,000 branches and 16 strategies" {
   expect is_allowed(tables => grow(edit tables, 50_000, 16))
   expect not is_allowed(tables => grow(edit tables, 50_001, 1))
   expect not is_allowed(tables => grow(edit tables, 1, 17))
+}
+
+test "a saved input never changes" {
+  expect not is_allowed(tables => tables.inputs.remove(("e", "c", "first")))
+  expect not is_allowed(tables => tables.inputs.put(("e", "c", "first"), [0, 1]))
+}
+
+// Gives campaign "c" this many inputs, and says that they list `reach` branches in all.
+fn fill(edit tables: Campaigns, inputs: Int, reach: Count) {
+  for i in 1..inputs { tables.inputs.put(("e", "c", "{i}"), [0]) }
+  _ = tables.campaigns.update(("e", "c"), row => { row.saved_reach = reach })
+}
+
+test "a campaign has at most 100,000 inputs, which list at most 5,000,000 branches" {
+  expect is_allowed(tables => fill(edit tables, 100_000, 5_000_000))
+  expect not is_allowed(tables => fill(edit tables, 100_001, 100_001))
+  expect not is_allowed(tables => fill(edit tables, 1, 5_000_001))
 }

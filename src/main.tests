@@ -14,7 +14,10 @@ fn set_up_customer(name: Str) -> Customer {
   audit = run.audit
   (client, _) = audit.add_person("{name}-client", "client")
   (spare, spare_path) = audit.add_person("{name}-spare", "auditor")
-  _ = run.post("{name}-batch", 3, json.object().put("{name}-branch", 1).finish(), "{name}-strategy")
+  branches = ["{name}-branch", "{name}-other-branch"]
+  hits = json.object().put(branches[0], 1).put(branches[1], 2).finish()
+  inputs = json.object().put("{name}-input", branches).put("{name}-other-input", branches).finish()
+  _ = run.post("{name}-batch", 3, hits, "{name}-strategy", inputs)
   Customer {
     people: [audit.auditor, client, run.worker],
     refused: [
@@ -22,6 +25,7 @@ fn set_up_customer(name: Str) -> Customer {
       (client, "GET /engagements/:engagement/people"),
       (client, "GET /engagements/:engagement/keys"),
       (client, "GET /engagements/:engagement/campaigns/:campaign/branches"),
+      (client, "GET /engagements/:engagement/campaigns/:campaign/replay"),
       (client, "GET /engagements/:engagement/campaigns/:campaign/strategies/*"),
       (
         run.worker,

@@ -97,3 +97,22 @@ test "a strategy that has only run longer doesn't win at equal effort" {
         + `"seen_once":1,"chance_of_new":0.01}`
   })
 }
+
+test "the replay set draws on every batch and strategy, and counts what it can't reach" {
+  with_run(run => {
+    expect run.get("/replay").int_at("inputs.size") == 0
+    _ = run.post(
+      "1",
+      9,
+      `{"a":1,"b":1,"c":1,"d":1,"unsaved":1}`,
+      inputs: `{"wide":["a","b","c","d"]}`,
+    )
+    expect run.get("/replay").text_at("inputs.0.id") == "wide"
+
+    _ = run.post("2", 9, `{"e":1,"b":1,"a":1}`, inputs: `{"left":["a","b","e"]}`)
+    _ = run.post("3", 9, `{"f":1,"d":1,"c":1}`, "guided", `{"right":["c","d","f"]}`)
+    expect run.get("/replay").body
+      == `{"build":"v1","saved_inputs":3,"branches":6,"branches_without_input":1,`
+        + `"inputs":[{"id":"left","branches":3},{"id":"right","branches":3}]}`
+  })
+}

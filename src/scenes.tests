@@ -49,12 +49,19 @@ pub fn start_run(name: Str) -> Run {
   Run { audit, worker: audit.add_worker(), path: audit.add_campaign("v1") }
 }
 
-// Posts a batch that took 2 ms for each execution. `hits` is JSON.
-pub fn Run.post(self, id: Str, executions: Int, hits: Str, strategy: Str = "random") -> Reply {
+// Posts a batch that took 2 ms for each execution. `hits` and `inputs` are JSON.
+pub fn Run.post(
+  self,
+  id: Str,
+  executions: Int,
+  hits: Str,
+  strategy: Str = "random",
+  inputs: Str = `{}`,
+) -> Reply {
   @worker.post(
     "{@path}/batches",
     "\{\"id\":\"{id}\",\"build\":\"v1\",\"strategy\":\"{strategy}\",\"executions\":{executions},"
-      + "\"cpu_ms\":{executions * 2},\"hits\":{hits}}",
+      + "\"cpu_ms\":{executions * 2},\"hits\":{hits},\"inputs\":{inputs}}",
   )
 }
 

@@ -1,13 +1,34 @@
-// Checks the built server on real sockets and files.
+// Fills one campaign of the built server to its limits on branches, strategies and inputs, and
+// reads every report before and after a kill. It logs how long each step takes.
 import exec
 import json { Json }
+import random
 import settings
 import unix
 import web
 
-data Login is Json { name: Text, password: Text }
 data Joined is Json { token: Text }
 data Created is Json { id: Text }
+data Issued is Json { key: Text }
+data Progress is Json { branches: Int }
+data Member is Json { id: Text }
+data ReplaySet is Json { saved_inputs: Int, branches: Int, inputs: List<Member> }
+
+data Batch is Json {
+  id: Text,
+  build: Text = "v1",
+  strategy: Text,
+  executions: Int = 1_000_000_000,
+  cpu_ms: Int = 1_000_000_000,
+  hits: Map<Text, Int> = Map(),
+  inputs: Map<Text, List<Text>> = Map(),
+}
+
+const branch_count = 50_000
+const strategy_count = 16
+const input_count = 100_000
+const branches_per_input = 50
+const inputs_per_batch = 12_500
 
 // Starts the server, and waits until it says that it's ready.
 fn start() -> exec.Child {
@@ -18,13 +39,88 @@ fn start() -> exec.Child {
   server
 }
 
+fn post(worker: web.Client, engagement: Str, campaign: Str, batch: Batch) {
+  (body, started) = (json.encode(batch), Clock.monotonic())
+  _ = worker.post_json<json.RawJson>("/engagements/{engagement}/campaigns/{campaign}/batches", body)
+  Log.line("batch {batch.id}: {body.size} bytes in {Clock.monotonic() - started}")
+}
+
+fn read(auditor: web.Client, engagement: Str, campaign: Str, report: Str) -> Text {
+  started = Clock.monotonic()
+  reply = auditor.get_json<json.RawJson>("/engagements/{engagement}/campaigns/{campaign}/{report}")
+  Log.line("{report}: {Clock.monotonic() - started}")
+  copy reply.text()
+}
+
+fn batch_of_every_branch(id: Str, strategy: Int) -> Batch {
+  var batch = Batch { id, strategy: "strategy-{strategy}" }
+  for branch in 0..branch_count { batch.hits["{branch}"] = 1_000_000_000 }
+  batch
+}
+
+// Returns the branches of each input that it posts.
+fn fill(worker: web.Client, engagement: Str, campaign: Str) -> Map<Text, List<Text>> {
+  for strategy in 0..strategy_count {
+    post(worker, engagement, campaign, batch_of_every_branch("hits-{strategy}", strategy))
+  }
+
+  var rng = random.new(1), saved = Map<Text, List<Text>>()
+  for first in 0..input_count by inputs_per_batch {
+    var batch = batch_of_every_branch("inputs-{first}", 0)
+    for input in first..first + inputs_per_batch {
+      var reached = Set<Text>()
+      while reached.size < branches_per_input { reached.add("{rng.below(branch_count)}") }
+      batch.inputs["input-{input}"] = reached.keys()
+      saved["input-{input}"] = reached.keys()
+    }
+
+    post(worker, engagement, campaign, batch)
+  }
+
+  saved
+}
+
+fn check_replay_set(set: ReplaySet, saved: Map<Text, List<Text>>) {
+  var members_reaching = Map<Text, Int>()
+  for member in set.inputs {
+    for branch in saved[member.id] { members_reaching.increment(branch) }
+  }
+
+  if set.saved_inputs != input_count { panic("an input is lost") }
+  if not saved.all((_, reached) => reached.all(branch => members_reaching.has(branch))) {
+    panic("the replay set misses a branch")
+  }
+
+  if not set.inputs.all(member => saved[member.id].any(branch => members_reaching[branch] == 1)) {
+    panic("the replay set has a member to spare")
+  }
+}
+
 fn main() {
   url = settings.url("URL") else panic("URL isn't set")
-  var api = web.Client { site: web.site(url) }, server = start()
-  login = Login { name: "ann", password: "a long password" }
-  token = api.post_json<Joined>("/join", json.encode(login)).token
-  api.auth = web.bearer_from_secret(copy token, url)
-  _ = api.post_json<Created>("/engagements", `{"name":"Vault audit"}`)
+  var auditor = web.Client { site: web.site(url) }, worker = web.Client { site: web.site(url) }
+  var server = start()
+  token = auditor.post_json<Joined>("/join", `{"name":"ann","password":"a long password"}`).token
+  auditor.auth = web.bearer_from_secret(copy token, url)
+  engagement = auditor.post_json<Created>("/engagements", `{"name":"Vault audit"}`).id
+  key = auditor.post_json<Issued>("/engagements/{engagement}/keys", `{"label":"fleet"}`).key
+  worker.auth = web.bearer_from_secret(copy key, url)
+  campaign = auditor.post_json<Created>(
+    "/engagements/{engagement}/campaigns",
+    `{"name":"Vault","build":"v1"}`,
+  ).id
+
+  saved = fill(worker, engagement, campaign)
+  names: List<Text> = ["progress", "replay", "curve", "strategies", "branches"]
+  reports = names.map(name => read(auditor, engagement, campaign, name))
+  if json.decode<Progress>(reports[0]).branches != branch_count { panic("a branch is lost") }
+  check_replay_set(json.decode<ReplaySet>(reports[1]), saved)
+
+  _ = exec.stop(server, :kill, 0s)
+  server = start()
+  if names.map(name => read(auditor, engagement, campaign, name)) != reports {
+    panic("a report changed in the restart")
+  }
 
   // On Windows, :term is a kill.
   stopped = exec.stop(server, :term, 10s)

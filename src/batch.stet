@@ -17,6 +17,11 @@ pub fn Effort.plus(self, more: Effort) -> Effort {
   Effort { executions: @executions + more.executions, cpu_ms: @cpu_ms + more.cpu_ms }
 }
 
+// A batch is merged in one change, which other writers wait for, and which the store stops after
+// about a second. These sizes keep the largest well under that.
+pub type Hits = Map<Label, Count> where it.size <= 25_000, "may have at most 25,000 branches"
+pub type Inputs = Map<Label, List<Label>> where it.size <= 10_000, "may have at most 10,000 inputs"
+
 // All that a worker has done since its last batch. `hits` has a count for each branch, and
 // `inputs` has all the branches that each saved input reaches.
 pub data Batch {
@@ -25,17 +30,13 @@ pub data Batch {
   strategy: Label,
   executions: BatchCount,
   cpu_ms: BatchCount,
-  hits: Map<Label, Count>,
-  inputs: Map<Label, List<Label>> = Map(),
+  hits: Hits,
+  inputs: Inputs = Map(),
 }
   where inputs_were_run(executions, hits, inputs),
     "each input must reach at least one branch, and only those that the batch hit"
 
-fn inputs_were_run(
-  executions: Int,
-  hits: Map<Label, Count>,
-  inputs: Map<Label, List<Label>>,
-) -> Bool {
+fn inputs_were_run(executions: Int, hits: Hits, inputs: Inputs) -> Bool {
   inputs.all((_, reached) => {
     executions > 0
       and not reached.is_empty()

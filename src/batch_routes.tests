@@ -94,3 +94,16 @@ test "an input may be reported again, but a batch that changes it is refused who
     expect run.get("/replay").int_at("saved_inputs") == 1
   })
 }
+
+// Returns a JSON object with this many members, which are named by their positions.
+fn numbered(size: Size, value: Str) -> Text {
+  "\{" + List.filled_by(size, at => "\"{at}\":{value}").join(",") + "}"
+}
+
+test "a batch has at most 25,000 branches and 10,000 inputs" {
+  with_run(run => {
+    expect run.post("1", 1, numbered(25_001, "1")).text_at("field") == "hits"
+    expect run.post("1", 1, `{"a":1}`, inputs: numbered(10_001, `["a"]`)).text_at("field")
+      == "inputs"
+  })
+}

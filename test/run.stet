@@ -28,7 +28,8 @@ const branch_count = 50_000
 const strategy_count = 16
 const input_count = 100_000
 const branches_per_input = 50
-const inputs_per_batch = 12_500
+const inputs_per_batch = 10_000
+const branches_per_batch = 25_000
 
 // Starts the server, and waits until it says that it's ready.
 fn start() -> exec.Child {
@@ -52,24 +53,33 @@ fn read(auditor: web.Client, engagement: Str, campaign: Str, report: Str) -> Tex
   copy reply.text()
 }
 
-fn batch_of_every_branch(id: Str, strategy: Int) -> Batch {
+fn widest_batch(id: Str, strategy: Int, first_branch: Int) -> Batch {
   var batch = Batch { id, strategy: "strategy-{strategy}" }
-  for branch in 0..branch_count { batch.hits["{branch}"] = 1_000_000_000 }
+  for branch in first_branch..first_branch + branches_per_batch {
+    batch.hits["{branch}"] = 1_000_000_000
+  }
+
   batch
 }
 
 // Returns the branches of each input that it posts.
 fn fill(worker: web.Client, engagement: Str, campaign: Str) -> Map<Text, List<Text>> {
   for strategy in 0..strategy_count {
-    post(worker, engagement, campaign, batch_of_every_branch("hits-{strategy}", strategy))
+    for first in 0..branch_count by branches_per_batch {
+      post(worker, engagement, campaign, widest_batch("hits-{strategy}-{first}", strategy, first))
+    }
   }
 
   var rng = random.new(1), saved = Map<Text, List<Text>>()
   for first in 0..input_count by inputs_per_batch {
-    var batch = batch_of_every_branch("inputs-{first}", 0)
+    first_branch = rng.below(branch_count - branches_per_batch)
+    var batch = widest_batch("inputs-{first}", 0, first_branch)
     for input in first..first + inputs_per_batch {
       var reached = Set<Text>()
-      while reached.size < branches_per_input { reached.add("{rng.below(branch_count)}") }
+      while reached.size < branches_per_input {
+        reached.add("{first_branch + rng.below(branches_per_batch)}")
+      }
+
       batch.inputs["input-{input}"] = reached.keys()
       saved["input-{input}"] = reached.keys()
     }

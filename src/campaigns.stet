@@ -4,7 +4,7 @@ import error
 import server/saved_state { Tx }
 import server/store
 import ./access { Auditor, Reader, Worker }
-import ./batch { Batch, Count, Digest, Label }
+import ./batch { Batch, Count, Digest, Label, is_idle }
 import ./branch { Branch, Spent }
 import ./campaign { Campaign }
 import ./paging { Page, Wanted }
@@ -68,6 +68,33 @@ pub fn Campaigns.record(
   digest: Digest,
   now: Moment,
 ) -> Outcome {
+  spec target = (worker.engagement, id)
+  spec is_same_build = old @campaigns.row(target) is some(found) and found.build == batch.build
+  spec is_repeat = (old @batches).row((worker.engagement, id, batch.id)) is not none
+
+  // Coverage goes only to a campaign of the batch's build, and no other campaign's changes.
+  claim if not is_same_build { fails and identical(self, old self) }
+  claim @campaigns.differs_only_at(old @campaigns, target)
+  claim differs_only_under(@branches, old @branches, target)
+  claim differs_only_under(@inputs, old @inputs, target)
+
+  // An idle batch changes nothing, and nor does one whose id has been merged.
+  claim if is_idle(batch) or is_repeat { identical(self, old self) }
+  claim if succeeds and result is :merged {
+    @batches.row((worker.engagement, id, batch.id)) is not none
+  }
+
+  // The campaign gains no more executions than the batch has hits to show for.
+  claim if succeeds and result is :merged {
+    executions_of(self, target)
+      == executions_of(old self, target) + min(batch.executions, batch.hits.values().sum())
+  }
+
+  // A new batch from a busy worker is merged. Only its inputs can have it refused here.
+  claim if is_same_build and not is_idle(batch) and not is_repeat {
+    if succeeds { result is :merged } else { not batch.inputs.is_empty() }
+  }
+
   key: CampaignKey = (worker.engagement, id)
   var row = error.found(@campaigns.get(key))
   if batch.build != row.build {
@@ -90,6 +117,24 @@ pub fn Campaigns.record(
   :merged
 }
 
+spec fn differs_only_under<V: Copy + Owned>(
+  after: store.Table<RowKey, V>,
+  before: store.Table<RowKey, V>,
+  campaign: CampaignKey,
+) -> Bool {
+  every key: RowKey {
+    (key.0, key.1) == campaign or identical(after.row(key), before.row(key))
+  }
+}
+
+spec fn executions_of(tables: Campaigns, key: CampaignKey) -> Int {
+  tables.campaigns.row(key)?.effort.executions else 0
+}
+
+spec fn hits_of(branches: store.Table<RowKey, Branch>, key: RowKey) -> Int {
+  branches.row(key)?.overall.hits else 0
+}
+
 // Returns the number of each branch that the batch hit.
 fn merge_hits(
   edit branches: store.Table<RowKey, Branch>,
@@ -97,6 +142,13 @@ fn merge_hits(
   batch: Batch,
   spent: Spent,
 ) -> Map<Text, BranchNumber> {
+  claim differs_only_under(branches, old branches, key)
+  claim every name: Label {
+    hits_of(branches, (key.0, key.1, name))
+      == hits_of(old branches, (key.0, key.1, name))
+        + min(batch.hits.get(name) else 0, batch.executions)
+  }
+
   var numbers = Map<Text, BranchNumber>(), known = branches.count_under(key)
   for name, count in batch.hits {
     if count == 0 { continue }
@@ -118,6 +170,9 @@ fn save_inputs(
   batch: Batch,
   numbers: Map<Text, BranchNumber>,
 ) -> Count {
+  claim differs_only_under(inputs, old inputs, key)
+  claim if batch.inputs.is_empty() { succeeds }
+
   var added: Count = 0
   for id, names in batch.inputs {
     var reach: Reach =
@@ -159,22 +214,25 @@ pub fn Campaigns.list_branches<T: Owned>(
   Page(rows.page(wanted.from, wanted.limit, ((_, _, name), row) => some(view(name, row))))
 }
 
-// This is part of `State.rules`.
-pub fn guard_rules(before: Campaigns, after: Campaigns, edit tx: Tx) {
-  // A new table won't compile until it's listed here.
-  Campaigns { campaigns, branches, batches, inputs } = after
+// The rest of this file is for `State.rules`.
 
-  same_build = campaigns.all_changes(before.campaigns, (_, old_row, new_row) => {
+pub fn Campaigns.keeps_builds(self, before: Campaigns) -> Bool {
+  @campaigns.all_changes(before.campaigns, (_, old_row, new_row) => {
     old_row is none or new_row?.build == old_row?.build
   })
+}
 
-  tx.guard_rule("a campaign keeps its build", same_build)
-  tx.guard_rule(
-    "a merged batch is never forgotten",
-    batches.all_old_rows(before.batches, _ => false),
-  )
+pub fn Campaigns.keeps_batches(self, before: Campaigns) -> Bool {
+  @batches.all_old_rows(before.batches, _ => false)
+}
 
-  tx.guard_rule("a saved input never changes", inputs.all_old_rows(before.inputs, _ => false))
+pub fn Campaigns.keeps_inputs(self, before: Campaigns) -> Bool {
+  @inputs.all_old_rows(before.inputs, _ => false)
+}
+
+pub fn guard_quotas(before: Campaigns, after: Campaigns, edit tx: Tx) {
+  // A new table won't compile until it's listed here.
+  Campaigns { campaigns, branches, batches, inputs } = after
 
   // Each batch changes its campaign's row, so these two test every campaign that has grown.
   tx.guard_rule(

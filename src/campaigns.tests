@@ -1,5 +1,6 @@
-// These tests break each rule in `guard_rules` on purpose.
+// These tests break each rule about these tables on purpose.
 import ./batch { Effort }
+import ./state { State }
 
 fn add_campaign(edit tables: Campaigns, id: Str, build: Str) {
   tables.campaigns.put(("e", id), Campaign { name: "Vault", build, stop_at_one_in: 100 })
@@ -13,7 +14,7 @@ fn is_allowed(make_edit: fn(edit Campaigns)) -> Bool {
   before.inputs.put(("e", "c", "first"), [0])
   var after = copy before, tx = saved_state.fake_tx("ann", Moment.epoch())
   make_edit(edit after)
-  guard_rules(before, after, edit tx)
+  saved_state.run_rules(State { campaigns: before }, State { campaigns: after }, edit tx)
   tx.broken_rule is none
 }
 
@@ -65,4 +66,15 @@ test "a campaign has at most 100,000 inputs, which list at most 5,000,000 branch
   expect is_allowed(tables => fill(edit tables, 100_000, 5_000_000))
   expect not is_allowed(tables => fill(edit tables, 100_001, 100_001))
   expect not is_allowed(tables => fill(edit tables, 1, 5_000_001))
+}
+
+test "a campaign has at most 1,000,000 batches" {
+  set_time_limit(120s)
+  batches = each(1_000_000, 1_000_001)
+  allowed = is_allowed(tables => {
+    for i in 1..batches { tables.batches.put(("e", "c", "{i}"), [0; 32]) }
+    grow(edit tables, 1, 1)
+  })
+
+  expect allowed == (batches == 1_000_000)
 }

@@ -33,7 +33,21 @@ pub State is saved_state.Stored {
     // A new table won't compile until it's listed here.
     State { engagements: _, campaigns: _ } = after
     guard_engagements(before, after, edit tx)
-    campaigns.guard_rules(before.campaigns, after.campaigns, edit tx)
+    campaigns.guard_quotas(before.campaigns, after.campaigns, edit tx)
+
+    kept_builds =
+      tx.keeps_rule("a campaign keeps its build", after.campaigns.keeps_builds(before.campaigns))
+    proved require kept_builds
+
+    kept_batches = tx.keeps_rule(
+      "a merged batch is never forgotten",
+      after.campaigns.keeps_batches(before.campaigns),
+    )
+    proved require kept_batches
+
+    kept_inputs =
+      tx.keeps_rule("a saved input never changes", after.campaigns.keeps_inputs(before.campaigns))
+    proved require kept_inputs
   }
 }
 

@@ -90,6 +90,11 @@ pub fn Campaigns.record(
       == executions_of(old self, target) + min(batch.executions, batch.hits.values().sum())
   }
 
+  // Each of its hits is counted once.
+  claim if succeeds and result is :merged {
+    has_added_hits(@branches, old @branches, target, batch)
+  }
+
   // A new batch from a busy worker is merged. Only its inputs can have it refused here.
   claim if is_same_build and not is_idle(batch) and not is_repeat {
     if succeeds { result is :merged } else { not batch.inputs.is_empty() }
@@ -135,6 +140,18 @@ spec fn hits_of(branches: store.Table<RowKey, Branch>, key: RowKey) -> Int {
   branches.row(key)?.overall.hits else 0
 }
 
+spec fn has_added_hits(
+  after: store.Table<RowKey, Branch>,
+  before: store.Table<RowKey, Branch>,
+  key: CampaignKey,
+  batch: Batch,
+) -> Bool {
+  every name: Label {
+    hits_of(after, (key.0, key.1, name))
+      == hits_of(before, (key.0, key.1, name)) + min(batch.hits.get(name) else 0, batch.executions)
+  }
+}
+
 // Returns the number of each branch that the batch hit.
 fn merge_hits(
   edit branches: store.Table<RowKey, Branch>,
@@ -143,11 +160,7 @@ fn merge_hits(
   spent: Spent,
 ) -> Map<Text, BranchNumber> {
   claim differs_only_under(branches, old branches, key)
-  claim every name: Label {
-    hits_of(branches, (key.0, key.1, name))
-      == hits_of(old branches, (key.0, key.1, name))
-        + min(batch.hits.get(name) else 0, batch.executions)
-  }
+  claim has_added_hits(branches, old branches, key, batch)
 
   var numbers = Map<Text, BranchNumber>(), known = branches.count_under(key)
   for name, count in batch.hits {

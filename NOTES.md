@@ -13,3 +13,16 @@
 4. Idle workers never make a campaign look exhausted.
 5. A batch counts exactly once, however often it's sent, and one that was acknowledged is never lost.
 6. Nobody sees or changes an engagement that they aren't on, and a client can only read its progress.
+
+## Other rules
+- Anyone may sign up and create engagements. An auditor adds a member by name, without their consent, and they may leave. Names aren't verified, so confirm one with its owner before adding it.
+- An engagement can't lose its last auditor.
+- When someone stops being an auditor, the worker keys that they made for that engagement are revoked.
+- A worker key can post to any campaign of its engagement, and can read nothing. A person's session can't post batches.
+- Builds, strategies, branches and ids are compared exactly, so "V1" and "v1" are different builds.
+- An idle batch's id isn't kept, and may be used again.
+- A branch counts as found at the end of the batch that first hit it, so a strategy that posts very large batches looks slower at equal effort.
+- The replay set prefers the input that adds the most branches, and in a tie the one whose id sorts first.
+- An exhausted campaign still takes batches, and goes back to discovering if they find enough.
+- A member may create 1,000 engagements. Each may have 200 people, 100 keys and 1,000 campaigns.
+- Accounts, engagements, campaigns and results can't be deleted.

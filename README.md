@@ -1,3 +1,92 @@
 # Fuzzing Campaign Progress
 
-An HTTP service that merges coverage from randomized contract testing. SPEC.md describes it.
+An HTTP service for auditors who fuzz smart contracts. Workers post batches of coverage. The service merges them, draws discovery curves, estimates whether more running will find anything new, compares strategies and picks a small set of inputs to replay.
+
+An *engagement* is one audit, with its auditors, clients and worker keys. It has *campaigns*, each of which is all the fuzzing of one build, by any number of strategies.
+
+## Running it
+
+    stet build
+    tmp/main
+
+It listens on 127.0.0.1:8080 and saves its data in data/. `HOST`, `PORT` and `DATA` change those, and `HOSTS` lists the names that it answers to once it's deployed. In another shell:
+
+```sh
+api=http://127.0.0.1:8080
+field() { python3 -c "import json, sys; print(json.load(sys.stdin)['$1'])"; }
+token=$(curl -s $api/join --json '{"name": "ann", "password": "a long password"}' | field token)
+ann() { curl -s -H "Authorization: Bearer $token" "$@"; echo; }
+
+audit=$api/engagements/$(ann $api/engagements --json '{"name": "Vault audit"}' | field id)
+campaign=$audit/campaigns/$(ann $audit/campaigns --json '{"name": "Vault", "build": "9f2c1e"}' | field id)
+key=$(ann $audit/keys --json '{"label": "fleet"}' | field key)
+
+curl -s $campaign/batches -H "Authorization: Bearer $key" --json '{
+  "id": "worker-1/1", "build": "9f2c1e", "strategy": "random", "executions": 1000, "cpu_ms": 250,
+  "hits": {"Vault:12": 1000, "Vault:40": 37, "Vault:88": 1},
+  "inputs": {"in-a": ["Vault:12", "Vault:40"], "in-b": ["Vault:12", "Vault:40", "Vault:88"]}
+}'; echo
+
+ann $campaign/progress  # 3 branches, 1 seen once, a chance of 0.001, "discovering"
+ann $campaign/replay    # just in-b
+```
+
+## Routes
+
+E stands for `/engagements/ID`, and C for `E/campaigns/ID`. A client may use the routes marked "client", and an auditor may too. Someone who isn't on the engagement gets 404.
+
+| Route | Who | What |
+|-|-|-|
+| `POST /join`, `POST /login` | anyone | Takes `name` and `password`, and returns a `token` |
+| `POST /logout` | member | Ends the session |
+| `POST /engagements` | member | Takes `name`. The caller becomes its auditor |
+| `GET /engagements` | member | The caller's engagements and roles |
+| `GET E/people`, `POST E/people` | auditor | Lists people, or gives the member `name` the `role` "auditor" or "client" |
+| `DELETE E/people/ID` | auditor, or that person | Removes someone |
+| `GET E/keys`, `POST E/keys`, `DELETE E/keys/ID` | auditor | Worker keys. A new one takes a `label`, and from ten minutes after login the `password`. It's shown once |
+| `POST E/campaigns` | auditor | Takes `name`, `build` and `stop_at_one_in`, which defaults to 1,000,000 |
+| `GET E/campaigns`, `GET C` | client | Campaigns and their settings |
+| `POST C/batches` | worker key | Merges a batch |
+| `GET C/progress` | client | Effort, branches, the chance of new coverage and a verdict |
+| `GET C/curve` | client | Branches found against executions and CPU time |
+| `GET C/branches` | auditor | Each branch's merged hits |
+| `GET C/strategies` | auditor | Each strategy's coverage in all, at equal effort and that no other has, and its chance of finding something new to the campaign |
+| `GET C/strategies/NAME/curve` | auditor | One strategy's curve |
+| `GET C/replay` | auditor | The replay set, and how many branches no saved input reaches |
+| `GET /healthz` | anyone | Whether the server is up |
+
+The lists of engagements, campaigns and branches take `limit`, up to 1,000, and `from`, which is the previous page's `next`. An error is `{"error": CODE, "message": …}`.
+
+## Batches
+
+A batch has what a worker did since its last one, and not running totals. `hits` says how many executions reached each branch. `inputs` is optional, and gives all the branches that each saved input reaches, which the batch must have hit. Ids have to be unique across the campaign's workers. If a reply is lost, send the same batch again.
+
+| Reply | Meaning |
+|-|-|
+| 201 `merged` | It's counted and on disk |
+| 200 `duplicate` | It had already been merged |
+| 200 `idle` | It had no executions or no hits, so nothing changed |
+| 409 `wrong_build` | The campaign is for another build |
+| 409 `batch_conflict` | A different batch has that id |
+| 409 `input_conflict` | An input with that id was saved with other branches |
+
+A batch that's refused changes nothing. One may have 8 MiB, 25,000 branches, 10,000 inputs, and a billion each of executions and CPU milliseconds. A name or an id has 1 to 200 bytes. A campaign holds 50,000 branches, 16 strategies, a million batches, and 100,000 inputs that list 5 million branches between them. Past those, a batch gets 409.
+
+## The estimate
+
+If n executions have hit f branches exactly once, `chance_of_new` is f / n, or 1 if that's more. This is the Good-Turing estimate of the chance that the next execution reaches a new branch. The `verdict` is `not_started` while n is 0, `exhausted` once (f + 1) / n is at most 1 / `stop_at_one_in`, and otherwise `discovering`.
+
+It assumes that testing goes on as before, with the same mix of strategies. A little-used strategy may still be finding things in an exhausted campaign, so look at `C/strategies` before stopping. It says nothing about code that these strategies can't reach.
+
+## What's proved, and what's tested
+
+Proved, taking the store's tables to work as documented:
+- **The replay set.** The selection has only saved inputs, reaches every branch that any of them reaches, and has no member that can be removed without losing one. Saving and fetching the inputs that it works on, and turning its answer into ids, are only tested. So is that it's greedy. It needn't be the smallest possible set.
+- **Builds stay apart.** Recording a batch of another build fails and changes nothing, recording a batch changes no other campaign's coverage, and no route can change a campaign's build. That a report reads only its own campaign's rows is only tested.
+- **Idle workers.** A batch with no executions or no hits changes nothing in any campaign, and no batch is credited with more executions than it has hits. A campaign is called exhausted exactly when the formula above says so, which takes no account of time.
+- **A batch counts at most once.** A merged batch's id is kept for good, and a batch with that id changes nothing. Merging adds each of its hit counts, capped at its executions, to that branch.
+- **Roles.** The right to read an engagement is given exactly to its people, and the right to manage it exactly to its auditors. That each route asks for the proper one is only tested.
+
+Checked on every write: only auditors change an engagement, apart from someone leaving; it keeps an auditor; and the quotas hold.
+
+Only tested: the curves, the comparison of strategies, the value of `chance_of_new`, worker keys, and that an acknowledged batch survives crashes, disk faults and simultaneous retries. The reports are compared with a plain model on generated batches, and test/run.stet runs the built server with a campaign at its limits on branches, strategies and inputs.

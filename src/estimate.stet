@@ -6,6 +6,15 @@ import ./campaign { Odds }
 // The Good-Turing estimate of the chance that the next execution reaches a new branch. It's none
 // until something has run. One execution can find several branches, so the ratio can be above 1.
 pub fn chance_of_new(seen_once: Count, executions: Count) -> F64? {
+  claim (result is none) == (executions == 0)
+  claim if result is some(chance) { 0.0 <= chance <= 1.0 }
+  claim if result is some(chance) {
+    if seen_once >= executions { chance == 1.0 } else { chance == F64(seen_once) / F64(executions) }
+  }
+
+  // However much has run, nobody is told that there's no chance while a branch has been seen once.
+  claim if result is some(chance) { (chance > 0.0) == (seen_once > 0) }
+
   if executions == 0 { return none }
   F64(min(seen_once, executions)) / F64(executions)
 }

@@ -21,6 +21,11 @@ pub fn Progress.new(campaign: Campaign, branches: [Branch]) -> Progress {
     == ((branches.count(row => row.overall.hits == 1) + 1) * campaign.stop_at_one_in
       <= campaign.effort.executions)
 
+  claim result.executions == campaign.effort.executions and result.cpu_ms == campaign.effort.cpu_ms
+  claim result.branches == branches.size
+  claim result.seen_once == branches.count(row => row.overall.hits == 1)
+  claim identical(result.chance_of_new, estimate.chance_of_new(result.seen_once, result.executions))
+
   executions = campaign.effort.executions
   seen_once = branches.count(row => row.is_seen_once())
   Progress {

@@ -26,14 +26,36 @@ pub fn Branch.is_exclusive_to(self, strategy: Size) -> Bool {
   @by_strategy.size == 1 and @by_strategy[0].0 == strategy
 }
 
+pub fn Branch.is_seen_once_by(self, strategy: Size) -> Bool {
+  claim if @adds_up() { result == (@overall.hits == 1 and @hits_by(strategy) == 1) }
+
+  @is_seen_once() and @is_exclusive_to(strategy)
+}
+
 // Returns none if that strategy has never hit the branch.
 pub fn Branch.sighting_by(self, strategy: Size) -> Sighting? {
   (_, sighting) = try @by_strategy.first_where(((each_strategy, _)) => each_strategy == strategy)
   sighting
 }
 
+pub spec fn Branch.hits_by(self, strategy: Int) -> Int {
+  @by_strategy.sum(entry => if entry.0 == strategy { entry.1.hits } else { 0 })
+}
+
+// Whether each strategy that it lists has hit it, and their hits add up to the campaign's.
+pub spec fn Branch.adds_up(self) -> Bool {
+  @overall.hits == @by_strategy.sum(entry => entry.1.hits)
+    and every entry in @by_strategy { entry.1.hits > 0 }
+}
+
 pub fn Branch.add_hits(edit self, hits: Count, spent: Spent) {
   claim @overall.hits == old @overall.hits + hits and @overall.found_at == old @overall.found_at
+  claim every strategy: Size {
+    @hits_by(strategy)
+      == (old self).hits_by(strategy) + if strategy == spent.strategy { hits } else { 0 }
+  }
+
+  claim if (old self).adds_up() and hits > 0 { @adds_up() }
 
   @overall.hits += hits
   match @by_strategy.find_where(((strategy, _)) => strategy == spent.strategy) {

@@ -22,7 +22,35 @@ pub fn Campaign.find_strategy(self, name: Str) -> Size? {
   @strategies.find_where(strategy => strategy.name == name)
 }
 
+// The position that a strategy has, or that it gets with its first batch.
+pub spec fn Campaign.position_of(self, name: Str) -> Int {
+  @strategies.find_where(strategy => strategy.name == name) else @strategies.size
+}
+
+// Whether the campaign and the strategy `name` have each gained this effort since `before`, and no
+// other strategy has changed.
+pub spec fn Campaign.has_gained(
+  self,
+  before: Campaign,
+  name: Str,
+  executions: Int,
+  cpu_ms: Int,
+) -> Bool {
+  at = before.position_of(name)
+  had = before.strategies.get(at)?.effort else Effort {}
+  @effort.executions == before.effort.executions + executions
+    and @effort.cpu_ms == before.effort.cpu_ms + cpu_ms
+    and @strategies.size == max(before.strategies.size, at + 1)
+    and @strategies[at].name == name
+    and @strategies[at].effort.executions == had.executions + executions
+    and @strategies[at].effort.cpu_ms == had.cpu_ms + cpu_ms
+    and every other, strategy in before.strategies { other == at or @strategies[other] == strategy }
+}
+
 pub fn Campaign.add_effort(edit self, name: Label, effort: Effort, now: Moment) -> Spent {
+  claim @has_gained(old self, name, effort.executions, effort.cpu_ms)
+  claim result.strategy == (old self).position_of(name)
+
   at = @find_strategy(name) else @strategies.size
   if at == @strategies.size { @strategies.push(Strategy { name }) }
   @strategies[at].effort = @strategies[at].effort.plus(effort)

@@ -95,6 +95,25 @@ pub fn Campaigns.record(
     has_added_hits(@branches, old @branches, target, batch)
   }
 
+  // The batch's strategy gains the same effort and hits, and no other strategy gains any.
+  claim if succeeds and result is :merged {
+    old @campaigns.row(target) is some(before)
+      and @campaigns.row(target) is some(after)
+      and after.has_gained(
+        before,
+        batch.strategy,
+        min(batch.executions, batch.hits.values().sum()),
+        batch.cpu_ms,
+      )
+      and has_added_hits_by(
+        @branches,
+        old @branches,
+        target,
+        batch,
+        before.position_of(batch.strategy),
+      )
+  }
+
   // A new batch from a busy worker is merged. Only its inputs can have it refused here.
   claim if is_same_build and not is_idle(batch) and not is_repeat {
     if succeeds { result is :merged } else { not batch.inputs.is_empty() }
@@ -152,6 +171,25 @@ spec fn has_added_hits(
   }
 }
 
+spec fn hits_by(branches: store.Table<RowKey, Branch>, key: RowKey, strategy: Int) -> Int {
+  if branches.row(key) is some(branch) { branch.hits_by(strategy) } else { 0 }
+}
+
+spec fn has_added_hits_by(
+  after: store.Table<RowKey, Branch>,
+  before: store.Table<RowKey, Branch>,
+  key: CampaignKey,
+  batch: Batch,
+  strategy: Int,
+) -> Bool {
+  every name: Label {
+    every at: Size {
+      added = if at == strategy { min(batch.hits.get(name) else 0, batch.executions) } else { 0 }
+      hits_by(after, (key.0, key.1, name), at) == hits_by(before, (key.0, key.1, name), at) + added
+    }
+  }
+}
+
 // Returns the number of each branch that the batch hit.
 fn merge_hits(
   edit branches: store.Table<RowKey, Branch>,
@@ -161,9 +199,30 @@ fn merge_hits(
 ) -> Map<Text, BranchNumber> {
   claim differs_only_under(branches, old branches, key)
   claim has_added_hits(branches, old branches, key, batch)
+  claim has_added_hits_by(branches, old branches, key, batch, spent.strategy)
 
   var numbers = Map<Text, BranchNumber>(), known = branches.count_under(key)
   for name, count in batch.hits {
+    invariant differs_only_under(branches, old branches, key)
+    invariant every label: Label {
+      row_key: RowKey = (key.0, key.1, label)
+      added = if _rest.has(label) { 0 } else { min(batch.hits.get(label) else 0, batch.executions) }
+      hits_of(branches, row_key) == hits_of(old branches, row_key) + added
+    }
+
+    invariant every label: Label {
+      every at: Size {
+        row_key: RowKey = (key.0, key.1, label)
+        added = if _rest.has(label) or at != spent.strategy {
+          0
+        } else {
+          min(batch.hits.get(label) else 0, batch.executions)
+        }
+
+        hits_by(branches, row_key, at) == hits_by(old branches, row_key, at) + added
+      }
+    }
+
     if count == 0 { continue }
     branch_key: RowKey = (key.0, key.1, name)
     var row = branches.get(branch_key) else Branch(BranchNumber(known), spent)

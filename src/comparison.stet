@@ -25,6 +25,19 @@ pub data Standing {
 }
 
 pub fn Comparison.new(campaign: Campaign, branches: [Branch]) -> Comparison {
+  // Each strategy's chance comes from its own effort, and the branches whose only hit is its own.
+  claim result.strategies.size == campaign.strategies.size
+  claim every at, standing in result.strategies {
+    standing.name == campaign.strategies[at].name
+      and standing.executions == campaign.strategies[at].effort.executions
+      and standing.cpu_ms == campaign.strategies[at].effort.cpu_ms
+      and standing.seen_once == branches.count(branch => branch.is_seen_once_by(at))
+      and identical(
+        standing.chance_of_new,
+        estimate.chance_of_new(standing.seen_once, standing.executions),
+      )
+  }
+
   common_effort = Effort {
     executions: campaign.strategies.map(strategy => strategy.effort.executions).min() else 0,
     cpu_ms: campaign.strategies.map(strategy => strategy.effort.cpu_ms).min() else 0,
@@ -33,7 +46,7 @@ pub fn Comparison.new(campaign: Campaign, branches: [Branch]) -> Comparison {
   var strategies = List<Standing>()
   for at, strategy in campaign.strategies {
     sightings = branches.filter_map(branch => branch.sighting_by(at))
-    seen_once = branches.count(branch => branch.is_seen_once() and branch.is_exclusive_to(at))
+    seen_once = branches.count(branch => branch.is_seen_once_by(at))
     strategies.push(Standing {
       name: strategy.name,
       executions: strategy.effort.executions,

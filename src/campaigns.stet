@@ -1,5 +1,7 @@
 // The tables of campaigns and their results. They're private to this module, whose functions take
 // a right from access.stet and reach only the rows of that right's engagement.
+part validity
+
 import error
 import server/saved_state { Tx }
 import server/store
@@ -114,6 +116,8 @@ pub fn Campaigns.record(
       )
   }
 
+  claim if (old self).is_valid() and succeeds { @is_valid() }
+
   // A new batch from a busy worker is merged. Only its inputs can have it refused here.
   claim if is_same_build and not is_idle(batch) and not is_repeat {
     if succeeds { result is :merged } else { not batch.inputs.is_empty() }
@@ -197,13 +201,19 @@ fn merge_hits(
   batch: Batch,
   spent: Spent,
 ) -> Map<Text, BranchNumber> {
+  proved require batch.executions > 0
   claim differs_only_under(branches, old branches, key)
   claim has_added_hits(branches, old branches, key, batch)
   claim has_added_hits_by(branches, old branches, key, batch, spent.strategy)
+  claim if are_valid(old branches) { are_valid(branches) }
 
   var numbers = Map<Text, BranchNumber>(), known = branches.count_under(key)
   for name, count in batch.hits {
     invariant differs_only_under(branches, old branches, key)
+    invariant if are_valid(old branches) {
+      are_valid(branches) and known == branches.count_in(:under(key))
+    }
+
     invariant every label: Label {
       row_key: RowKey = (key.0, key.1, label)
       added = if _rest.has(label) { 0 } else { min(batch.hits.get(label) else 0, batch.executions) }

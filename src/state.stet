@@ -26,6 +26,8 @@ pub fn State.is_auditor(self, member: Str, engagement: Str) -> Bool {
   @engagements.get(engagement) is some(row) and row.is_auditor(member)
 }
 
+pub proof fn new_state_is_valid() { claim State {}.campaigns.is_valid() }
+
 pub State is saved_state.Stored {
   keeps_members = true
 
@@ -48,6 +50,11 @@ pub State is saved_state.Stored {
     kept_inputs =
       tx.keeps_rule("a saved input never changes", after.campaigns.keeps_inputs(before.campaigns))
     proved require kept_inputs
+
+    // Only tests skip this, since package.stet lets no route do so.
+    if not tx.skips_proof {
+      proved require if before.campaigns.is_valid() { after.campaigns.is_valid() }
+    }
   }
 }
 

@@ -1,6 +1,6 @@
 // The tables of campaigns and their results. They're private to this module, whose functions take
 // a right from access.stet and reach only the rows of that right's engagement.
-part validity
+part numbering, validity
 
 import error
 import server/saved_state { Tx }
@@ -56,6 +56,31 @@ pub fn Campaigns.get(self, reader: Reader, id: Str) -> Campaign {
 // Returns the campaign's branches, without their names.
 pub fn Campaigns.coverage(self, reader: Reader, id: Str) -> List<Branch> {
   @branches.all().under((reader.engagement, id)).values()
+}
+
+// Whether the campaign has saved an input with this id, which reaches the branch with this name.
+pub spec fn Campaigns.reaches(self, key: (Text, Text), input: Text, branch: Text) -> Bool {
+  @inputs.row((key.0, key.1, input)) is some(reach) and has_branch(reach, @branches, key, branch)
+}
+
+spec fn has_branch(
+  reach: Reach,
+  branches: store.Table<RowKey, Branch>,
+  key: CampaignKey,
+  name: Text,
+) -> Bool {
+  number_of(branches, (key.0, key.1, name)) is some(number) and reach.has(number)
+}
+
+spec fn has_just(
+  reach: Reach,
+  branches: store.Table<RowKey, Branch>,
+  key: CampaignKey,
+  names: [Label],
+) -> Bool {
+  every branch: Text {
+    has_branch(reach, branches, key, branch) == any name in names { name == branch }
+  }
 }
 
 pub type Outcome = merged | duplicate | idle
@@ -117,10 +142,37 @@ pub fn Campaigns.record(
   }
 
   claim if (old self).is_valid() and succeeds { @is_valid() }
+  claim @keeps_numbers(old self)
+
+  // Each of its inputs is saved with just the branches that it listed, and any other input reaches
+  // what it did before.
+  claim if (old self).is_valid() and succeeds and result is :merged {
+    every input, listed in batch.inputs {
+      @inputs.row((worker.engagement, id, input)) is some(reach)
+        and has_just(reach, @branches, target, listed)
+    }
+  }
+
+  claim if (old self).is_valid() and succeeds {
+    every input: Label {
+      every branch: Text {
+        batch.inputs.has(input)
+          or @reaches(target, input, branch) == (old self).reaches(target, input, branch)
+      }
+    }
+  }
 
   // A new batch from a busy worker is merged. Only its inputs can have it refused here.
   claim if is_same_build and not is_idle(batch) and not is_repeat {
     if succeeds { result is :merged } else { not batch.inputs.is_empty() }
+  }
+
+  // That takes an input that was saved with other branches.
+  claim if (old self).is_valid() and is_same_build and not is_repeat and fails {
+    any input, listed in batch.inputs {
+      (old @inputs).row((worker.engagement, id, input)) is some(reach)
+        and not has_just(reach, old @branches, target, listed)
+    }
   }
 
   key: CampaignKey = (worker.engagement, id)
@@ -139,6 +191,13 @@ pub fn Campaigns.record(
   effort = batch.counted_effort() else return :idle
   spent = row.add_effort(batch.strategy, effort, now)
   numbers = merge_hits(edit @branches, key, batch, spent)
+  proof {
+    if (old self).is_valid() {
+      keep_their_meaning(@inputs, @branches, old @branches)
+      all_numbers_mean_names(numbers, @branches, key)
+    }
+  }
+
   row.saved_reach += save_inputs(edit @inputs, key, batch, numbers)
   @campaigns.put(key, row)
   @batches.insert((key.0, key.1, batch.id), digest)
@@ -206,10 +265,14 @@ fn merge_hits(
   claim has_added_hits(branches, old branches, key, batch)
   claim has_added_hits_by(branches, old branches, key, batch, spent.strategy)
   claim if are_valid(old branches) { are_valid(branches) }
+  claim have_kept_numbers(branches, old branches)
+  claim every name, number in result { number_of(branches, (key.0, key.1, name)) == number }
 
   var numbers = Map<Text, BranchNumber>(), known = branches.count_under(key)
   for name, count in batch.hits {
     invariant differs_only_under(branches, old branches, key)
+    invariant have_kept_numbers(branches, old branches)
+    invariant every hit, number in numbers { number_of(branches, (key.0, key.1, hit)) == number }
     invariant if are_valid(old branches) {
       are_valid(branches) and known == branches.count_in(:under(key))
     }
@@ -253,14 +316,26 @@ fn save_inputs(
   numbers: Map<Text, BranchNumber>,
 ) -> Count {
   claim differs_only_under(inputs, old inputs, key)
-  claim if batch.inputs.is_empty() { succeeds }
+  claim every id: Text {
+    identical(inputs.row((key.0, key.1, id)), (old inputs).row((key.0, key.1, id)))
+      or any listed, _ in batch.inputs { listed == id }
+  }
+
+  claim if succeeds {
+    every id, names in batch.inputs {
+      inputs.row((key.0, key.1, id)) is some(reach) and stands_for(reach, names, numbers)
+    }
+  } else {
+    any id, names in batch.inputs {
+      (old inputs).row((key.0, key.1, id)) is some(reach)
+        and not stands_for(reach, names, numbers)
+        and every name in names { numbers.has(name) }
+    }
+  }
 
   var added: Count = 0
   for id, names in batch.inputs {
-    var reach: Reach =
-      names.map(name => numbers.get(name) else panic("a batch hits all that its inputs reach"))
-    reach.sort()
-    reach.dedup()
+    reach = reach_of(names, numbers)
 
     // Two inputs that share an id would be taken for one, and replaying it would miss branches.
     input_key: RowKey = (key.0, key.1, id)
@@ -277,6 +352,35 @@ fn save_inputs(
   }
 
   added
+}
+
+// Whether `reach` has the numbers of these branches and no others, in order.
+spec fn stands_for(reach: Reach, names: [Label], numbers: Map<Text, BranchNumber>) -> Bool {
+  is_increasing(reach)
+    and (every name in names { numbers.get(name) is some(number) and reach.has(number) })
+    and every number in reach {
+      any name in names { numbers.get(name) == number }
+    }
+}
+
+fn reach_of(names: [Label], numbers: Map<Text, BranchNumber>) -> Reach {
+  claim stands_for(result, names, numbers)
+  claim every other: Reach {
+    if stands_for(other, names, numbers) { other == result }
+  }
+
+  var reach: Reach =
+    names.map(name => numbers.get(name) else panic("a batch hits all that its inputs reach"))
+  reach.sort()
+  reach.dedup()
+  prove stands_for(reach, names, numbers)
+  prove every other: Reach {
+    if stands_for(other, names, numbers) { other == reach }
+  } by {
+    same_members_sorted(other, reach, (a, b) => a < b)
+  }
+
+  reach
 }
 
 // Returns each saved input's id and branches, in the order of their ids.

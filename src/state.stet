@@ -54,6 +54,7 @@ pub State is saved_state.Stored {
     // Only tests skip this, since package.stet lets no route do so.
     if not tx.skips_proof {
       proved require if before.campaigns.is_valid() { after.campaigns.is_valid() }
+      proved require after.campaigns.keeps_numbers(before.campaigns)
     }
   }
 }

@@ -1,6 +1,6 @@
 // The tables of campaigns and their results. They're private to this module, whose functions take
 // a right from access.stet and reach only the rows of that right's engagement.
-part numbering, validity
+part numbering, recording, validity
 
 import error
 import server/saved_state { Tx }
@@ -81,306 +81,6 @@ spec fn has_just(
   every branch: Text {
     has_branch(reach, branches, key, branch) == any name in names { name == branch }
   }
-}
-
-pub type Outcome = merged | duplicate | idle
-
-// Merges a batch into a campaign. `digest` is the batch's. If this fails, the change that it's in
-// has to be dropped.
-pub fn Campaigns.record(
-  edit self,
-  worker: Worker,
-  id: Str,
-  batch: Batch,
-  digest: Digest,
-  now: Moment,
-) -> Outcome {
-  spec target = (worker.engagement, id)
-  spec is_same_build = old @campaigns.row(target) is some(found) and found.build == batch.build
-  spec is_repeat = (old @batches).row((worker.engagement, id, batch.id)) is not none
-
-  // Coverage goes only to a campaign of the batch's build, and no other campaign's changes.
-  claim if not is_same_build { fails and identical(self, old self) }
-  claim @campaigns.differs_only_at(old @campaigns, target)
-  claim differs_only_under(@branches, old @branches, target)
-  claim differs_only_under(@inputs, old @inputs, target)
-
-  // An idle batch changes nothing, and nor does one whose id has been merged.
-  claim if is_idle(batch) or is_repeat { identical(self, old self) }
-  claim if succeeds and result is :merged {
-    @batches.row((worker.engagement, id, batch.id)) is not none
-  }
-
-  // The campaign gains no more executions than the batch has hits to show for.
-  claim if succeeds and result is :merged {
-    executions_of(self, target)
-      == executions_of(old self, target) + min(batch.executions, batch.hits.values().sum())
-  }
-
-  // Each of its hits is counted once.
-  claim if succeeds and result is :merged {
-    has_added_hits(@branches, old @branches, target, batch)
-  }
-
-  // The batch's strategy gains the same effort and hits, and no other strategy gains any.
-  claim if succeeds and result is :merged {
-    old @campaigns.row(target) is some(before)
-      and @campaigns.row(target) is some(after)
-      and after.has_gained(
-        before,
-        batch.strategy,
-        min(batch.executions, batch.hits.values().sum()),
-        batch.cpu_ms,
-      )
-      and has_added_hits_by(
-        @branches,
-        old @branches,
-        target,
-        batch,
-        before.position_of(batch.strategy),
-      )
-  }
-
-  claim if (old self).is_valid() and succeeds { @is_valid() }
-  claim @keeps_numbers(old self)
-
-  // Each of its inputs is saved with just the branches that it listed, and any other input reaches
-  // what it did before.
-  claim if (old self).is_valid() and succeeds and result is :merged {
-    every input, listed in batch.inputs {
-      @inputs.row((worker.engagement, id, input)) is some(reach)
-        and has_just(reach, @branches, target, listed)
-    }
-  }
-
-  claim if (old self).is_valid() and succeeds {
-    every input: Label {
-      every branch: Text {
-        batch.inputs.has(input)
-          or @reaches(target, input, branch) == (old self).reaches(target, input, branch)
-      }
-    }
-  }
-
-  // A new batch from a busy worker is merged. Only its inputs can have it refused here.
-  claim if is_same_build and not is_idle(batch) and not is_repeat {
-    if succeeds { result is :merged } else { not batch.inputs.is_empty() }
-  }
-
-  // That takes an input that was saved with other branches.
-  claim if (old self).is_valid() and is_same_build and not is_repeat and fails {
-    any input, listed in batch.inputs {
-      (old @inputs).row((worker.engagement, id, input)) is some(reach)
-        and not has_just(reach, old @branches, target, listed)
-    }
-  }
-
-  key: CampaignKey = (worker.engagement, id)
-  var row = error.found(@campaigns.get(key))
-  if batch.build != row.build {
-    fail error.conflict("This campaign is for another build.", code: "wrong_build")
-  }
-
-  // Counting a retry would turn the branches seen once into branches seen twice, and the campaign
-  // would look exhausted. So a batch's id is kept for good, unlike an idempotency key.
-  if @batches.get((key.0, key.1, batch.id)) is some(earlier) {
-    if earlier == digest { return :duplicate }
-    fail error.conflict("Another batch has that id.", code: "batch_conflict")
-  }
-
-  effort = batch.counted_effort() else return :idle
-  spent = row.add_effort(batch.strategy, effort, now)
-  numbers = merge_hits(edit @branches, key, batch, spent)
-  proof {
-    if (old self).is_valid() {
-      keep_their_meaning(@inputs, @branches, old @branches)
-      all_numbers_mean_names(numbers, @branches, key)
-    }
-  }
-
-  row.saved_reach += save_inputs(edit @inputs, key, batch, numbers)
-  @campaigns.put(key, row)
-  @batches.insert((key.0, key.1, batch.id), digest)
-  :merged
-}
-
-spec fn differs_only_under<V: Copy + Owned>(
-  after: store.Table<RowKey, V>,
-  before: store.Table<RowKey, V>,
-  campaign: CampaignKey,
-) -> Bool {
-  every key: RowKey {
-    (key.0, key.1) == campaign or identical(after.row(key), before.row(key))
-  }
-}
-
-spec fn executions_of(tables: Campaigns, key: CampaignKey) -> Int {
-  tables.campaigns.row(key)?.effort.executions else 0
-}
-
-spec fn hits_of(branches: store.Table<RowKey, Branch>, key: RowKey) -> Int {
-  branches.row(key)?.overall.hits else 0
-}
-
-spec fn has_added_hits(
-  after: store.Table<RowKey, Branch>,
-  before: store.Table<RowKey, Branch>,
-  key: CampaignKey,
-  batch: Batch,
-) -> Bool {
-  every name: Label {
-    hits_of(after, (key.0, key.1, name))
-      == hits_of(before, (key.0, key.1, name)) + min(batch.hits.get(name) else 0, batch.executions)
-  }
-}
-
-spec fn hits_by(branches: store.Table<RowKey, Branch>, key: RowKey, strategy: Int) -> Int {
-  if branches.row(key) is some(branch) { branch.hits_by(strategy) } else { 0 }
-}
-
-spec fn has_added_hits_by(
-  after: store.Table<RowKey, Branch>,
-  before: store.Table<RowKey, Branch>,
-  key: CampaignKey,
-  batch: Batch,
-  strategy: Int,
-) -> Bool {
-  every name: Label {
-    every at: Size {
-      added = if at == strategy { min(batch.hits.get(name) else 0, batch.executions) } else { 0 }
-      hits_by(after, (key.0, key.1, name), at) == hits_by(before, (key.0, key.1, name), at) + added
-    }
-  }
-}
-
-// Returns the number of each branch that the batch hit.
-fn merge_hits(
-  edit branches: store.Table<RowKey, Branch>,
-  key: CampaignKey,
-  batch: Batch,
-  spent: Spent,
-) -> Map<Text, BranchNumber> {
-  proved require batch.executions > 0
-  claim differs_only_under(branches, old branches, key)
-  claim has_added_hits(branches, old branches, key, batch)
-  claim has_added_hits_by(branches, old branches, key, batch, spent.strategy)
-  claim if are_valid(old branches) { are_valid(branches) }
-  claim have_kept_numbers(branches, old branches)
-  claim every name, number in result { number_of(branches, (key.0, key.1, name)) == number }
-
-  var numbers = Map<Text, BranchNumber>(), known = branches.count_under(key)
-  for name, count in batch.hits {
-    invariant differs_only_under(branches, old branches, key)
-    invariant have_kept_numbers(branches, old branches)
-    invariant every hit, number in numbers { number_of(branches, (key.0, key.1, hit)) == number }
-    invariant if are_valid(old branches) {
-      are_valid(branches) and known == branches.count_in(:under(key))
-    }
-
-    invariant every label: Label {
-      row_key: RowKey = (key.0, key.1, label)
-      added = if _rest.has(label) { 0 } else { min(batch.hits.get(label) else 0, batch.executions) }
-      hits_of(branches, row_key) == hits_of(old branches, row_key) + added
-    }
-
-    invariant every label: Label {
-      every at: Size {
-        row_key: RowKey = (key.0, key.1, label)
-        added = if _rest.has(label) or at != spent.strategy {
-          0
-        } else {
-          min(batch.hits.get(label) else 0, batch.executions)
-        }
-
-        hits_by(branches, row_key, at) == hits_by(old branches, row_key, at) + added
-      }
-    }
-
-    if count == 0 { continue }
-    branch_key: RowKey = (key.0, key.1, name)
-    var row = branches.get(branch_key) else Branch(BranchNumber(known), spent)
-    if row.number == known { known += 1 }
-    row.add_hits(batch.counted_hits(count), spent)
-    numbers[name] = row.number
-    branches.put(branch_key, row)
-  }
-
-  numbers
-}
-
-// Returns how much this adds to the campaign's `saved_reach`.
-fn save_inputs(
-  edit inputs: store.Table<RowKey, Reach>,
-  key: CampaignKey,
-  batch: Batch,
-  numbers: Map<Text, BranchNumber>,
-) -> Count {
-  claim differs_only_under(inputs, old inputs, key)
-  claim every id: Text {
-    identical(inputs.row((key.0, key.1, id)), (old inputs).row((key.0, key.1, id)))
-      or any listed, _ in batch.inputs { listed == id }
-  }
-
-  claim if succeeds {
-    every id, names in batch.inputs {
-      inputs.row((key.0, key.1, id)) is some(reach) and stands_for(reach, names, numbers)
-    }
-  } else {
-    any id, names in batch.inputs {
-      (old inputs).row((key.0, key.1, id)) is some(reach)
-        and not stands_for(reach, names, numbers)
-        and every name in names { numbers.has(name) }
-    }
-  }
-
-  var added: Count = 0
-  for id, names in batch.inputs {
-    reach = reach_of(names, numbers)
-
-    // Two inputs that share an id would be taken for one, and replaying it would miss branches.
-    input_key: RowKey = (key.0, key.1, id)
-    if inputs.get(input_key) is some(earlier) {
-      if earlier == reach { continue }
-      fail error.conflict(
-        "An input with that id was saved with other branches.",
-        code: "input_conflict",
-      )
-    }
-
-    added += reach.size
-    inputs.insert(input_key, reach)
-  }
-
-  added
-}
-
-// Whether `reach` has the numbers of these branches and no others, in order.
-spec fn stands_for(reach: Reach, names: [Label], numbers: Map<Text, BranchNumber>) -> Bool {
-  is_increasing(reach)
-    and (every name in names { numbers.get(name) is some(number) and reach.has(number) })
-    and every number in reach {
-      any name in names { numbers.get(name) == number }
-    }
-}
-
-fn reach_of(names: [Label], numbers: Map<Text, BranchNumber>) -> Reach {
-  claim stands_for(result, names, numbers)
-  claim every other: Reach {
-    if stands_for(other, names, numbers) { other == result }
-  }
-
-  var reach: Reach =
-    names.map(name => numbers.get(name) else panic("a batch hits all that its inputs reach"))
-  reach.sort()
-  reach.dedup()
-  prove stands_for(reach, names, numbers)
-  prove every other: Reach {
-    if stands_for(other, names, numbers) { other == reach }
-  } by {
-    same_members_sorted(other, reach, (a, b) => a < b)
-  }
-
-  reach
 }
 
 // Returns each saved input's id and branches, in the order of their ids.

@@ -49,6 +49,8 @@ pub fn Campaigns.list<T: Owned>(
   Page(rows.page(wanted.from, wanted.limit, ((_, id), row) => some(view(id, row))))
 }
 
+pub spec fn Campaigns.campaign_at(self, key: (Text, Text)) -> Campaign? { @campaigns.row(key) }
+
 pub fn Campaigns.get(self, reader: Reader, id: Str) -> Campaign {
   error.found(@campaigns.get((reader.engagement, id)))
 }
@@ -56,6 +58,10 @@ pub fn Campaigns.get(self, reader: Reader, id: Str) -> Campaign {
 // Returns the campaign's branches, without their names.
 pub fn Campaigns.coverage(self, reader: Reader, id: Str) -> List<Branch> {
   @branches.all().under((reader.engagement, id)).values()
+}
+
+pub spec fn Campaigns.number_at(self, key: (Text, Text), branch: Text) -> BranchNumber? {
+  number_of(@branches, (key.0, key.1, branch))
 }
 
 // Whether the campaign has saved an input with this id, which reaches the branch with this name.
@@ -85,6 +91,23 @@ spec fn has_just(
 
 // Returns each saved input's id and branches, in the order of their ids.
 pub fn Campaigns.saved_inputs(self, auditor: Auditor, id: Str) -> List<(Text, Reach)> {
+  claim every saved in result {
+    @inputs.row((auditor.engagement, id, saved.0)) == some(saved.1)
+  }
+
+  claim every input: Text {
+    @inputs.row((auditor.engagement, id, input)) is none or any saved in result { saved.0 == input }
+  }
+
+  // Each of their numbers stands for a branch.
+  claim if @is_valid() {
+    every saved in result {
+      every number in saved.1 {
+        any branch: Text { @number_at((auditor.engagement, id), branch) == number }
+      }
+    }
+  }
+
   @inputs.all().under((auditor.engagement, id)).map(row => (row.key().2, row.value()))
 }
 

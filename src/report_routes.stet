@@ -1,13 +1,12 @@
 // The routes that report on what a campaign has found.
 import error
-import json { Json }
 import server/http { Request, SignedIn }
 import server/verbs { Verbs }
 import ./access
 import ./comparison { Comparison }
 import ./curve { Curve }
 import ./progress { Progress }
-import ./replay
+import ./replay_set { ReplaySet }
 import ./state { database }
 
 pub fn add_routes(edit router: http.Router<Text>) {
@@ -73,17 +72,6 @@ fn compare_strategies(
   })
 }
 
-data ReplayInput is Json { id: Text, branches: Int }
-
-// `branches_without_input` were hit, but by no input that was saved, so no replay reaches them.
-data ReplaySet is Json {
-  build: Text,
-  saved_inputs: Int,
-  branches: Int,
-  branches_without_input: Int,
-  inputs: List<ReplayInput>,
-}
-
 fn show_replay_set(
   caller: SignedIn<Text>,
   request: Request,
@@ -91,21 +79,6 @@ fn show_replay_set(
   campaign: Str,
 ) -> ReplaySet {
   database.read(request, state => {
-    auditor = access.auditor(state, caller.id, engagement)
-    build = state.campaigns.get(auditor.as_reader(), campaign).build
-    saved = state.campaigns.saved_inputs(auditor, campaign)
-    members = replay.select(saved.map(((_, reach)) => copy reach))
-
-    var covered = Set<replay.BranchNumber>()
-    for at in members { covered.extend(saved[at].1) }
-
-    ReplaySet {
-      build,
-      saved_inputs: saved.size,
-      branches: covered.size,
-      branches_without_input: state.campaigns.coverage(auditor.as_reader(), campaign).size
-        - covered.size,
-      inputs: members.map(at => ReplayInput { id: saved[at].0, branches: saved[at].1.size }),
-    }
+    ReplaySet(state.campaigns, access.auditor(state, caller.id, engagement), campaign)
   })
 }

@@ -1,6 +1,6 @@
 // The tables of campaigns and their results. They're private to this module, whose functions take
 // a right from access.stet and reach only the rows of that right's engagement.
-part numbering, recording, validity
+part numbering, own_rows, recording, validity
 
 import error
 import server/saved_state { Tx }
@@ -55,9 +55,24 @@ pub fn Campaigns.get(self, reader: Reader, id: Str) -> Campaign {
   error.found(@campaigns.get((reader.engagement, id)))
 }
 
+// The campaign's branches, in the order of their names.
+pub spec fn Campaigns.branches_at(self, key: (Text, Text)) -> [Branch] {
+  rows_under(@branches, key).map(entry => entry.1)
+}
+
+// The ids and branches of the campaign's saved inputs, in the order of their ids.
+pub spec fn Campaigns.inputs_at(self, key: (Text, Text)) -> [(Text, Reach)] {
+  rows_under(@inputs, key).map(entry => (entry.0.2, entry.1))
+}
+
 // Returns the campaign's branches, without their names.
 pub fn Campaigns.coverage(self, reader: Reader, id: Str) -> List<Branch> {
-  @branches.all().under((reader.engagement, id)).values()
+  claim identical(result, @branches_at((reader.engagement, id)))
+  claim if @is_valid() {
+    every branch in result { branch.adds_up() }
+  }
+
+  values_under(@branches, (reader.engagement, id))
 }
 
 pub spec fn Campaigns.number_at(self, key: (Text, Text), branch: Text) -> BranchNumber? {
@@ -91,6 +106,7 @@ spec fn has_just(
 
 // Returns each saved input's id and branches, in the order of their ids.
 pub fn Campaigns.saved_inputs(self, auditor: Auditor, id: Str) -> List<(Text, Reach)> {
+  claim identical(result, @inputs_at((auditor.engagement, id)))
   claim every saved in result {
     @inputs.row((auditor.engagement, id, saved.0)) == some(saved.1)
   }
@@ -108,7 +124,11 @@ pub fn Campaigns.saved_inputs(self, auditor: Auditor, id: Str) -> List<(Text, Re
     }
   }
 
-  @inputs.all().under((auditor.engagement, id)).map(row => (row.key().2, row.value()))
+  rows = @inputs.all().under((auditor.engagement, id)).to_list()
+  proof are_rows_under(rows, @inputs, (auditor.engagement, id))
+  var inputs = List<(Text, Reach)>()
+  for ((_, _, input), reach) in take rows { inputs.push((input, reach)) }
+  inputs
 }
 
 pub fn Campaigns.list_branches<T: Owned>(

@@ -7,3 +7,9 @@ limits src/main.stet
   // `including` lets an operator link a subfolder to another disk, which they name in MORE_DATA.
   may edit ($DATA or data) including $MORE_DATA
   nobody may use saved_state.Tx.skip_proof
+  // Campaigns are only read for the replies in replies.stet.
+  only src/replies may use src/campaigns.Campaigns.list, src/campaigns.Campaigns.list_branches
+  only src/replies may use src/replay_set.stet
+  only src/replies, src/replay_set may use src/campaigns.Campaigns.get
+  only src/replies, src/replay_set may use src/campaigns.Campaigns.coverage
+  only src/replay_set may use src/campaigns.Campaigns.saved_inputs

@@ -1,13 +1,7 @@
 // The routes that report on what a campaign has found.
-import error
-import server/http { Request, SignedIn }
+import server/http { Request, Response, SignedIn }
 import server/verbs { Verbs }
-import ./access
-import ./comparison { Comparison }
-import ./curve { Curve }
-import ./progress { Progress }
-import ./replay_set { ReplaySet }
-import ./state { database }
+import ./replies
 
 pub fn add_routes(edit router: http.Router<Text>) {
   router.read("GET /engagements/:engagement/campaigns/:campaign/progress", show_progress)
@@ -25,39 +19,27 @@ fn show_progress(
   request: Request,
   engagement: Str,
   campaign: Str,
-) -> Progress {
-  database.read(request, state => {
-    reader = access.reader(state, caller.id, engagement)
-    Progress(state.campaigns.get(reader, campaign), state.campaigns.coverage(reader, campaign))
-  })
+) -> Response {
+  replies.send(caller, request, engagement, :report(campaign, :progress))
 }
 
-fn show_curve(caller: SignedIn<Text>, request: Request, engagement: Str, campaign: Str) -> Curve {
-  database.read(request, state => {
-    reader = access.reader(state, caller.id, engagement)
-    spent = state.campaigns.get(reader, campaign).effort
-    Curve(state.campaigns.coverage(reader, campaign).map(row => row.overall.found_at), spent)
-  })
+fn show_curve(
+  caller: SignedIn<Text>,
+  request: Request,
+  engagement: Str,
+  campaign: Str,
+) -> Response {
+  replies.send(caller, request, engagement, :report(campaign, :curve))
 }
 
-// The curve that one strategy would have had by itself.
 fn show_strategy_curve(
   caller: SignedIn<Text>,
   request: Request,
   engagement: Str,
   campaign: Str,
   strategy: http.WithSlashes,
-) -> Curve {
-  database.read(request, state => {
-    reader = access.auditor(state, caller.id, engagement).as_reader()
-    row = state.campaigns.get(reader, campaign)
-    at = error.found(row.find_strategy(strategy.text))
-    branches = state.campaigns.coverage(reader, campaign)
-    Curve(
-      branches.filter_map(branch => branch.sighting_by(at)?.found_at),
-      row.strategies[at].effort,
-    )
-  })
+) -> Response {
+  replies.send(caller, request, engagement, :report(campaign, :strategy_curve(strategy.text)))
 }
 
 fn compare_strategies(
@@ -65,11 +47,8 @@ fn compare_strategies(
   request: Request,
   engagement: Str,
   campaign: Str,
-) -> Comparison {
-  database.read(request, state => {
-    reader = access.auditor(state, caller.id, engagement).as_reader()
-    Comparison(state.campaigns.get(reader, campaign), state.campaigns.coverage(reader, campaign))
-  })
+) -> Response {
+  replies.send(caller, request, engagement, :report(campaign, :strategies))
 }
 
 fn show_replay_set(
@@ -77,8 +56,6 @@ fn show_replay_set(
   request: Request,
   engagement: Str,
   campaign: Str,
-) -> ReplaySet {
-  database.read(request, state => {
-    ReplaySet(state.campaigns, access.auditor(state, caller.id, engagement), campaign)
-  })
+) -> Response {
+  replies.send(caller, request, engagement, :report(campaign, :replay))
 }

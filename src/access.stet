@@ -18,7 +18,7 @@ pub fn Auditor.as_reader(self) -> Reader { Reader { engagement: @engagement, rol
 // The right to post batches to an engagement's campaigns.
 pub check Worker { pub readonly engagement: Text }
 
-spec fn role_of(state: State, member: Str, engagement: Str) -> Role? {
+pub spec fn role_of(state: State, member: Str, engagement: Str) -> Role? {
   row = try state.engagements.row(engagement)
   row.people.get(member)
 }

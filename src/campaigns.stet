@@ -45,6 +45,14 @@ pub fn Campaigns.list<T: Owned>(
   wanted: Wanted,
   view: fn(Text, Campaign) -> T,
 ) -> Page<T> {
+  claim every item in result.items {
+    any key: CampaignKey {
+      key.0 == reader.engagement
+        and @campaigns.row(key) is some(row)
+        and identical(item, view(key.1, row))
+    }
+  }
+
   rows = @campaigns.all().under(reader.engagement)
   Page(rows.page(wanted.from, wanted.limit, ((_, id), row) => some(view(id, row))))
 }
@@ -138,6 +146,17 @@ pub fn Campaigns.list_branches<T: Owned>(
   wanted: Wanted,
   view: fn(Text, Branch) -> T,
 ) -> Page<T> {
+  claim if succeeds {
+    every item in result.items {
+      any key: RowKey {
+        key.0 == auditor.engagement
+          and key.1 == id
+          and @branches.row(key) is some(row)
+          and identical(item, view(key.2, row))
+      }
+    }
+  }
+
   if not @campaigns.has((auditor.engagement, id)) { fail error.not_found() }
   rows = @branches.all().under((auditor.engagement, id))
   Page(rows.page(wanted.from, wanted.limit, ((_, _, name), row) => some(view(name, row))))

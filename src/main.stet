@@ -14,6 +14,7 @@ import ./batch_routes
 import ./campaign_routes
 import ./engagement_routes
 import ./key_routes
+import ./privacy
 import ./report_routes
 import ./state { database }
 

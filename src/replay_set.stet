@@ -47,9 +47,7 @@ pub fn ReplaySet.new(tables: Campaigns, auditor: Auditor, campaign: Str) -> Repl
   saved = tables.saved_inputs(auditor, campaign)
   members = replay.select(saved.map(((_, reach)) => copy reach))
 
-  var covered = Set<replay.BranchNumber>()
-  for at in members { covered.extend(saved[at].1) }
-
+  covered = count_covered(saved, members)
   inputs = members.map(at => ReplayInput { id: saved[at].0, branches: saved[at].1.size })
   prove every branch: Text {
     if tables.number_at(key, branch) is some(number) {
@@ -77,8 +75,14 @@ pub fn ReplaySet.new(tables: Campaigns, auditor: Auditor, campaign: Str) -> Repl
   ReplaySet {
     build,
     saved_inputs: saved.size,
-    branches: covered.size,
-    branches_without_input: tables.coverage(auditor.as_reader(), campaign).size - covered.size,
+    branches: covered,
+    branches_without_input: tables.coverage(auditor.as_reader(), campaign).size - covered,
     inputs,
   }
+}
+
+fn count_covered(saved: [(Text, replay.Reach)], members: [Size]) -> Size {
+  var covered = Set<replay.BranchNumber>()
+  for at in members { covered.extend(saved[at].1) }
+  covered.size
 }

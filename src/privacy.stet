@@ -3,7 +3,10 @@
 import error
 import server/http { Response }
 import ./access { role_of }
+import ./branch { Branch }
 import ./campaigns { Campaigns }
+import ./curve
+import ./paging { Wanted }
 import ./replies { Get, Report }
 import ./state { State }
 
@@ -54,6 +57,89 @@ pub fn a_stranger_learns_nothing(
   outcome = outcome_of(state, member, engagement, get)
   not_found = Outcome.refused(error.not_found())
   proof_only(identical(outcome, not_found))
+}
+
+// A client can't tell two campaigns apart by their branches' names, their inputs, their batches'
+// ids or their strategies.
+pub fn a_client_learns_only_progress(
+  a: State,
+  b: State,
+  member: Text,
+  engagement: Text,
+  campaign: Text,
+  report: Report,
+) -> ProofOnly<Bool> fails nothing {
+  proved require role_of(a, member, engagement) is some(:client)
+  proved require role_of(b, member, engagement) is some(:client)
+  proved require have_same_progress(a.campaigns, b.campaigns, (engagement, campaign))
+  claim result by { cases report }
+
+  proof order_is_ignored(
+    a.campaigns.branches_at((engagement, campaign)),
+    b.campaigns.branches_at((engagement, campaign)),
+  )
+  first = outcome_of(a, member, engagement, :report(campaign, report))
+  second = outcome_of(b, member, engagement, :report(campaign, report))
+  prove if report is :curve { identical(first, second) } by {
+    curve.has_one_order(
+      a.campaigns.branches_at((engagement, campaign)).map(row => row.overall.found_at),
+      b.campaigns.branches_at((engagement, campaign)).map(row => row.overall.found_at),
+    )
+  }
+
+  prove if report is :strategies | :replay | :strategy_curve(_) { identical(first, second) }
+  prove if report is :settings { identical(first, second) }
+  prove if report is :progress { identical(first, second) }
+  proof_only(identical(first, second))
+}
+
+// They have the same settings and totals, and their branches, in some order, have the same hits and
+// were found at the same efforts.
+spec fn have_same_progress(a: Campaigns, b: Campaigns, key: (Text, Text)) -> Bool {
+  a.campaign_at(key) is some(first)
+    and b.campaign_at(key) is some(second)
+    and first.name == second.name
+    and first.build == second.build
+    and first.stop_at_one_in == second.stop_at_one_in
+    and first.effort == second.effort
+    and first.last_active_at == second.last_active_at
+    and are_seen_alike(a.branches_at(key), b.branches_at(key))
+}
+
+spec fn are_seen_alike(a: [Branch], b: [Branch]) -> Bool {
+  is_permutation(a.map(row => row.overall), b.map(row => row.overall))
+}
+
+proof fn order_is_ignored(a: [Branch], b: [Branch]) {
+  require are_seen_alike(a, b)
+  claim a.size == b.size
+  claim a.count(row => row.overall.hits == 1) == b.count(row => row.overall.hits == 1)
+  claim is_permutation(a.map(row => row.overall.found_at), b.map(row => row.overall.found_at))
+
+  (first, second) = (a.map(row => row.overall), b.map(row => row.overall))
+  permutation_size(first, second)
+  prove first.count(seen => seen.hits == 1) == second.count(seen => seen.hits == 1)
+  permutation_map(first, second, seen => seen.found_at)
+  prove first.map(seen => seen.found_at) == a.map(row => row.overall.found_at)
+  prove second.map(seen => seen.found_at) == b.map(row => row.overall.found_at)
+}
+
+// A client is refused the list of branches, in the same words whatever is stored.
+pub fn a_client_gets_no_branches(
+  a: State,
+  b: State,
+  member: Text,
+  engagement: Text,
+  campaign: Text,
+  wanted: Wanted,
+) -> ProofOnly<Bool> fails nothing {
+  proved require role_of(a, member, engagement) is some(:client)
+  proved require role_of(b, member, engagement) is some(:client)
+  claim result
+
+  first = outcome_of(a, member, engagement, :branches(campaign, wanted))
+  second = outcome_of(b, member, engagement, :branches(campaign, wanted))
+  proof_only(first is :refused(_) and identical(first, second))
 }
 
 // An auditor gets every report on a campaign, and a client gets just these three.

@@ -1,0 +1,53 @@
+// Each test plays a scene twice, with a secret that differs, and fails if an outsider is sent
+// anything different. They find every route by themselves, including the writes and the others that
+// privacy.stet leaves out. Each id and word of a scene is tried in each place of each path, so keep
+// those few.
+import server/scenarios { anonymous, as_user }
+import server/two_worlds
+import ./main
+import ./scenes { Audit, Run, sign_up, start_run }
+
+with scenarios
+
+fn with_server(scene: fn()) { scenarios.run(main.main, scene) }
+
+test "a client can't tell branch names, inputs or strategies" {
+  set_time_limit(10m)
+  two_worlds.run(with_server, worlds => {
+    run = start_run("ann")
+    (cy, _) = run.audit.add_person("cy", "client")
+
+    // The effort and the hit counts agree. The branches' names sort in another order, and there are
+    // other numbers of strategies and inputs.
+    _ = worlds.secretly_either(
+      owner: run.audit.auditor,
+      outsiders: [cy],
+      () => {
+        _ = run.post("a", 9, `{"a":9,"b":1}`, "a", `{"a":["a","b"]}`)
+        run.post("b", 9, `{"a":9}`, "b")
+      },
+      () => {
+        _ = run.post("b", 9, `{"c":9,"a":1}`, "b")
+        run.post("c", 9, `{"c":9}`, "b")
+      },
+    )
+  })
+}
+
+test "a stranger can't tell that an engagement exists, or what it holds" {
+  set_time_limit(10m)
+  two_worlds.run(with_server, worlds => {
+    joined = anonymous().post("/join", `{"name":"ann","password":"ann password"}`)
+    (ann, bo) = (as_user("ann").with_login(joined), sign_up("bo"))
+    secret = worlds.secretly(owner: ann, outsiders: [bo], () => {
+      created = ann.post("/engagements", `{"name":"a"}`)
+      audit = Audit { auditor: ann, path: "/engagements/{created.text_at("id")}" }
+      run = Run { audit, worker: audit.add_worker(), path: audit.add_campaign("v1") }
+      expect run.post("a", 1, `{"a":1}`, "a", `{"a":["a"]}`).status() == 201
+      created
+    })
+
+    // The test can't make up this request by itself.
+    _ = bo.delete("/engagements/{secret.text_at("id")}/people/{joined.text_at("id")}")
+  })
+}

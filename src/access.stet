@@ -48,11 +48,18 @@ pub fn auditor(state: State, member: Str, engagement: Str) -> Auditor {
 
 // An auditor may remove anyone, and anyone may leave.
 pub fn permit_removal(state: State, member: Str, engagement: Str, removed: Str) {
+  claim succeeds
+    == (role_of(state, member, engagement) is some(role)
+      and (role is :auditor or removed == member))
+
   _ = reader(state, member, engagement)
   if removed != member { _ = auditor(state, member, engagement) }
 }
 
 pub fn worker(accounts: members.Members, caller: http.SignedIn<Text>, engagement: Str) -> Worker {
+  claim succeeds == (api_keys.team_of(accounts, caller) is some(owner) and owner == engagement)
+  claim if succeeds { result.engagement == engagement }
+
   if api_keys.team_of(accounts, caller) is some(team) and team == engagement {
     return Worker { engagement }
   }

@@ -164,6 +164,14 @@ pub fn Campaigns.list_branches<T: Owned>(
 
 // The rest of this file is for `State.rules`.
 
+// Returns whether `allows` is true of the engagement of each campaign that's new since `before`.
+pub fn Campaigns.are_started_in(self, before: Campaigns, allows: fn(Text) -> Bool) -> Bool {
+  @campaigns.all_changes(
+    before.campaigns,
+    (key, old_row, _) => old_row is not none or allows(key.0),
+  )
+}
+
 pub fn Campaigns.keeps_builds(self, before: Campaigns) -> Bool {
   @campaigns.all_changes(before.campaigns, (_, old_row, new_row) => {
     old_row is none or new_row?.build == old_row?.build

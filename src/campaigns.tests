@@ -1,21 +1,33 @@
 // These tests break each rule about these tables on purpose.
 import ./batch { Effort }
+import ./engagement { Engagement }
 import ./state { State }
 
 fn add_campaign(edit tables: Campaigns, id: Str, build: Str) {
   tables.campaigns.put(("e", id), Campaign { name: "Vault", build, stop_at_one_in: 100 })
 }
 
-// Returns whether the rules allow this edit to tables that have the campaign "c", of build "v1".
-fn is_allowed(make_edit: fn(edit Campaigns)) -> Bool {
-  var before = Campaigns()
-  add_campaign(edit before, "c", "v1")
-  before.batches.put(("e", "c", "first"), [0; 32])
-  before.inputs.put(("e", "c", "first"), [0])
-  var after = copy before, tx = saved_state.fake_tx("ann", Moment.epoch())
-  make_edit(edit after)
-  saved_state.run_rules(State { campaigns: before }, State { campaigns: after }, edit tx)
+// Returns whether the rules let `user_id` make this edit to tables that have the campaign "c", of
+// build "v1". Ann is its auditor, and Cy is its client.
+fn is_allowed_to(user_id: Str, make_edit: fn(edit Campaigns)) -> Bool {
+  var before = State {}, audit = Engagement("Vault audit", "ann")
+  audit.people["cy"] = :client
+  before.engagements.put("e", audit)
+  add_campaign(edit before.campaigns, "c", "v1")
+  before.campaigns.batches.put(("e", "c", "first"), [0; 32])
+  before.campaigns.inputs.put(("e", "c", "first"), [0])
+  var after = copy before, tx = saved_state.fake_tx(user_id, Moment.epoch())
+  make_edit(edit after.campaigns)
+  saved_state.run_rules(before, after, edit tx)
   tx.broken_rule is none
+}
+
+fn is_allowed(make_edit: fn(edit Campaigns)) -> Bool { is_allowed_to("ann", make_edit) }
+
+test "only an engagement's auditors start its campaigns" {
+  user_id = each("ann", "cy", "bo", "")
+  expect is_allowed_to(user_id, tables => add_campaign(edit tables, "d", "v1"))
+    == (user_id == "ann")
 }
 
 test "a campaign keeps its build" {

@@ -37,6 +37,12 @@ pub State is saved_state.Stored {
     guard_engagements(before, after, edit tx)
     campaigns.guard_quotas(before.campaigns, after.campaigns, edit tx)
 
+    kept_starters = tx.keeps_rule(
+      "only an engagement's auditors start its campaigns",
+      after.campaigns.are_started_in(before.campaigns, id => before.is_auditor(tx.user_id, id)),
+    )
+    proved require kept_starters
+
     kept_builds =
       tx.keeps_rule("a campaign keeps its build", after.campaigns.keeps_builds(before.campaigns))
     proved require kept_builds
@@ -68,7 +74,9 @@ fn guard_engagements(before: State, after: State, edit tx: Tx) {
     existing.is_auditor(tx.user_id) or new_row == some(without_user)
   })
 
-  tx.guard_rule("only its auditors change an engagement, though anyone may leave", by_auditor)
+  kept_by_auditor =
+    tx.keeps_rule("only its auditors change an engagement, though anyone may leave", by_auditor)
+  proved require kept_by_auditor
 
   tx.guard_rule(
     "an engagement always has an auditor",

@@ -3,7 +3,7 @@
 import json
 import server/scenarios
 import ./main
-import ./scenes { Run, start_run }
+import ./scenes { Run, start_audit }
 
 type Small = Int where 0 <= it <= 3
 type Id = Int where 0 <= it <= 11
@@ -12,14 +12,23 @@ type Id = Int where 0 <= it <= 11
 data Sent {
   id: Id,
   to_second: Bool,
+  mix_up: Small,  // At 3, its build isn't the campaign's.
   guided: Bool,
   executions: Small,
+  cpu_ms: Small,
   hits: [Small; 4],
   input: (Small, [Bool; 4])?,
 }
 
 fn Sent.strategy(self) -> Text {
   if @guided { "guided" } else { "random" }
+}
+
+fn Sent.is_misdirected(self) -> Bool { @mix_up == 3 }
+
+fn Sent.build(self, second_build: Str) -> Text {
+  is_for_v2 = @to_second and second_build == "v2"
+  if is_for_v2 != @is_misdirected() { "v2" } else { "v1" }
 }
 
 fn Sent.seen(self, branch: Size) -> Int { min(@hits[branch], @executions) }
@@ -32,22 +41,32 @@ fn Sent.saved(self) -> (Text, List<Size>)? {
   if reached.is_empty() { none } else { ("input-{id}", reached) }
 }
 
+const stop_at_one_in = 2
 const all_branches: List<Size> = [0, 1, 2, 3]
 
-fn post(run: Run, sent: Sent) -> Text {
+fn post(run: Run, sent: Sent, second_build: Str) -> Text {
   var hits = json.object(), inputs = json.object()
   for branch in all_branches { hits = hits.put("{branch}", sent.hits[branch]) }
   if sent.saved() is some((id, reached)) {
     inputs = inputs.put(id, reached.map(branch => "{branch}"))
   }
 
-  reply = run.post("{sent.id}", sent.executions, hits.finish(), sent.strategy(), inputs.finish())
+  reply = run.post(
+    "{sent.id}",
+    sent.executions,
+    hits.finish(),
+    sent.strategy(),
+    inputs.finish(),
+    sent.build(second_build),
+    sent.cpu_ms,
+  )
   reply.text_at(if reply.status() == 409 { "error" } else { "outcome" })
 }
 
 fn expected_outcome(merged: [Sent], sent: Sent) -> Text {
+  if sent.is_misdirected() { return "wrong_build" }
   if merged.first_where(earlier => earlier.id == sent.id) is some(earlier) {
-    is_same = Sent { ..earlier, input: none } == Sent { ..sent, input: none }
+    is_same = Sent { ..earlier, mix_up: 0, input: none } == Sent { ..sent, mix_up: 0, input: none }
       and earlier.saved() == sent.saved()
     return if is_same { "duplicate" } else { "batch_conflict" }
   }
@@ -73,7 +92,7 @@ fn found_in(merged: [Sent]) -> List<Size> {
 }
 
 fn effort_in(merged: [Sent]) -> Int { merged.sum(sent => sent.effort()) }
-fn cpu_in(merged: [Sent]) -> Int { merged.sum(sent => sent.executions * 2) }
+fn cpu_in(merged: [Sent]) -> Int { merged.sum(sent => sent.cpu_ms) }
 
 fn expect_curve(run: Run, path: Str, merged: [Sent]) {
   var points = List<Text>()
@@ -93,11 +112,41 @@ fn expect_curve(run: Run, path: Str, merged: [Sent]) {
   expect run.get(path).json_at("points") == "[{points.join(",")}]"
 }
 
+// Returns the chance of new coverage, as JSON.
+fn chance(seen_once: Int, executions: Int) -> Text {
+  if executions == 0 { "null" } else { json.encode(min(F64(seen_once) / F64(executions), 1.0)) }
+}
+
+fn verdict(seen_once: Int, executions: Int) -> Text {
+  if executions == 0 { return "not_started" }
+  if (seen_once + 1) * stop_at_one_in <= executions { "exhausted" } else { "discovering" }
+}
+
 fn expect_progress(run: Run, merged: [Sent]) {
   progress = run.get("/progress")
+  seen_once = all_branches.count(branch => hits_in(merged, branch) == 1)
   expect progress.int_at("executions") == effort_in(merged)
+  expect progress.int_at("cpu_ms") == cpu_in(merged)
   expect progress.int_at("branches") == found_in(merged).size
-  expect progress.int_at("seen_once") == all_branches.count(branch => hits_in(merged, branch) == 1)
+  expect progress.int_at("seen_once") == seen_once
+  expect progress.json_at("chance_of_new") == chance(seen_once, effort_in(merged))
+  expect progress.text_at("verdict") == verdict(seen_once, effort_in(merged))
+}
+
+// Reads the list in pages of two.
+fn expect_branches(run: Run, merged: [Sent]) {
+  var listed = List<(Text, Int)>(), cursor = ""
+  loop {
+    page = run.get("/branches?limit=2&from={cursor}")
+    for at in 0..page.int_at("items.size") {
+      listed.push((page.text_at("items.{at}.name"), page.int_at("items.{at}.hits")))
+    }
+
+    if page.json_at("next") == "null" { break }
+    cursor = page.text_at("next")
+  }
+
+  expect listed == found_in(merged).map(branch => ("{branch}", hits_in(merged, branch)))
 }
 
 // Returns how many branches the batches had found by the time that they'd spent `budget`.
@@ -116,9 +165,14 @@ fn expect_comparison(run: Run, merged: [Sent]) {
     exclusive = found_in(own).filter(branch => hits_in(others, branch) == 0)
     executions = groups.values().map(group => effort_in(group)).min() else 0
     cpu_ms = groups.values().map(group => cpu_in(group)).min() else 0
+    seen_once = exclusive.count(branch => hits_in(own, branch) == 1)
+    expect reply.text_at("strategies.{at}.name") == name
+    expect reply.int_at("strategies.{at}.executions") == effort_in(own)
+    expect reply.int_at("strategies.{at}.cpu_ms") == cpu_in(own)
+    expect reply.int_at("strategies.{at}.branches") == found_in(own).size
     expect reply.int_at("strategies.{at}.exclusive_branches") == exclusive.size
-    expect reply.int_at("strategies.{at}.seen_once")
-      == exclusive.count(branch => hits_in(own, branch) == 1)
+    expect reply.int_at("strategies.{at}.seen_once") == seen_once
+    expect reply.json_at("strategies.{at}.chance_of_new") == chance(seen_once, effort_in(own))
     expect reply.int_at("strategies.{at}.branches_at_common_executions")
       == found_within(own, executions, effort_in)
     expect reply.int_at("strategies.{at}.branches_at_common_cpu_ms")
@@ -140,25 +194,39 @@ fn expect_replay(run: Run, merged: [Sent]) {
     expect reached_by(ids[..at] + ids[at + 1..], saved) != everything
   }
 
+  for at, id in ids {
+    expect reply.int_at("inputs.{at}.branches") == saved[id].size
+  }
+
+  expect reply.int_at("saved_inputs") == saved.size and reply.int_at("branches") == everything.size
   expect reply.int_at("branches_without_input") == found_in(merged).size - everything.size
 }
 
-test "every report agrees with a plain model" (batches: List<Sent>) with scenarios {
+test "every report agrees with a plain model" (batches: List<Sent>, share_a_build: Bool)
+    with scenarios {
+  second_build = if share_a_build { "v1" } else { "v2" }
   scenarios.run(main.main, () => {
-    first = start_run("ann")
-    runs = [first, Run { ..first, path: first.audit.add_campaign("v1") }]
+    audit = start_audit("ann")
+    worker = audit.add_worker()
+    runs = ["v1", second_build].map(build => Run {
+      audit,
+      worker,
+      path: audit.add_campaign(build, stop_at_one_in),
+    })
+
     var merged: [List<Sent>; 2] = [[], []]
 
     // The first two are sent again at the end, as retries.
     for sent in batches + batches.first_items(2) {
       at = if sent.to_second { 1 } else { 0 }
       outcome = expected_outcome(merged[at], sent)
-      expect post(runs[at], sent) == outcome
+      expect post(runs[at], sent, second_build) == outcome
       if outcome == "merged" { merged[at].push(sent) }
     }
 
     for at, run in runs {
       expect_progress(run, merged[at])
+      expect_branches(run, merged[at])
       expect_curve(run, "/curve", merged[at])
       expect_comparison(run, merged[at])
       expect_replay(run, merged[at])

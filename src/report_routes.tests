@@ -45,6 +45,18 @@ test "idle workers and passing time leave the progress as it was" {
   })
 }
 
+test "idle workers don't make a strategy look exhausted" {
+  with_run(run => {
+    _ = run.post("1", 3, `{"a":3,"b":1}`, "guided")
+    before = run.get("/strategies").body
+    _ = run.post("2", 1_000_000, `{"a":0}`, each("guided", "asleep"))
+    expect run.get("/strategies").body == before
+
+    _ = run.post("3", 1_000_000, `{"a":1}`, "guided")
+    expect run.get("/strategies").json_at("strategies.0.chance_of_new") == "0.25"
+  })
+}
+
 test "the campaign has a discovery curve, and so has each strategy, in its own effort" {
   with_run(run => {
     _ = run.post("1", 10, `{"a":10,"b":1}`)

@@ -25,12 +25,12 @@ pub fn Audit.add_person(self, name: Str, role: Str) -> (TestClient, Text) {
   (person, "{@path}/people/{@set_role(name, role).text_at("id")}")
 }
 
-// Returns the new campaign's path. It's exhausted at one new branch in 1,000 executions.
-pub fn Audit.add_campaign(self, build: Str) -> Text {
+// Returns the new campaign's path.
+pub fn Audit.add_campaign(self, build: Str, stop_at_one_in: Int = 1_000) -> Text {
   body = json.object()
     .put("name", "{@auditor.name}'s campaign")
     .put("build", build)
-    .put("stop_at_one_in", 1_000)
+    .put("stop_at_one_in", stop_at_one_in)
   "{@path}/campaigns/{@auditor.post("{@path}/campaigns", body.finish()).text_at("id")}"
 }
 
@@ -49,7 +49,7 @@ pub fn start_run(name: Str) -> Run {
   Run { audit, worker: audit.add_worker(), path: audit.add_campaign("v1") }
 }
 
-// Posts a batch that took 2 ms for each execution. `hits` and `inputs` are JSON.
+// Posts a batch, which by default took 2 ms for each execution. `hits` and `inputs` are JSON.
 pub fn Run.post(
   self,
   id: Str,
@@ -57,11 +57,14 @@ pub fn Run.post(
   hits: Str,
   strategy: Str = "random",
   inputs: Str = `{}`,
+  build: Str = "v1",
+  cpu_ms: Int? = none,
 ) -> Reply {
   @worker.post(
     "{@path}/batches",
-    "\{\"id\":\"{id}\",\"build\":\"v1\",\"strategy\":\"{strategy}\",\"executions\":{executions},"
-      + "\"cpu_ms\":{executions * 2},\"hits\":{hits},\"inputs\":{inputs}}",
+    "\{\"id\":\"{id}\",\"build\":\"{build}\",\"strategy\":\"{strategy}\","
+      + "\"executions\":{executions},\"cpu_ms\":{cpu_ms else (executions * 2)},"
+      + "\"hits\":{hits},\"inputs\":{inputs}}",
   )
 }
 

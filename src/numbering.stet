@@ -2,52 +2,6 @@
 part of campaigns
 
 // A branch that's found later never gets a number that a saved input has.
-proof fn keeps_its_meaning(
-  reach: Reach,
-  after: store.Table<RowKey, Branch>,
-  before: store.Table<RowKey, Branch>,
-  key: CampaignKey,
-) {
-  require is_readable(reach, before, key), have_kept_numbers(after, before), have_own_numbers(after)
-  claim is_readable(reach, after, key)
-  claim every name: Text {
-    has_branch(reach, after, key, name) == has_branch(reach, before, key, name)
-  }
-}
-
-// To have some branches' numbers is to reach just the branches with those names.
-proof fn numbers_mean_names(
-  reach: Reach,
-  names: [Label],
-  numbers: Map<Text, BranchNumber>,
-  branches: store.Table<RowKey, Branch>,
-  key: CampaignKey,
-) {
-  require have_own_numbers(branches), every name in names { numbers.has(name) }
-  require every name, number in numbers { number_of(branches, (key.0, key.1, name)) == number }
-  claim if stands_for(reach, names, numbers) {
-    is_readable(reach, branches, key) and has_just(reach, branches, key, names)
-  }
-
-  claim if is_readable(reach, branches, key) and has_just(reach, branches, key, names) {
-    stands_for(reach, names, numbers)
-  }
-
-  prove every name in names {
-    number_of(branches, (key.0, key.1, name)) == numbers.get(name)
-  }
-
-  if has_just(reach, branches, key, names) {
-    prove every name in names { has_branch(reach, branches, key, name) }
-    prove every branch: Text {
-      if number_of(branches, (key.0, key.1, branch)) is some(number) and reach.has(number) {
-        has_branch(reach, branches, key, branch)
-          and any name in names { numbers.get(name) == number }
-      }
-    }
-  }
-}
-
 proof fn keep_their_meaning(
   inputs: store.Table<RowKey, Reach>,
   after: store.Table<RowKey, Branch>,
@@ -61,13 +15,10 @@ proof fn keep_their_meaning(
           == has_branch(reach, before, (input.0, input.1), name)
       }
     }
-  } by {
-    if inputs.row(input) is some(saved) {
-      keeps_its_meaning(saved, after, before, (input.0, input.1))
-    }
   }
 }
 
+// To have some branches' numbers is to reach just the branches with those names.
 spec fn mean_their_names(
   numbers: Map<Text, BranchNumber>,
   branches: store.Table<RowKey, Branch>,
@@ -91,15 +42,4 @@ proof fn all_numbers_mean_names(
   require have_own_numbers(branches)
   require every name, number in numbers { number_of(branches, (key.0, key.1, name)) == number }
   claim mean_their_names(numbers, branches, key)
-
-  prove every names: List<Label> {
-    every reach: Reach {
-      if every name in names { numbers.has(name) } {
-        stands_for(reach, names, numbers)
-          == (is_readable(reach, branches, key) and has_just(reach, branches, key, names))
-      }
-    }
-  } by {
-    numbers_mean_names(reach, names, numbers, branches, key)
-  }
 }

@@ -30,7 +30,7 @@ pub fn a_report_reads_only_its_campaign(
 ) -> ProofOnly<Bool> fails nothing {
   proved require role_of(a, member, engagement) == role_of(b, member, engagement)
   proved require have_same_rows(a.campaigns, b.campaigns, (engagement, campaign))
-  claim result by { cases report }
+  claim result
 
   first = outcome_of(a, member, engagement, :report(campaign, report))
   second = outcome_of(b, member, engagement, :report(campaign, report))
@@ -72,7 +72,7 @@ pub fn a_client_learns_only_progress(
   proved require role_of(a, member, engagement) is some(:client)
   proved require role_of(b, member, engagement) is some(:client)
   proved require have_same_progress(a.campaigns, b.campaigns, (engagement, campaign))
-  claim result by { cases report }
+  claim result
 
   proof order_is_ignored(
     a.campaigns.branches_at((engagement, campaign)),
@@ -88,8 +88,6 @@ pub fn a_client_learns_only_progress(
   }
 
   prove if report is :strategies | :replay | :strategy_curve(_) { identical(first, second) }
-  prove if report is :settings { identical(first, second) }
-  prove if report is :progress { identical(first, second) }
   proof_only(identical(first, second))
 }
 
@@ -117,11 +115,9 @@ proof fn order_is_ignored(a: [Branch], b: [Branch]) {
   claim is_permutation(a.map(row => row.overall.found_at), b.map(row => row.overall.found_at))
 
   (first, second) = (a.map(row => row.overall), b.map(row => row.overall))
-  permutation_size(first, second)
   prove first.count(seen => seen.hits == 1) == second.count(seen => seen.hits == 1)
   permutation_map(first, second, seen => seen.found_at)
   prove first.map(seen => seen.found_at) == a.map(row => row.overall.found_at)
-  prove second.map(seen => seen.found_at) == b.map(row => row.overall.found_at)
 }
 
 // A client is refused the list of branches, in the same words whatever is stored.

@@ -188,8 +188,6 @@ fn merge_hits(
 
   var numbers = Map<Text, BranchNumber>(), known = branches.count_under(key)
   for name, count in batch.hits {
-    invariant differs_only_under(branches, old branches, key)
-    invariant have_kept_numbers(branches, old branches)
     invariant every hit, number in numbers { number_of(branches, (key.0, key.1, hit)) == number }
     invariant if are_valid(old branches) {
       are_valid(branches) and known == branches.count_in(:under(key))

@@ -13,6 +13,7 @@
 4. Idle workers never make a campaign look exhausted.
 5. A batch counts exactly once, however often it's sent, and one that was acknowledged is never lost.
 6. Nobody sees or changes an engagement that they aren't on, and a client can only read its progress.
+7. No reply to a client depends on branch names, inputs or strategies, and no reply to a stranger depends on the engagement, even through a count, an order or a refusal.
 
 ## Other rules
 - Anyone may sign up and create engagements. An auditor adds a member by name, without their consent, and they may leave. Names aren't verified, so confirm one with its owner before adding it.

@@ -45,6 +45,17 @@ test "idle workers and passing time leave the progress as it was" {
   })
 }
 
+test "a worker that goes idle partway through a batch doesn't exhaust the campaign" {
+  with_run(run => {
+    // 500 executions ran the contract, taking four branches. The other 1,500 reached nothing.
+    _ = run.post("1", 2_000, `{"a":500,"b":500,"c":500,"d":499,"rare":1}`)
+    progress = run.get("/progress")
+    expect progress.text_at("verdict") == "discovering"
+    expect progress.json_at("chance_of_new") == "0.002"
+    expect run.get("/strategies").json_at("strategies.0.chance_of_new") == "0.002"
+  })
+}
+
 test "idle workers don't make a strategy look exhausted" {
   with_run(run => {
     _ = run.post("1", 3, `{"a":3,"b":1}`, "guided")

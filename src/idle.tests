@@ -1,0 +1,71 @@
+// Draws what each execution really did, sums it into batches as a worker would, and judges the
+// estimate by the executions, which the server never sees.
+import json
+import server/scenarios
+import ./main
+import ./scenes { Run, start_audit }
+
+// Which branches one execution reached.
+type Execution = [Bool; 4]
+
+type Few = Int where 0 <= it <= 40
+
+// `idle` is how many more executions the worker reports, which reached nothing.
+data Work { guided: Bool, ran: List<Execution>, idle: Few }
+
+const stop_at_one_in = 2
+const all_branches: List<Size> = [0, 1, 2, 3]
+
+fn Work.strategy(self) -> Text {
+  if @guided { "guided" } else { "random" }
+}
+
+fn hits_in(ran: [Execution], branch: Size) -> Int { ran.count(reached => reached[branch]) }
+
+fn busy_in(works: [Work]) -> List<Execution> {
+  works.flat_map(work => work.ran.filter(reached => reached.has(true)))
+}
+
+// Returns whether there's a branch that all of them reached, such as a contract's entry.
+fn share_a_branch(busy: [Execution]) -> Bool {
+  all_branches.any(branch => hits_in(busy, branch) == busy.size)
+}
+
+// The chance is never lower than the busy executions give, and is just that if they can be counted.
+fn expect_chance(sent: Str, seen_once: Int, busy: [Execution]) {
+  (chance, fair) = (json.decode<F64>(sent), min(F64(seen_once) / F64(busy.size), 1.0))
+  expect chance >= fair
+  if share_a_branch(busy) { expect chance == fair }
+}
+
+test "executions that reach nothing never make more running look less promising" (works: List<Work>)
+    with scenarios {
+  scenarios.run(main.main, () => {
+    audit = start_audit("ann")
+    run = Run { audit, worker: audit.add_worker(), path: audit.add_campaign("v1", stop_at_one_in) }
+    for at, work in works {
+      var hits = json.object()
+      for branch in all_branches { hits = hits.put("{branch}", hits_in(work.ran, branch)) }
+      _ = run.post("{at}", work.ran.size + work.idle, hits.finish(), work.strategy())
+    }
+
+    (busy, progress, comparison) = (busy_in(works), run.get("/progress"), run.get("/strategies"))
+    expect (progress.text_at("verdict") == "not_started") == busy.is_empty()
+    if busy.is_empty() { return }
+
+    rare = all_branches.filter(branch => hits_in(busy, branch) == 1)
+    expect_chance(progress.json_at("chance_of_new"), rare.size, busy)
+
+    may_stop = (rare.size + 1) * stop_at_one_in <= busy.size
+    is_exhausted = progress.text_at("verdict") == "exhausted"
+    expect may_stop or not is_exhausted
+    if share_a_branch(busy) { expect is_exhausted == may_stop }
+
+    for at in 0..comparison.int_at("strategies.size") {
+      name = comparison.text_at("strategies.{at}.name")
+      own = busy_in(works.filter(work => work.strategy() == name))
+      own_rare = rare.count(branch => hits_in(own, branch) == 1)
+      expect_chance(comparison.json_at("strategies.{at}.chance_of_new"), own_rare, own)
+    }
+  })
+}

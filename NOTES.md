@@ -2,6 +2,7 @@
 
 ## Open questions
 - **What is an idle worker?** The spec doesn't say. Here, effort counts only if it produced coverage. A batch with no hits is idle, whatever time or executions it reports, and a batch is credited with no more executions than it has hits. A worker that is busy but stuck on the same few branches isn't idle, and its effort counts.
+- **Is it worth a late verdict never to count an idle execution?** Hit counts don't show whether two branches were hit by the same executions, so a batch can hide executions that reached nothing. The estimate therefore counts only as many executions as the most-hit branch has hits. That's exact if workers report a branch that every execution reaches. If they don't, and their executions spread evenly over 20 functions, the chance is 20 times too high and `exhausted` comes 20 times later. The alternative is for each batch to say how many of its executions reached code.
 - **Does a hit count mean executions or passes?** The estimate needs the number of executions that reached a branch. A count above the batch's executions can only come from a loop, and is taken as "every execution". Smaller loop counts can't be told apart, and make the estimate too hopeful, so workers should count a branch once for each execution.
 - **When is a campaign exhausted?** The spec gives no threshold. Each campaign has its own, which by default is one new branch in a million executions.
 - **What may a client see?** Progress and the overall discovery curve, but not branch names, input IDs or strategies, which may point at a finding that hasn't been reported yet.

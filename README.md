@@ -76,6 +76,8 @@ A batch that's refused changes nothing. One may have 8 MiB, 25,000 branches, 10,
 
 If n executions have hit f branches exactly once, `chance_of_new` is f / n, or 1 if that's more. This is the Good-Turing estimate of the chance that the next execution reaches a new branch. The `verdict` is `not_started` while n is 0, `exhausted` once (f + 1) / n is at most 1 / `stop_at_one_in`, and otherwise `discovering`.
 
+n is `confirmed_executions`, the hits of the most-hit branch, since any executions beyond those may have been idle. So have workers report a branch that every execution reaches, such as the contract's entry. Without one, n is less than `executions`, the chance is too high and `exhausted` comes late.
+
 It assumes that testing goes on as before, with the same mix of strategies. A little-used strategy may still be finding things in an exhausted campaign, so look at `C/strategies` before stopping. It says nothing about code that these strategies can't reach.
 
 ## What's proved, and what's tested
@@ -83,8 +85,8 @@ It assumes that testing goes on as before, with the same mix of strategies. A li
 Proved, for calls that return, and taking the store's tables to work as documented:
 - **The replay set.** A merged batch's inputs are saved with just the branches that it listed, by name. No route changes a saved input, renumbers a branch or gives two branches of a campaign one number. The ids in the replay set are those of saved inputs, which reach every branch that any saved input does, and each reaches one that no other member does. That it's greedy, the reply's counts, and sending it as JSON are only tested. It needn't be the smallest possible set.
 - **Builds stay apart.** Recording a batch of another build fails and changes nothing, recording a batch changes no other campaign's coverage, and no route can change a campaign's build. A campaign's settings, progress, curves, comparison and replay set depend only on its own rows and the caller's role. Each row on a page of branches is that campaign's, and each on a page of campaigns is that engagement's. Which rows are on which page is only tested, for branches.
-- **Idle workers.** A batch with no executions or no hits changes nothing in any campaign. A merged batch adds the same effort to the campaign and to its own strategy, with no more executions than it has hits, and adds none to another strategy. A campaign is called exhausted exactly when the formula above says so, which takes no account of time.
-- **The chance of new coverage.** It's the formula above, lies between 0 and 1, and is 0 only if no branch has been seen once. A strategy's comes from its own executions, and from the branches whose only hit is its own. That the routes hand the right rows to these sums, and to the verdict, is only tested.
+- **Idle workers.** A batch with no executions or no hits changes nothing in any campaign. A merged batch adds the same effort to the campaign and to its own strategy, with no more executions than it has hits, and adds none to another strategy. A campaign is called exhausted exactly when the formula above says so, which goes by hits alone, and takes no account of time or of the executions that were credited.
+- **The chance of new coverage.** It's the formula above, lies between 0 and 1, and is 0 only if no branch has been seen once. A strategy's comes from its own hits, and from the branches whose only hit is its own. That the routes hand the right rows to these sums, and to the verdict, is only tested.
 - **A batch counts at most once.** A merged batch's id is kept for good, and a batch with that id changes nothing. Merging adds each of its hit counts, capped at its executions, to that branch, both overall and for its strategy alone. A new batch of the right build that isn't idle is merged, unless one of its inputs was saved with other branches. A quota can still refuse it after that.
 - **Roles.** The right to read an engagement is given exactly to its people, the right to manage it exactly to its auditors, and the right to post exactly to its keys. No route lets anyone but an auditor change an engagement or start a campaign, apart from someone leaving. An auditor gets each of a campaign's reports, and a client gets just its settings, progress and overall curve. That the routes for keys and batches, and the list of people, ask for the proper right is only tested.
 - **What's hidden.** Any well-formed GET under `E/campaigns` gives a signed-in stranger the same 404, whether or not the engagement exists. What a client gets from a GET under `C`, including each refusal, depends only on the campaign's settings, its total effort, when it was last active, and its branches' hits and the efforts at which they were found, in any order. So it doesn't depend on branch names, inputs, batch ids or strategies. This takes sign-in to find the right member, and says nothing of how long a reply takes. The other routes, and a client's list of campaigns, are only tested.
@@ -95,5 +97,6 @@ Checked on every write, and not proved: an engagement keeps an auditor, and the 
 
 Only tested: the curves' points, the rest of the comparison of strategies, issuing and revoking keys, telling a retry from another batch with its id, and that an acknowledged batch survives crashes, disk faults and simultaneous retries.
 - src/model.tests compares the reports with a plain model on generated batches.
+- src/idle.tests draws single executions, some of them idle, and checks that the idle ones never lower a chance or bring on `exhausted`.
 - src/secrets.tests runs the server twice, with secrets that differ, and compares all that a client or a stranger is sent by the routes, byte for byte.
 - test/run.stet runs the built server with a campaign at its limits on branches, strategies and inputs.

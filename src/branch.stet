@@ -34,6 +34,10 @@ pub fn Branch.is_seen_once_by(self, strategy: Size) -> Bool {
 
 // Returns none if that strategy has never hit the branch.
 pub fn Branch.sighting_by(self, strategy: Size) -> Sighting? {
+  claim if @adds_up() {
+    if result is some(seen) { 0 < seen.hits <= @hits_by(strategy) } else { @hits_by(strategy) == 0 }
+  }
+
   (_, sighting) = try @by_strategy.first_where(((each_strategy, _)) => each_strategy == strategy)
   sighting
 }

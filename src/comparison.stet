@@ -15,6 +15,7 @@ pub Comparison is Json { writes_null = true }
 pub data Standing {
   name: Text,
   executions: Int,
+  confirmed_executions: Int,
   cpu_ms: Int,
   branches: Int,
   exclusive_branches: Int,
@@ -25,16 +26,19 @@ pub data Standing {
 }
 
 pub fn Comparison.new(campaign: Campaign, branches: [Branch]) -> Comparison {
-  // Each strategy's chance comes from its own effort, and the branches whose only hit is its own.
+  // Each strategy's chance comes from its own hits, and the branches whose only hit is its own.
   claim result.strategies.size == campaign.strategies.size
   claim every at, standing in result.strategies {
     standing.name == campaign.strategies[at].name
       and standing.executions == campaign.strategies[at].effort.executions
       and standing.cpu_ms == campaign.strategies[at].effort.cpu_ms
       and standing.seen_once == branches.count(branch => branch.is_seen_once_by(at))
+      and standing.confirmed_executions == estimate.confirmed_executions(
+        branches.map(branch => branch.sighting_by(at)?.hits else 0)
+      )
       and identical(
         standing.chance_of_new,
-        estimate.chance_of_new(standing.seen_once, standing.executions),
+        estimate.chance_of_new(standing.seen_once, standing.confirmed_executions),
       )
   }
 
@@ -47,9 +51,12 @@ pub fn Comparison.new(campaign: Campaign, branches: [Branch]) -> Comparison {
   for at, strategy in campaign.strategies {
     sightings = branches.filter_map(branch => branch.sighting_by(at))
     seen_once = branches.count(branch => branch.is_seen_once_by(at))
+    confirmed_executions =
+      estimate.confirmed_executions(branches.map(branch => branch.sighting_by(at)?.hits else 0))
     strategies.push(Standing {
       name: strategy.name,
       executions: strategy.effort.executions,
+      confirmed_executions,
       cpu_ms: strategy.effort.cpu_ms,
       branches: sightings.size,
       exclusive_branches: branches.count(branch => branch.is_exclusive_to(at)),
@@ -60,7 +67,7 @@ pub fn Comparison.new(campaign: Campaign, branches: [Branch]) -> Comparison {
         seen => seen.found_at.cpu_ms <= common_effort.cpu_ms
       ),
       seen_once,
-      chance_of_new: estimate.chance_of_new(seen_once, strategy.effort.executions),
+      chance_of_new: estimate.chance_of_new(seen_once, confirmed_executions),
     })
   }
 

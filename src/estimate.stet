@@ -1,7 +1,21 @@
-// Whether more running is likely to find anything new. This depends on executions and hits alone,
-// and never on the time that has passed.
+// Whether more running is likely to find anything new. This depends on hits alone, and never on the
+// time that has passed or the effort that workers say they spent.
 import ./batch { Count }
 import ./campaign { Odds }
+
+// Returns how many executions are known to have reached code, given each branch's hits. The hits of
+// two branches may be from the same executions, so adding them up would let idle ones count.
+pub fn confirmed_executions(hits: [Count]) -> Count {
+  claim every count in hits { count <= result }
+  claim if hits.is_empty() { result == 0 } else { hits.has(result) }
+
+  hits.max() else 0
+}
+
+pub proof fn confirms_in_any_order(a: [Count], b: [Count]) {
+  require is_permutation(a, b), a.size <= Size.max_items(), b.size <= Size.max_items()
+  claim confirmed_executions(a) == confirmed_executions(b)
+}
 
 // The Good-Turing estimate of the chance that the next execution reaches a new branch. It's none
 // until something has run. One execution can find several branches, so the ratio can be above 1.

@@ -92,6 +92,7 @@ fn found_in(merged: [Sent]) -> List<Size> {
 }
 
 fn effort_in(merged: [Sent]) -> Int { merged.sum(sent => sent.effort()) }
+fn confirmed_in(merged: [Sent]) -> Int { all_branches.map(at => hits_in(merged, at)).max() else 0 }
 fn cpu_in(merged: [Sent]) -> Int { merged.sum(sent => sent.cpu_ms) }
 
 fn expect_curve(run: Run, path: Str, merged: [Sent]) {
@@ -126,11 +127,12 @@ fn expect_progress(run: Run, merged: [Sent]) {
   progress = run.get("/progress")
   seen_once = all_branches.count(branch => hits_in(merged, branch) == 1)
   expect progress.int_at("executions") == effort_in(merged)
+  expect progress.int_at("confirmed_executions") == confirmed_in(merged)
   expect progress.int_at("cpu_ms") == cpu_in(merged)
   expect progress.int_at("branches") == found_in(merged).size
   expect progress.int_at("seen_once") == seen_once
-  expect progress.json_at("chance_of_new") == chance(seen_once, effort_in(merged))
-  expect progress.text_at("verdict") == verdict(seen_once, effort_in(merged))
+  expect progress.json_at("chance_of_new") == chance(seen_once, confirmed_in(merged))
+  expect progress.text_at("verdict") == verdict(seen_once, confirmed_in(merged))
 }
 
 // Reads the list in pages of two.
@@ -168,11 +170,12 @@ fn expect_comparison(run: Run, merged: [Sent]) {
     seen_once = exclusive.count(branch => hits_in(own, branch) == 1)
     expect reply.text_at("strategies.{at}.name") == name
     expect reply.int_at("strategies.{at}.executions") == effort_in(own)
+    expect reply.int_at("strategies.{at}.confirmed_executions") == confirmed_in(own)
     expect reply.int_at("strategies.{at}.cpu_ms") == cpu_in(own)
     expect reply.int_at("strategies.{at}.branches") == found_in(own).size
     expect reply.int_at("strategies.{at}.exclusive_branches") == exclusive.size
     expect reply.int_at("strategies.{at}.seen_once") == seen_once
-    expect reply.json_at("strategies.{at}.chance_of_new") == chance(seen_once, effort_in(own))
+    expect reply.json_at("strategies.{at}.chance_of_new") == chance(seen_once, confirmed_in(own))
     expect reply.int_at("strategies.{at}.branches_at_common_executions")
       == found_within(own, executions, effort_in)
     expect reply.int_at("strategies.{at}.branches_at_common_cpu_ms")

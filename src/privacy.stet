@@ -6,6 +6,7 @@ import ./access { role_of }
 import ./branch { Branch }
 import ./campaigns { Campaigns }
 import ./curve
+import ./estimate
 import ./paging { Wanted }
 import ./replies { Get, Report }
 import ./state { State }
@@ -80,6 +81,13 @@ pub fn a_client_learns_only_progress(
   )
   first = outcome_of(a, member, engagement, :report(campaign, report))
   second = outcome_of(b, member, engagement, :report(campaign, report))
+  prove if report is :progress { identical(first, second) } by {
+    estimate.confirms_in_any_order(
+      a.campaigns.branches_at((engagement, campaign)).map(row => row.overall.hits),
+      b.campaigns.branches_at((engagement, campaign)).map(row => row.overall.hits),
+    )
+  }
+
   prove if report is :curve { identical(first, second) } by {
     curve.has_one_order(
       a.campaigns.branches_at((engagement, campaign)).map(row => row.overall.found_at),
@@ -113,11 +121,15 @@ proof fn order_is_ignored(a: [Branch], b: [Branch]) {
   claim a.size == b.size
   claim a.count(row => row.overall.hits == 1) == b.count(row => row.overall.hits == 1)
   claim is_permutation(a.map(row => row.overall.found_at), b.map(row => row.overall.found_at))
+  claim is_permutation(a.map(row => row.overall.hits), b.map(row => row.overall.hits))
 
   (first, second) = (a.map(row => row.overall), b.map(row => row.overall))
   prove first.count(seen => seen.hits == 1) == second.count(seen => seen.hits == 1)
   permutation_map(first, second, seen => seen.found_at)
   prove first.map(seen => seen.found_at) == a.map(row => row.overall.found_at)
+  permutation_map(first, second, seen => seen.hits)
+  prove first.map(seen => seen.hits) == a.map(row => row.overall.hits)
+  prove second.map(seen => seen.hits) == b.map(row => row.overall.hits)
 }
 
 // A client is refused the list of branches, in the same words whatever is stored.

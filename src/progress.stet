@@ -4,8 +4,11 @@ import ./branch { Branch }
 import ./campaign { Campaign }
 import ./estimate { Verdict }
 
+// The chance and the verdict come from `confirmed_executions`, which leaves out any that may have
+// been idle.
 pub data Progress {
   executions: Int,
+  confirmed_executions: Int,
   cpu_ms: Int,
   last_active_at: Moment?,
   branches: Int,
@@ -17,24 +20,32 @@ pub data Progress {
 pub Progress is Json { writes_null = true }
 
 pub fn Progress.new(campaign: Campaign, branches: [Branch]) -> Progress {
-  claim (result.verdict is :exhausted)
-    == ((branches.count(row => row.overall.hits == 1) + 1) * campaign.stop_at_one_in
-      <= campaign.effort.executions)
+  // It's exhausted only once some branch's own hits show that enough executions have reached code.
+  claim (result.verdict is :exhausted) == any row in branches {
+    (result.seen_once + 1) * campaign.stop_at_one_in <= row.overall.hits
+  }
 
   claim result.executions == campaign.effort.executions and result.cpu_ms == campaign.effort.cpu_ms
   claim result.branches == branches.size
   claim result.seen_once == branches.count(row => row.overall.hits == 1)
-  claim identical(result.chance_of_new, estimate.chance_of_new(result.seen_once, result.executions))
+  claim result.confirmed_executions
+    == estimate.confirmed_executions(branches.map(row => row.overall.hits))
 
-  executions = campaign.effort.executions
+  claim identical(
+    result.chance_of_new,
+    estimate.chance_of_new(result.seen_once, result.confirmed_executions),
+  )
+
+  confirmed_executions = estimate.confirmed_executions(branches.map(row => row.overall.hits))
   seen_once = branches.count(row => row.is_seen_once())
   Progress {
-    executions,
+    executions: campaign.effort.executions,
+    confirmed_executions,
     cpu_ms: campaign.effort.cpu_ms,
     last_active_at: campaign.last_active_at,
     branches: branches.size,
     seen_once,
-    chance_of_new: estimate.chance_of_new(seen_once, executions),
-    verdict: estimate.verdict(seen_once, executions, campaign.stop_at_one_in),
+    chance_of_new: estimate.chance_of_new(seen_once, confirmed_executions),
+    verdict: estimate.verdict(seen_once, confirmed_executions, campaign.stop_at_one_in),
   }
 }

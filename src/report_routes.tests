@@ -10,7 +10,7 @@ test "a campaign is exhausted as its rare branches are seen again, until it find
   with_run(run => {
     (cy, _) = run.audit.add_person("cy", "client")
     expect cy.get("{run.path}/progress").body
-      == `{"executions":0,"cpu_ms":0,"last_active_at":null,`
+      == `{"executions":0,"confirmed_executions":0,"cpu_ms":0,"last_active_at":null,`
         + `"branches":0,"seen_once":0,"chance_of_new":null,"verdict":"not_started"}`
 
     _ = run.post("1", 1_000, `{"a":1000,"b":1,"c":1}`)
@@ -110,12 +110,14 @@ test "a strategy that has only run longer doesn't win at equal effort" {
     expect comparison.json_at("common_effort") == `{"executions":100,"cpu_ms":200}`
     expect comparison.int_at("strategies.size") == 2
     expect comparison.json_at("strategies.0")
-      == `{"name":"random","executions":1000,"cpu_ms":2000,"branches":4,"exclusive_branches":2,`
+      == `{"name":"random","executions":1000,"confirmed_executions":1000,`
+        + `"cpu_ms":2000,"branches":4,"exclusive_branches":2,`
         + `"branches_at_common_executions":2,"branches_at_common_cpu_ms":2,`
         + `"seen_once":0,"chance_of_new":0}`
 
     expect comparison.json_at("strategies.1")
-      == `{"name":"guided","executions":100,"cpu_ms":200,"branches":3,"exclusive_branches":1,`
+      == `{"name":"guided","executions":100,"confirmed_executions":100,`
+        + `"cpu_ms":200,"branches":3,"exclusive_branches":1,`
         + `"branches_at_common_executions":3,"branches_at_common_cpu_ms":3,`
         + `"seen_once":1,"chance_of_new":0.01}`
   })

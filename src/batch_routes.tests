@@ -131,3 +131,21 @@ test "a batch has at most 25,000 branches and 10,000 inputs" {
       == "inputs"
   })
 }
+
+test "a campaign doesn't look exhausted because it has no room for what's being found" {
+  with_run(run => {
+    for half in 0..2 {
+      var hits = json.object()
+      for at in 0..25_000 { hits = hits.put("{half}-{at}", 2) }
+      expect run.post("fill-{half}", 2, hits.finish()).status() == 201
+    }
+
+    // Every second batch finds a branch, which is five times the odds that it should stop at.
+    for round in 0..20 {
+      _ = run.post("new-{round}", 100, json.object().put("0-0", 100).put("{round}", 1).finish())
+      _ = run.post("old-{round}", 100, `{"0-0":100}`)
+    }
+
+    expect run.get("/progress").text_at("verdict") == "discovering"
+  })
+}

@@ -7,15 +7,23 @@ fn add_campaign(edit tables: Campaigns, id: Str, build: Str) {
   tables.campaigns.put(("e", id), Campaign { name: "Vault", build, stop_at_one_in: 100 })
 }
 
-// Returns whether the rules let `user_id` make this edit to tables that have the campaign "c", of
-// build "v1". Ann is its auditor, and Cy is its client.
-fn is_allowed_to(user_id: Str, make_edit: fn(edit Campaigns)) -> Bool {
+// This has the campaign "c", of build "v1". Ann is its auditor, and Cy is its client.
+fn first_state() -> State {
   var before = State {}, audit = Engagement("Vault audit", "ann")
   audit.people["cy"] = :client
   before.engagements.put("e", audit)
   add_campaign(edit before.campaigns, "c", "v1")
   before.campaigns.batches.put(("e", "c", "first"), [0; 32])
   before.campaigns.inputs.put(("e", "c", "first"), [0])
+  before
+}
+
+// Returns whether the rules let `user_id` make this edit.
+fn is_allowed_to(
+  user_id: Str,
+  make_edit: fn(edit Campaigns),
+  before: State = first_state(),
+) -> Bool {
   var after = copy before, tx = saved_state.fake_tx(user_id, Moment.epoch())
   make_edit(edit after.campaigns)
   saved_state.run_rules(before, after, edit tx)
@@ -49,7 +57,7 @@ test "a merged batch is never forgotten" {
 fn grow(edit tables: Campaigns, branches: Int, strategies: Int) {
   var row = tables.campaigns.get(("e", "c")) else panic("there's no campaign")
   for i in 1..strategies { _ = row.add_effort("{i}", Effort {}, Moment.epoch()) }
-  spent = row.add_effort("last", Effort {}, Moment.epoch())
+  spent = row.add_effort("last", Effort { executions: 1 }, Moment.epoch())
   for i in 0..branches {
     tables.branches.put(("e", "c", "{i}"), Branch(u32(i), spent))
   }
@@ -61,6 +69,19 @@ test "a campaign has at most 50,000 branches and 16 strategies" {
   expect is_allowed(tables => grow(edit tables, 50_000, 16))
   expect not is_allowed(tables => grow(edit tables, 50_001, 1))
   expect not is_allowed(tables => grow(edit tables, 1, 17))
+}
+
+// Returns whether a campaign with `known` branches has room for a batch that finds `found` more.
+fn has_room(known: Int, found: Int) -> Bool {
+  var before = first_state()
+  grow(edit before.campaigns, known, 1)
+  is_allowed_to("ann", tables => grow(edit tables, known + found, 1), before)
+}
+
+// Otherwise the estimate would be made from just the batches that found least.
+test "whether there's room for a batch doesn't depend on how many branches it finds" {
+  known = each(0, 25_001, 49_999, 50_000, 50_001, 75_000)
+  expect has_room(known, each(1, 2, 25_000)) == has_room(known, 0)
 }
 
 test "a saved input never changes" {

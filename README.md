@@ -70,7 +70,9 @@ A batch has what a worker did since its last one, and not running totals. `hits`
 | 409 `batch_conflict` | A different batch has that id |
 | 409 `input_conflict` | An input with that id was saved with other branches |
 
-A batch that's refused changes nothing. One may have 8 MiB, 25,000 branches, 10,000 inputs, and a billion each of executions and CPU milliseconds. A name or an id has 1 to 200 bytes. A campaign holds 50,000 branches, 16 strategies, a million batches, and 100,000 inputs that list 5 million branches between them. Past those, a batch gets 409.
+A batch that's refused changes nothing. One may have 8 MiB, 25,000 branches, 10,000 inputs, and a billion each of executions and CPU milliseconds. A name or an id has 1 to 200 bytes. A campaign holds 16 strategies, a million batches, and 100,000 inputs that list 5 million branches between them. Past those, a batch gets 409 `conflict`. The batch that takes a campaign past 50,000 branches is its last, and every new one after it gets that 409 too.
+
+If a batch is refused for its inputs, send it again without them. Those are the batches that found something, so dropping them makes the campaign look exhausted.
 
 ## The estimate
 

@@ -147,5 +147,10 @@ test "a campaign doesn't look exhausted because it has no room for what's being 
     }
 
     expect run.get("/progress").text_at("verdict") == "discovering"
+
+    // The batch that passed the limit was the last, though a retry is still recognized.
+    expect run.get("/progress").int_at("branches") == 50_001
+    expect run.post("late", 100, `{"0-0":100}`).status() == 409
+    expect run.post("new-0", 100, `{"0-0":100,"0":1}`).text_at("outcome") == "duplicate"
   })
 }

@@ -188,18 +188,26 @@ pub fn Campaigns.keeps_inputs(self, before: Campaigns) -> Bool {
 
 pub fn guard_quotas(before: Campaigns, after: Campaigns, edit tx: Tx) {
   // A new table won't compile until it's listed here.
-  Campaigns { campaigns, branches, batches, inputs } = after
+  Campaigns { campaigns, branches: _, batches, inputs } = after
 
-  // Each batch changes its campaign's row, so these two test every campaign that has grown.
+  // Each batch changes its campaign's row, so these three test every campaign that has grown. The
+  // first counts what was there before. If it refused just the batches that find something, the
+  // rest would make the campaign look exhausted.
   tx.guard_rule(
-    "a campaign has at most 50,000 branches, 1,000,000 batches and 16 strategies",
+    "a campaign that has over 50,000 branches takes no more batches",
+    campaigns.all_changes(before.campaigns, (key, _, _) => {
+      before.branches.count_under(key) <= max_branches
+    }),
+    message: "The campaign has too many branches to take any more batches.",
+  )
+
+  tx.guard_rule(
+    "a campaign has at most 1,000,000 batches and 16 strategies",
     campaigns.all_changes(before.campaigns, (key, _, new_row) => {
       row = new_row else return true
-      branches.count_under(key) <= max_branches
-        and batches.count_under(key) <= max_batches
-        and row.strategies.size <= max_strategies
+      batches.count_under(key) <= max_batches and row.strategies.size <= max_strategies
     }),
-    message: "The campaign has too many branches, batches or strategies.",
+    message: "The campaign has too many batches or strategies.",
   )
 
   tx.guard_rule(

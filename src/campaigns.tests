@@ -65,9 +65,8 @@ fn grow(edit tables: Campaigns, branches: Int, strategies: Int) {
   tables.campaigns.put(("e", "c"), row)
 }
 
-test "a campaign has at most 50,000 branches and 16 strategies" {
+test "a campaign has at most 16 strategies" {
   expect is_allowed(tables => grow(edit tables, 50_000, 16))
-  expect not is_allowed(tables => grow(edit tables, 50_001, 1))
   expect not is_allowed(tables => grow(edit tables, 1, 17))
 }
 
@@ -76,6 +75,11 @@ fn has_room(known: Int, found: Int) -> Bool {
   var before = first_state()
   grow(edit before.campaigns, known, 1)
   is_allowed_to("ann", tables => grow(edit tables, known + found, 1), before)
+}
+
+test "a campaign that has over 50,000 branches takes no more batches" {
+  expect has_room(50_000, 25_000)
+  expect not has_room(50_001, 0)
 }
 
 // Otherwise the estimate would be made from just the batches that found least.

@@ -87,6 +87,8 @@ fn fill(worker: web.Client, engagement: Str, campaign: Str) -> Map<Text, List<Te
     post(worker, engagement, campaign, batch)
   }
 
+  // The batch that takes a campaign past its limit on branches is merged whole.
+  post(worker, engagement, campaign, widest_batch("last", 0, branch_count))
   saved
 }
 
@@ -123,7 +125,10 @@ fn main() {
   saved = fill(worker, engagement, campaign)
   names: List<Text> = ["progress", "replay", "curve", "strategies", "branches"]
   reports = names.map(name => read(auditor, engagement, campaign, name))
-  if json.decode<Progress>(reports[0]).branches != branch_count { panic("a branch is lost") }
+  if json.decode<Progress>(reports[0]).branches != branch_count + branches_per_batch {
+    panic("a branch is lost")
+  }
+
   check_replay_set(json.decode<ReplaySet>(reports[1]), saved)
 
   _ = exec.stop(server, :kill, 0s)

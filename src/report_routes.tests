@@ -86,6 +86,14 @@ test "the campaign has a discovery curve, and so has each strategy, in its own e
   })
 }
 
+test "a strategy that's named by a relative path has a curve" {
+  with_run(run => {
+    name = each("./fuzz.sh", "../configs/deep.yaml", "..")
+    expect run.post("1", 10, `{"a":10}`, name).status() == 201
+    expect run.get_strategy_curve(name).status() == 200
+  })
+}
+
 // The access test knows a leak by the text in it, and a curve has only numbers.
 test "a client reads the campaign's curve but not a strategy's, and a stranger reads neither" {
   with_run(run => {

@@ -70,3 +70,7 @@ pub fn Run.post(
 
 // Reads the campaign, or one of its reports, as its auditor.
 pub fn Run.get(self, report: Str = "") -> Reply { @audit.auditor.get(@path + report) }
+
+pub fn Run.get_strategy_curve(self, name: Str) -> Reply {
+  @get("/strategies/{name.percent_encode()}/curve")
+}

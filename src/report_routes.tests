@@ -1,4 +1,6 @@
+import json
 import server/scenarios { day, wait }
+import ./batch { Label }
 import ./main
 import ./scenes { Run, start_run }
 
@@ -91,6 +93,31 @@ test "a strategy that's named by a relative path has a curve" {
     name = each("./fuzz.sh", "../configs/deep.yaml", "..")
     expect run.post("1", 10, `{"a":10}`, name).status() == 201
     expect run.get_strategy_curve(name).status() == 200
+  })
+}
+
+// Posts a batch whose strategy, branch and input all have this name, and reads each of them back.
+fn expect_to_read_back(run: Run, name: Label) {
+  (hits, inputs) = (json.object().put(name, 1), json.object().put(name, [name]))
+  expect run.post("1", 1, hits.finish(), name, inputs.finish()).status() == 201
+  expect run.get("/branches").text_at("items.0.name") == name
+  expect run.get("/replay").text_at("inputs.0.id") == name
+  expect run.get("/strategies").text_at("strategies.0.name") == name
+
+  curve = run.get_strategy_curve(name)
+  expect curve.status() == 200
+  expect curve.body == run.get("/curve").body
+}
+
+test "whatever a batch may name can be read back by that name" (name: Label) {
+  with_run(run => expect_to_read_back(run, name))
+}
+
+test "a name can be read back even if it means something in a URL" {
+  with_run(run => {
+    for name in [".", "a/../b", "a\n", "\0", " a ", "a+b", "%2F", "?a=b&c#", "a\\b", "curve"] {
+      expect_to_read_back(Run { ..run, path: run.audit.add_campaign("v1") }, name)
+    }
   })
 }
 

@@ -62,7 +62,7 @@ pub fn Run.post(
 ) -> Reply {
   @worker.post(
     "{@path}/batches",
-    "\{\"id\":\"{id}\",\"build\":\"{build}\",\"strategy\":\"{strategy}\","
+    "\{\"id\":\"{id}\",\"build\":\"{build}\",\"strategy\":{json.quote(strategy)},"
       + "\"executions\":{executions},\"cpu_ms\":{cpu_ms else (executions * 2)},"
       + "\"hits\":{hits},\"inputs\":{inputs}}",
   )

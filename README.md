@@ -51,7 +51,7 @@ E stands for `/engagements/ID`, and C for `E/campaigns/ID`. A client may use the
 | `GET C/curve` | client | Branches found against executions and CPU time |
 | `GET C/branches` | auditor | Each branch's merged hits |
 | `GET C/strategies` | auditor | Each strategy's coverage in all, at equal effort and that no other has, and its chance of finding something new to the campaign |
-| `GET C/strategies/NAME/curve` | auditor | One strategy's curve |
+| `GET C/strategies/curve?name=NAME` | auditor | One strategy's curve. `C/strategies/NAME/curve` gives it too, unless the name is one that a path can't hold, such as `./fuzz.sh` |
 | `GET C/replay` | auditor | The replay set, and how many branches no saved input reaches |
 | `GET /healthz` | anyone | Whether the server is up |
 

@@ -18,6 +18,7 @@ fn set_up_customer(name: Str) -> Customer {
   hits = json.object().put(branches[0], 1).put(branches[1], 2).finish()
   inputs = json.object().put("{name}-input", branches).put("{name}-other-input", branches).finish()
   _ = run.post("{name}-batch", 3, hits, "{name}-strategy", inputs)
+  _ = run.get_strategy_curve("{name}-strategy")
   Customer {
     people: [audit.auditor, client, run.worker],
     refused: [

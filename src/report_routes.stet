@@ -9,8 +9,12 @@ pub fn add_routes(edit router: http.Router<Text>) {
   router.read("GET /engagements/:engagement/campaigns/:campaign/replay", show_replay_set)
   router.read("GET /engagements/:engagement/campaigns/:campaign/strategies", compare_strategies)
   router.read(
-    "GET /engagements/:engagement/campaigns/:campaign/strategies/:strategy*/curve",
+    "GET /engagements/:engagement/campaigns/:campaign/strategies/curve",
     show_strategy_curve,
+  )
+  router.read(
+    "GET /engagements/:engagement/campaigns/:campaign/strategies/:strategy*/curve",
+    show_strategy_curve_by_path,
   )
 }
 
@@ -32,7 +36,20 @@ fn show_curve(
   replies.send(caller, request, engagement, :report(campaign, :curve))
 }
 
+// A query can hold any name, while a path can't hold one such as "./fuzz.sh".
+data Named is http.Query { name: Text }
+
 fn show_strategy_curve(
+  caller: SignedIn<Text>,
+  request: Request,
+  engagement: Str,
+  campaign: Str,
+  strategy: Named,
+) -> Response {
+  replies.send(caller, request, engagement, :report(campaign, :strategy_curve(strategy.name)))
+}
+
+fn show_strategy_curve_by_path(
   caller: SignedIn<Text>,
   request: Request,
   engagement: Str,

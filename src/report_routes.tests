@@ -84,7 +84,10 @@ test "the campaign has a discovery curve, and so has each strategy, in its own e
     expect run.get("/strategies/guided%2Fdeep/curve").json_at("points")
       == "[{origin}," + `{"executions":5,"cpu_ms":10,"branches":2}]`
 
+    expect run.get_strategy_curve("guided/deep").body
+      == run.get("/strategies/guided%2Fdeep/curve").body
     expect run.get("/strategies/unknown/curve").status() == 404
+    expect run.get_strategy_curve("unknown").status() == 404
   })
 }
 
@@ -125,11 +128,13 @@ test "a name can be read back even if it means something in a URL" {
 test "a client reads the campaign's curve but not a strategy's, and a stranger reads neither" {
   with_run(run => {
     _ = run.post("1", 10, `{"a":10}`)
-    paths = ["{run.path}/curve", "{run.path}/strategies/random/curve"]
+    paths = ["/curve", "/strategies/random/curve", "/strategies/curve?name=random"].map(
+      report => run.path + report
+    )
     (cy, _) = run.audit.add_person("cy", "client")
     stranger = start_run("bo").audit.auditor
-    expect paths.map(path => cy.get(path).status()) == [200, 403]
-    expect paths.map(path => stranger.get(path).status()) == [404, 404]
+    expect paths.map(path => cy.get(path).status()) == [200, 403, 403]
+    expect paths.map(path => stranger.get(path).status()) == [404, 404, 404]
   })
 }
 

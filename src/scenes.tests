@@ -72,5 +72,5 @@ pub fn Run.post(
 pub fn Run.get(self, report: Str = "") -> Reply { @audit.auditor.get(@path + report) }
 
 pub fn Run.get_strategy_curve(self, name: Str) -> Reply {
-  @get("/strategies/{name.percent_encode()}/curve")
+  @get("/strategies/curve?name={name.percent_encode()}")
 }

@@ -31,6 +31,9 @@ test "a client can't tell branch names, inputs or strategies" {
         run.post("c", 9, `{"c":9}`, "b")
       },
     )
+
+    // Only the first world has this strategy.
+    _ = cy.get("{run.path}/strategies/curve?name=a")
   })
 }
 

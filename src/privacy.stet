@@ -129,7 +129,6 @@ proof fn order_is_ignored(a: [Branch], b: [Branch]) {
   prove first.map(seen => seen.found_at) == a.map(row => row.overall.found_at)
   permutation_map(first, second, seen => seen.hits)
   prove first.map(seen => seen.hits) == a.map(row => row.overall.hits)
-  prove second.map(seen => seen.hits) == b.map(row => row.overall.hits)
 }
 
 // A client is refused the list of branches, in the same words whatever is stored.

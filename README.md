@@ -59,7 +59,9 @@ The lists of engagements, campaigns and branches take `limit`, up to 1,000, and 
 
 ## Batches
 
-A batch has what a worker did since its last one, and not running totals. `hits` says how many executions reached each branch. Leave out runs of saved inputs, such as reloading a corpus, since they make rare branches look well known. `inputs` is optional, and gives all the branches that each saved input reaches, which the batch must have hit. Ids have to be unique across the campaign's workers. If a reply is lost, send the same batch again.
+A batch has what a worker did since its last one, and not running totals. `hits` says how many executions reached each branch, so count a branch once for each execution, however often a loop passes it. Leave out reruns of saved inputs, such as reloading a corpus. The server can't check either of those, and both mistakes make rare branches look well known, which can bring on a false `exhausted`.
+
+`inputs` is optional, and gives all the branches that each saved input reaches, which the batch must have hit. Ids have to be unique across the campaign's workers. If a reply is lost, send the same batch again.
 
 | Reply | Meaning |
 |-|-|

@@ -88,7 +88,7 @@ It assumes that testing goes on as before, with the same mix of strategies. A li
 
 Proved, for calls that return, and taking the store's tables to work as documented:
 - **The replay set.** A merged batch's inputs are saved with just the branches that it listed, by name. No route changes a saved input, renumbers a branch or gives two branches of a campaign one number. The ids in the replay set are those of saved inputs, which reach every branch that any saved input does, and each reaches one that no other member does. That it's greedy, the reply's counts, and sending it as JSON are only tested. It needn't be the smallest possible set.
-- **Builds stay apart.** Recording a batch of another build fails and changes nothing, recording a batch changes no other campaign's coverage, and no route can change a campaign's build. A campaign's settings, progress, curves, comparison and replay set depend only on its own rows and the caller's role. Each row on a page of branches is that campaign's, and each on a page of campaigns is that engagement's. Which rows are on which page is only tested, for branches.
+- **Builds stay apart.** Recording a batch of another build fails and changes nothing, recording a batch changes no other campaign's coverage, and no route can change a campaign's build. A campaign's settings, progress, curves, comparison and replay set depend only on its own rows and the caller's role. Each row on a page of branches is that campaign's, and each on a page of campaigns is that engagement's. That following `next` gives every row exactly once is only tested, for those two lists and for engagements.
 - **Idle workers.** A batch with no executions or no hits changes nothing in any campaign. A merged batch adds the same effort to the campaign and to its own strategy, with no more executions than it has hits, and adds none to another strategy. A campaign is called exhausted exactly when the formula above says so, which goes by hits alone, and takes no account of time or of the executions that were credited.
 - **The chance of new coverage.** It's the formula above, lies between 0 and 1, and is 0 only if no branch has been seen once. A strategy's comes from its own hits, and from the branches whose only hit is its own. That the routes hand the right rows to these sums, and to the verdict, is only tested.
 - **A batch counts at most once.** A merged batch's id is kept for good, and a batch with that id changes nothing. Merging adds each of its hit counts, capped at its executions, to that branch, both overall and for its strategy alone. A new batch of the right build that isn't idle is merged, unless one of its inputs was saved with other branches. A quota can still refuse it after that.

@@ -210,14 +210,16 @@ pub fn guard_quotas(before: Campaigns, after: Campaigns, edit tx: Tx) {
     message: "The campaign has too many batches or strategies.",
   )
 
-  tx.guard_rule(
+  // This would refuse just the batches that found something, so no route may ever run into it.
+  kept_room = tx.keeps_rule(
     "a campaign has at most 100,000 inputs, which list at most 5,000,000 branches",
-    campaigns.all_changes(before.campaigns, (key, _, new_row) => {
-      row = new_row else return true
-      inputs.count_under(key) <= max_inputs and row.saved_reach <= max_saved_reach
+    campaigns.all_changes(before.campaigns, (key, old_row, new_row) => {
+      (count, reach) = (inputs.count_under(key), new_row?.saved_reach else 0)
+      adds_none = count == before.inputs.count_under(key) and reach == (old_row?.saved_reach else 0)
+      adds_none or (count <= max_inputs and reach <= max_saved_reach)
     }),
-    message: "The campaign has no room for these inputs. Send the batch without them.",
   )
+  proved require kept_room
 
   tx.guard_rule(
     "an engagement has at most 1,000 campaigns",

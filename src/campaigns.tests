@@ -105,6 +105,13 @@ test "a campaign has at most 100,000 inputs, which list at most 5,000,000 branch
   expect not is_allowed(tables => fill(edit tables, 1, 5_000_001))
 }
 
+// Counts every campaign as having room for inputs that list just this many more branches.
+pub fn leave_room(edit tables: Campaigns, room: Count) {
+  for key in tables.campaigns.all().keys() {
+    _ = tables.campaigns.update(key, row => { row.saved_reach = max_saved_reach - room })
+  }
+}
+
 test "a campaign has at most 1,000,000 batches" {
   set_time_limit(120s)
   batches = each(1_000_000, 1_000_001)

@@ -3,12 +3,15 @@
 import json
 import server/scenarios
 import ./main
-import ./scenes { Run, start_audit }
+import ./scenes { Run, edit_data, leave_room, start_audit }
 
 type Small = Int where 0 <= it <= 3
 type Id = Int where 0 <= it <= 11
 
-// Branches are named by their positions in `hits`, and `input` says which of them an input reaches.
+// How many branches a campaign's inputs may list. Its four inputs can't list more than 16.
+type Room = Int where 0 <= it <= 16
+
+// Branches and inputs are named by their positions, and `inputs` says which branches each reaches.
 data Sent {
   id: Id,
   to_second: Bool,
@@ -17,7 +20,7 @@ data Sent {
   executions: Small,
   cpu_ms: Small,
   hits: [Small; 4],
-  input: (Small, [Bool; 4])?,
+  inputs: [[Bool; 4]?; 4],
 }
 
 fn Sent.strategy(self) -> Text {
@@ -34,11 +37,16 @@ fn Sent.build(self, second_build: Str) -> Text {
 fn Sent.seen(self, branch: Size) -> Int { min(@hits[branch], @executions) }
 fn Sent.effort(self) -> Int { min(@executions, @hits.sum()) }
 
-// Returns the input's id and branches, leaving out those that the batch didn't hit.
-fn Sent.saved(self) -> (Text, List<Size>)? {
-  (id, reaches) = try @input
-  reached = all_branches.filter(branch => reaches[branch] and @seen(branch) > 0)
-  if reached.is_empty() { none } else { ("input-{id}", reached) }
+// Returns its inputs' ids and branches, leaving out the branches that it didn't hit.
+fn Sent.listed(self) -> Map<Text, List<Size>> {
+  var listed = Map<Text, List<Size>>()
+  for id, input in @inputs {
+    reaches = input else continue
+    reached = all_branches.filter(branch => reaches[branch] and @seen(branch) > 0)
+    if not reached.is_empty() { listed["input-{id}"] = reached }
+  }
+
+  listed
 }
 
 const stop_at_one_in = 2
@@ -47,9 +55,7 @@ const all_branches: List<Size> = [0, 1, 2, 3]
 fn post(run: Run, sent: Sent, second_build: Str) -> Text {
   var hits = json.object(), inputs = json.object()
   for branch in all_branches { hits = hits.put("{branch}", sent.hits[branch]) }
-  if sent.saved() is some((id, reached)) {
-    inputs = inputs.put(id, reached.map(branch => "{branch}"))
-  }
+  for id, reached in sent.listed() { inputs = inputs.put(id, reached.map(branch => "{branch}")) }
 
   reply = run.post(
     "{sent.id}",
@@ -63,26 +69,33 @@ fn post(run: Run, sent: Sent, second_build: Str) -> Text {
   reply.text_at(if reply.status() == 409 { "error" } else { "outcome" })
 }
 
-fn expected_outcome(merged: [Sent], sent: Sent) -> Text {
+fn expected_outcome(merged: [Sent], room: Room, sent: Sent) -> Text {
   if sent.is_misdirected() { return "wrong_build" }
   if merged.first_where(earlier => earlier.id == sent.id) is some(earlier) {
-    is_same = Sent { ..earlier, mix_up: 0, input: none } == Sent { ..sent, mix_up: 0, input: none }
-      and earlier.saved() == sent.saved()
+    is_same = Sent { ..earlier, mix_up: sent.mix_up, inputs: sent.inputs } == sent
+      and earlier.listed() == sent.listed()
     return if is_same { "duplicate" } else { "batch_conflict" }
   }
 
   if sent.effort() == 0 { return "idle" }
-  if sent.saved() is some((id, reached))
-      and saved_in(merged).get(id) is some(earlier)
-      and earlier != reached {
+  saved = saved_in(merged, room)
+  if sent.listed().any((id, reached) => saved.get(id) is some(earlier) and earlier != reached) {
     return "input_conflict"
   }
 
   "merged"
 }
 
-fn saved_in(merged: [Sent]) -> Map<Text, List<Size>> {
-  Map.of_pairs(merged.filter_map(sent => sent.saved()))
+// Each batch's inputs are saved if they all fit.
+fn saved_in(merged: [Sent], room: Room) -> Map<Text, List<Size>> {
+  var saved = Map<Text, List<Size>>()
+  for sent in merged {
+    var together = copy saved
+    for id, reached in sent.listed() { together[id] = reached }
+    if together.values().sum(reached => reached.size) <= room { saved = together }
+  }
+
+  saved
 }
 
 fn hits_in(merged: [Sent], branch: Size) -> Int { merged.sum(sent => sent.seen(branch)) }
@@ -188,8 +201,8 @@ fn reached_by(ids: [Text], saved: Map<Text, List<Size>>) -> Set<Size> {
   Set.of(ids.flat_map(id => saved[id]))
 }
 
-fn expect_replay(run: Run, merged: [Sent]) {
-  (reply, saved) = (run.get("/replay"), saved_in(merged))
+fn expect_replay(run: Run, merged: [Sent], room: Room) {
+  (reply, saved) = (run.get("/replay"), saved_in(merged, room))
   ids = List.filled_by(reply.int_at("inputs.size"), at => reply.text_at("inputs.{at}.id"))
   everything = reached_by(saved.keys(), saved)
   expect reached_by(ids, saved) == everything
@@ -205,10 +218,10 @@ fn expect_replay(run: Run, merged: [Sent]) {
   expect reply.int_at("branches_without_input") == found_in(merged).size - everything.size
 }
 
-test "every report agrees with a plain model" (batches: List<Sent>, share_a_build: Bool)
+test "every report agrees with a plain model" (batches: List<Sent>, share_a_build: Bool, room: Room)
     with scenarios {
   second_build = if share_a_build { "v1" } else { "v2" }
-  scenarios.run(main.main, () => {
+  scenarios.run(main.main, other_programs: edit_data, () => {
     audit = start_audit("ann")
     worker = audit.add_worker()
     runs = ["v1", second_build].map(build => Run {
@@ -217,12 +230,13 @@ test "every report agrees with a plain model" (batches: List<Sent>, share_a_buil
       path: audit.add_campaign(build, stop_at_one_in),
     })
 
+    leave_room(room)
     var merged: [List<Sent>; 2] = [[], []]
 
     // The first two are sent again at the end, as retries.
     for sent in batches + batches.first_items(2) {
       at = if sent.to_second { 1 } else { 0 }
-      outcome = expected_outcome(merged[at], sent)
+      outcome = expected_outcome(merged[at], room, sent)
       expect post(runs[at], sent, second_build) == outcome
       if outcome == "merged" { merged[at].push(sent) }
     }
@@ -232,7 +246,7 @@ test "every report agrees with a plain model" (batches: List<Sent>, share_a_buil
       expect_branches(run, merged[at])
       expect_curve(run, "/curve", merged[at])
       expect_comparison(run, merged[at])
-      expect_replay(run, merged[at])
+      expect_replay(run, merged[at], room)
     }
   })
 }

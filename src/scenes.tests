@@ -1,6 +1,11 @@
 // Helpers for the tests that run the real server on a simulated network, disk and clock.
 import json
-import server/scenarios { Reply, TestClient, anonymous, as_user }
+import settings
+import server/rules
+import server/saved_state
+import server/scenarios { Reply, TestClient, anonymous, as_user, kill, run_command, start }
+import ./campaigns
+import ./state { database }
 
 pub fn sign_up(name: Str) -> TestClient {
   as_user(name).with_login(anonymous().post("/join", "name={name}&password={name}+password", :form))
@@ -73,4 +78,28 @@ pub fn Run.get(self, report: Str = "") -> Reply { @audit.auditor.get(@path + rep
 
 pub fn Run.get_strategy_curve(self, name: Str) -> Reply {
   @get("/strategies/curve?name={name.percent_encode()}")
+}
+
+// Makes the campaigns nearly full, without sending five million branches. New inputs may then list
+// `room` more in each. The scene has to have `edit_data` as its `other_programs`.
+pub fn leave_room(room: Int) {
+  kill()
+  expect run_command("ROOM={room}", program: "edit-data").exit_code == 0
+  start([])
+}
+
+pub fn edit_data(_program: Str) -> u8 {
+  {
+    room = settings.int("ROOM", 0) else panic("ROOM isn't set")
+    with saved_state.Store = database.open() {
+      database.change(
+        rules.no_caller(),
+        (state, _) => campaigns.leave_room(edit state.campaigns, room),
+      )
+    }
+  } catch e {
+    panic("couldn't edit the data: {e}")
+  }
+
+  0
 }

@@ -2,7 +2,7 @@
 
 ## Open questions
 - **Who may sign up, and how much may one account store?** Anyone may, and the quotas allow each account a million campaigns. So a stranger can fill the server's memory, which took 10 seconds with 512 MB. Everyone's batches then get 507, and nothing can be deleted. The alternatives are invitations, or a storage quota for each account. Until then, keep the server where only trusted people can reach it.
-- **What should a campaign do when it has no room for inputs?** The limit is reached by 2,500 inputs of 2,000 branches each. After that it refuses the batches that have new inputs. If workers send those again without them, the estimate is right, but the replay set stops growing. If they don't, the campaign looks exhausted, and its auditors get no warning. The alternatives are a higher limit, or merging the hits and telling the worker that the inputs weren't saved.
+- **Should a batch that is itself too large be merged without its inputs?** "The limits on inputs" that no longer refuse a batch are taken to be the campaign's. A batch that has over 10,000 inputs still gets 400, and one of over 8 MiB gets 413, however much room there is. A worker that drops those loses what they found.
 
 ## Rules that must always hold
 1. Replaying the replay set reaches every branch that any saved input reaches.
@@ -13,6 +13,7 @@
 6. Nobody sees or changes an engagement that they aren't on, and a client can only read its progress.
 7. No reply to a client depends on branch names, inputs or strategies, and no reply to a stranger depends on the engagement, even through a count, an order or a refusal.
 8. Following `next` gives each of a member's engagements, and each of an engagement's campaigns, exactly once.
+9. Whether there's room for a batch's inputs never changes a campaign's effort, coverage, chance or verdict.
 
 ## Other rules
 - Anyone may sign up and create engagements. An auditor adds a member by name, without their consent, and they may leave unless they're its last auditor. Names aren't verified, so confirm one with its owner before adding it.
@@ -28,6 +29,7 @@
 - Workers leave reruns of saved inputs out of their batches.
 - The verdict in progress pools all of a campaign's strategies. Each campaign has its own threshold, which by default is one new branch in a million executions.
 - An idle batch's id isn't kept, and may be used again.
+- An input that was left out isn't remembered. A later batch may offer it again, even with other branches, but a retry of its own batch never saves it.
 - Equal effort is the executions and the CPU time that the auditor asks for. A half that isn't given is the least that any strategy has had, and a strategy that has had less than was asked for shows null.
 - A branch counts as found at the end of the batch that first hit it, so a strategy that posts very large batches looks slower at equal effort.
 - The replay set prefers the input that adds the most branches, and in a tie the one whose id sorts first.

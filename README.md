@@ -52,7 +52,7 @@ E stands for `/engagements/ID`, and C for `E/campaigns/ID`. A client may use the
 | `GET C/branches` | auditor | Each branch's merged hits |
 | `GET C/strategies` | auditor | Each strategy's coverage in all, at equal effort and that no other has, and its chance of finding something new to the campaign |
 | `GET C/strategies/curve?name=NAME` | auditor | One strategy's curve. `C/strategies/NAME/curve` gives it too, unless the name is one that a path can't hold, such as `./fuzz.sh` |
-| `GET C/replay` | auditor | The replay set, and how many branches no saved input reaches |
+| `GET C/replay` | auditor | The replay set, how many branches no saved input reaches, and how many batches had their inputs left out |
 | `GET /healthz` | anyone | Whether the server is up |
 
 The lists of engagements, campaigns and branches take `limit`, up to 1,000, and `from`, which is the previous page's `next`. An error is `{"error": CODE, "message": …}`.
@@ -72,9 +72,11 @@ A batch has what a worker did since its last one, and not running totals. `hits`
 | 409 `batch_conflict` | A different batch has that id |
 | 409 `input_conflict` | An input with that id was saved with other branches |
 
-A batch that's refused changes nothing. One may have 8 MiB, 25,000 branches, 10,000 inputs, and a billion each of executions and CPU milliseconds. A name or an id has 1 to 200 bytes. A campaign holds 16 strategies, a million batches, and 100,000 inputs that list 5 million branches between them. Past those, a batch gets 409 `conflict`. The batch that takes a campaign past 50,000 branches is its last, and every new one after it gets that 409 too.
+A batch that's refused changes nothing. One may have 8 MiB, 25,000 branches, 10,000 inputs, and a billion each of executions and CPU milliseconds. A name or an id has 1 to 200 bytes. A campaign holds 16 strategies and a million batches. Past those, a batch gets 409 `conflict`. The batch that takes a campaign past 50,000 branches is its last, and every new one after it gets that 409 too.
 
-If a batch is refused for its inputs, send it again without them. Those are the batches that found something, so dropping them makes the campaign look exhausted.
+A campaign also holds 100,000 inputs, which list 5 million branches between them. If a batch's new inputs don't all fit, none of them is saved, and its effort and hits are merged as usual. A later batch's are saved if they fit. Each `merged` or `duplicate` reply has `inputs_saved`, which is false only if that batch's inputs were left out. `C/replay` counts those batches in `batches_with_unsaved_inputs`.
+
+If a batch gets `input_conflict`, or its inputs make it too large, send it again without them. Those are the batches that found something, so dropping them makes the campaign look exhausted.
 
 ## The estimate
 
@@ -87,20 +89,21 @@ It assumes that testing goes on as before, with the same mix of strategies. A li
 ## What's proved, and what's tested
 
 Proved, for calls that return, and taking the store's tables to work as documented:
-- **The replay set.** A merged batch's inputs are saved with just the branches that it listed, by name. No route changes a saved input, renumbers a branch or gives two branches of a campaign one number. The ids in the replay set are those of saved inputs, which reach every branch that any saved input does, and each reaches one that no other member does. That it's greedy, the reply's counts, and sending it as JSON are only tested. It needn't be the smallest possible set.
+- **The replay set.** A batch that's merged with `inputs_saved` true has its inputs saved with just the branches that it listed, by name. No route changes a saved input, renumbers a branch or gives two branches of a campaign one number. The ids in the replay set are those of saved inputs, which reach every branch that any saved input does, and each reaches one that no other member does. That it's greedy, the reply's counts, and sending it as JSON are only tested. It needn't be the smallest possible set.
 - **Builds stay apart.** Recording a batch of another build fails and changes nothing, recording a batch changes no other campaign's coverage, and no route can change a campaign's build. A campaign's settings, progress, curves, comparison and replay set depend only on its own rows and the caller's role. Each row on a page of branches is that campaign's, and each on a page of campaigns is that engagement's. That following `next` gives every row exactly once is only tested, for those two lists and for engagements.
 - **Idle workers.** A batch with no executions or no hits changes nothing in any campaign. A merged batch adds the same effort to the campaign and to its own strategy, with no more executions than it has hits, and adds none to another strategy. A campaign is called exhausted exactly when the formula above says so, which goes by hits alone, and takes no account of time or of the executions that were credited.
 - **The chance of new coverage.** It's the formula above, lies between 0 and 1, and is 0 only if no branch has been seen once. A strategy's comes from its own hits, and from the branches whose only hit is its own. That the routes hand the right rows to these sums, and to the verdict, is only tested.
-- **A batch counts at most once.** A merged batch's id is kept for good, and a batch with that id changes nothing. Merging adds each of its hit counts, capped at its executions, to that branch, both overall and for its strategy alone. A new batch of the right build that isn't idle is merged, unless one of its inputs was saved with other branches. A quota can still refuse it after that.
+- **A batch counts at most once.** A merged batch's id is kept for good, and a batch with that id changes nothing. Merging adds each of its hit counts, capped at its executions, to that branch, both overall and for its strategy alone. A new batch of the right build that isn't idle is merged, unless one of its inputs was saved with other branches. The quotas on branches, batches and strategies can still refuse it after that.
+- **Room for inputs.** No route takes a campaign past its limits on inputs, going by its running total of their branches, so those limits refuse no batch. A merged batch adds the same effort and hits whether or not its inputs are saved. If they're left out, no input is added, and there wasn't room for all that the batch listed. A retry gets the same `inputs_saved`. That the total is right, and that a repeated input or branch takes no room, are only tested.
 - **Roles.** The right to read an engagement is given exactly to its people, the right to manage it exactly to its auditors, and the right to post exactly to its keys. No route lets anyone but an auditor change an engagement or start a campaign, apart from someone leaving. An auditor gets each of a campaign's reports, and a client gets just its settings, progress and overall curve. That the routes for keys and batches, and the list of people, ask for the proper right is only tested.
 - **What's hidden.** Any well-formed GET under `E/campaigns` gives a signed-in stranger the same 404, whether or not the engagement exists. What a client gets from a GET under `C`, including each refusal, depends only on the campaign's settings, its total effort, when it was last active, and its branches' hits and the efforts at which they were found, in any order. So it doesn't depend on branch names, inputs, batch ids or strategies. This takes sign-in to find the right member, and says nothing of how long a reply takes. The other routes, and a client's list of campaigns, are only tested.
 
 Several of those rest on the facts in src/validity.stet, such as that branches have their own numbers. A new store is proved to have them, and every route to keep them. Nothing checks them of data that's read from disk.
 
-Checked on every write, and not proved: an engagement keeps an auditor, and the quotas hold.
+Checked on every write, and not proved: an engagement keeps an auditor, and the other quotas hold.
 
 Only tested: the curves' points, the rest of the comparison of strategies, issuing and revoking keys, telling a retry from another batch with its id, and that an acknowledged batch survives crashes, disk faults and simultaneous retries.
-- src/model.tests compares the reports with a plain model on generated batches.
+- src/model.tests compares the reports with a plain model on generated batches, with any amount of room for their inputs.
 - src/idle.tests draws single executions, some of them idle, and checks that the idle ones never lower a chance or bring on `exhausted`.
 - src/secrets.tests runs the server twice, with secrets that differ, and compares all that a client or a stranger is sent by the routes, byte for byte.
 - test/run.stet runs the built server with a campaign at its limits on branches, strategies and inputs.

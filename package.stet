@@ -13,3 +13,4 @@ limits src/main.stet
   only src/replies, src/replay_set may use src/campaigns.Campaigns.get
   only src/replies, src/replay_set may use src/campaigns.Campaigns.coverage
   only src/replay_set may use src/campaigns.Campaigns.saved_inputs
+  only src/replay_set may use src/campaigns.Campaigns.count_left_out

@@ -1,10 +1,8 @@
 // The route that workers post to.
-import json { Json }
 import server/http { Request, Response, SignedIn }
 import server/verbs { Verbs }
 import ./access
 import ./batch { Batch }
-import ./campaigns { Outcome }
 import ./state { database }
 
 pub fn add_routes(edit router: http.Router<Text>) {
@@ -13,8 +11,6 @@ pub fn add_routes(edit router: http.Router<Text>) {
     group.write("POST /engagements/:engagement/campaigns/:campaign/batches", post)
   })
 }
-
-data Posted is Json { outcome: Outcome }
 
 fn post(
   caller: SignedIn<Text>,
@@ -27,6 +23,6 @@ fn post(
   database.write(request, caller, (state, tx) => {
     worker = access.worker(tx.members, caller, engagement)
     outcome = state.campaigns.record(worker, campaign, batch, digest, tx.now)
-    http.json_of(if outcome is :merged { 201 } else { 200 }, Posted { outcome })
+    http.json_of(if outcome is :merged(_) { 201 } else { 200 }, outcome)
   })
 }

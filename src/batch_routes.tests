@@ -55,25 +55,15 @@ test "whatever fails, an acknowledged batch is kept and a retry doesn't count tw
 
 test "whatever fails, branches that workers find at the same time stay apart in the replay set" {
   with_run(run => {
-    _ = simulate(() => tasks.map_index(3, i => post_find(run, i)))
-    for i in 0..3 { expect post_find(run, i).status() is 200 | 201 }
+    _ = simulate(() => tasks.map_index(3, i => run.post_find("{i}")))
+    for i in 0..3 { expect run.post_find("{i}").status() is 200 | 201 }
 
     // Had two branches been given one number, one of their inputs would be left out.
     expect run.get("/replay").body
-      == `{"build":"v1","saved_inputs":3,"branches":3,"branches_without_input":0,"inputs":`
+      == `{"build":"v1","saved_inputs":3,"branches":3,"branches_without_input":0,`
+        + `"batches_with_unsaved_inputs":0,"inputs":`
         + `[{"id":"0","branches":1},{"id":"1","branches":1},{"id":"2","branches":1}]}`
   })
-}
-
-// Posts a batch that has one new branch, and the input that found it.
-fn post_find(run: Run, worker: Int) -> scenarios.Reply {
-  name = "{worker}"
-  run.post(
-    name,
-    1,
-    json.object().put(name, 1).finish(),
-    inputs: json.object().put(name, [name]).finish(),
-  )
 }
 
 test "a malformed batch is refused" {

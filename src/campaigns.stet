@@ -3,6 +3,7 @@
 part numbering, own_rows, recording, validity
 
 import error
+import json { Json }
 import server/saved_state { Tx }
 import server/store
 import ./access { Auditor, Reader, Worker }
@@ -29,6 +30,7 @@ pub type Campaigns {
   branches: store.Table<RowKey, Branch> = store.Table(),
   batches: store.Table<RowKey, Digest> = store.Table(),  // those that have been merged
   inputs: store.Table<RowKey, Reach> = store.Table(),
+  left_out: store.Table<RowKey, ()> = store.Table(),  // the batches whose inputs didn't fit
 }
 
 pub Campaigns is store.Tables
@@ -139,6 +141,17 @@ pub fn Campaigns.saved_inputs(self, auditor: Auditor, id: Str) -> List<(Text, Re
   inputs
 }
 
+pub spec fn Campaigns.left_out_at(self, key: (Text, Text)) -> Int {
+  @left_out.count_in(:under(key))
+}
+
+// Returns how many of the campaign's batches had their inputs left out.
+pub fn Campaigns.count_left_out(self, auditor: Auditor, id: Str) -> Int {
+  claim result == @left_out_at((auditor.engagement, id))
+
+  @left_out.count_under((auditor.engagement, id))
+}
+
 pub fn Campaigns.list_branches<T: Owned>(
   self,
   auditor: Auditor,
@@ -182,13 +195,17 @@ pub fn Campaigns.keeps_batches(self, before: Campaigns) -> Bool {
   @batches.all_old_rows(before.batches, _ => false)
 }
 
+pub fn Campaigns.keeps_receipts(self, before: Campaigns) -> Bool {
+  @left_out.all_changes(before.left_out, (key, _, _) => not before.batches.has(key))
+}
+
 pub fn Campaigns.keeps_inputs(self, before: Campaigns) -> Bool {
   @inputs.all_old_rows(before.inputs, _ => false)
 }
 
 pub fn guard_quotas(before: Campaigns, after: Campaigns, edit tx: Tx) {
   // A new table won't compile until it's listed here.
-  Campaigns { campaigns, branches: _, batches, inputs } = after
+  Campaigns { campaigns, branches: _, batches, inputs, left_out: _ } = after
 
   // Each batch changes its campaign's row, so these three test every campaign that has grown. The
   // first counts what was there before. If it refused just the batches that find something, the

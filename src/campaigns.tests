@@ -53,6 +53,14 @@ test "a merged batch is never forgotten" {
   expect not is_allowed(tables => tables.batches.put(("e", "c", "first"), [1; 32]))
 }
 
+test "whether a merged batch's inputs were left out never changes" {
+  expect not is_allowed(tables => tables.left_out.put(("e", "c", "first"), ()))
+
+  var before = first_state()
+  before.campaigns.left_out.put(("e", "c", "first"), ())
+  expect not is_allowed_to("ann", tables => tables.left_out.remove(("e", "c", "first")), before)
+}
+
 // Gives campaign "c" this many branches and strategies.
 fn grow(edit tables: Campaigns, branches: Int, strategies: Int) {
   var row = tables.campaigns.get(("e", "c")) else panic("there's no campaign")

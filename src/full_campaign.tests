@@ -1,32 +1,126 @@
 // Campaigns that have little or no room left for inputs.
 import json
-import server/scenarios { Reply }
+import tasks
+import server/scenarios { Reply, kill, start }
 import ./main
-import ./scenes { Run, start_audit }
+import ./scenes { Run, edit_data, leave_room, start_audit }
 
 with scenarios
+
+fn with_run(scene: fn(Run)) {
+  scenarios.run(main.main, other_programs: edit_data, () => {
+    audit = start_audit("ann")
+    scene(Run { audit, worker: audit.add_worker(), path: audit.add_campaign("v1", 1_000_000) })
+  })
+}
+
+fn expect_merged(reply: Reply, inputs_saved: Bool) {
+  expect reply.status() == 201
+  expect reply.body == "\{\"outcome\":\"merged\",\"inputs_saved\":{inputs_saved}}"
+}
 
 const wide: List<Text> = List.filled_by(2_000, at => "b{at}")
 
 // Posts 1,000 executions that each hit all of `wide`.
-fn post_wide(run: Run, id: Str, inputs: Map<Text, List<Text>>) -> Reply {
-  hits = Map.of(wide, branch => (copy branch, 1_000))
-  run.post(id, 1_000, json.encode(hits), inputs: json.encode(inputs))
+fn post_wide(run: Run, id: Str, inputs: Str) -> Reply {
+  run.post(id, 1_000, json.encode(Map.of(wide, branch => (copy branch, 1_000))), inputs: inputs)
 }
+
+// Saves 2,500 inputs, which leave room to list `room` more branches.
+fn fill(run: Run, room: Size) {
+  for batch in 0..10 {
+    var inputs = Map<Text, List<Text>>()
+    for at in 0..250 { inputs["{batch}-{at}"] = wide }
+    if batch == 9 { inputs["9-0"] = wide[room..] }
+    expect_merged(post_wide(run, "fill-{batch}", json.encode(inputs)), inputs_saved: true)
+  }
+}
+
+fn post_rare(run: Run) -> Reply {
+  run.post("find", 1_000, `{"b0":1000,"new":1}`, inputs: `{"x":["b0","new"]}`)
+}
+
+fn reports(run: Run) -> (Text, Text) { (run.get("/progress").body, run.get("/replay").body) }
 
 test "a campaign doesn't look exhausted because it has no room for inputs" {
   set_time_limit(5m)
-  scenarios.run(main.main, () => {
-    audit = start_audit("ann")
-    run = Run { audit, worker: audit.add_worker(), path: audit.add_campaign("v1", 1_000_000) }
-    for batch in 0..10 {
-      var inputs = Map<Text, List<Text>>()
-      for at in 0..250 { inputs["{batch}-{at}"] = wide }
-      expect post_wide(run, "fill-{batch}", inputs).status() == 201
+  with_run(run => {
+    fill(run, room: 0)
+    expect_merged(post_rare(run), inputs_saved: false)
+    expect_merged(run.post("dull", 1_000_000, `{"b0":1000000}`), inputs_saved: true)
+
+    (progress, replay) = (run.get("/progress"), run.get("/replay"))
+    expect progress.text_at("verdict") == "discovering"
+    expect progress.int_at("confirmed_executions") == 1_011_000
+    expect progress.int_at("branches") == 2_001 and progress.int_at("seen_once") == 1
+    expect replay.int_at("saved_inputs") == 2_500 and replay.int_at("branches") == 2_000
+    expect replay.int_at("branches_without_input") == 1
+    expect replay.int_at("batches_with_unsaved_inputs") == 1
+
+    kill()
+    start([])
+    retry = post_rare(run)
+    expect retry.status() == 200 and retry.body == `{"outcome":"duplicate","inputs_saved":false}`
+    expect reports(run) == (progress.body, replay.body)
+
+    // An input that's already saved needs no room, but still can't be changed.
+    again = post_wide(run, "again", json.object().put("0-0", wide).finish())
+    expect_merged(again, inputs_saved: true)
+    before = reports(run)
+    changed = post_wide(run, "changed", `{"y":["b1"],"0-0":["b0"]}`)
+    expect changed.status() == 409 and changed.text_at("error") == "input_conflict"
+    expect reports(run) == before
+  })
+}
+
+test "if a batch's inputs don't all fit, none is saved, though a later batch's may be" {
+  set_time_limit(5m)
+  with_run(run => {
+    fill(run, room: 3)
+    expect_merged(post_wide(run, "two", `{"x":["b0","b1"],"y":["b2","b3"]}`), inputs_saved: false)
+    expect run.get("/replay").int_at("saved_inputs") == 2_500
+
+    expect_merged(post_wide(run, "one", `{"z":["b0","b1","b2"]}`), inputs_saved: true)
+    replay = run.get("/replay")
+    expect replay.int_at("saved_inputs") == 2_501
+    expect replay.int_at("batches_with_unsaved_inputs") == 1
+  })
+}
+
+test "a campaign has room for just 100,000 inputs, however few branches they list" {
+  set_time_limit(5m)
+  with_run(run => {
+    for first in 1..100_000 by 10_000 {
+      var inputs = json.object()
+      for id in first..min(first + 10_000, 100_000) { inputs = inputs.put("{id}", wide[..1]) }
+      expect_merged(post_wide(run, "fill-{first}", inputs.finish()), inputs_saved: true)
     }
 
-    _ = run.post("find", 1_000, `{"b0":1000,"new":1}`, inputs: `{"x":["b0","new"]}`)
-    _ = run.post("dull", 1_000_000, `{"b0":1000000}`)
-    expect run.get("/progress").text_at("verdict") == "discovering"
+    expect_merged(post_wide(run, "two", `{"x":["b0"],"y":["b0"]}`), inputs_saved: false)
+    expect_merged(post_wide(run, "last", `{"1":["b0"],"x":["b1"]}`), inputs_saved: true)
+    expect_merged(post_wide(run, "late", `{"y":["b0"]}`), inputs_saved: false)
+
+    other = Run { ..run, path: run.audit.add_campaign("v1") }
+    expect_merged(post_wide(other, "late", `{"y":["b0"]}`), inputs_saved: true)
+    expect other.get("/replay").int_at("batches_with_unsaved_inputs") == 0
+  })
+}
+
+test "whatever fails, one of the workers who race for the last room gets it, and all are merged" {
+  with_run(run => {
+    leave_room(1)
+    replies = simulate(() => tasks.map_index(3, worker => run.post_find("{worker}")))
+    told = List.filled_by(3, worker => run.post_find("{worker}").json_at("inputs_saved"))
+    for worker, reply in replies {
+      if reply.end is :status(200 | 201) { expect reply.json_at("inputs_saved") == told[worker] }
+    }
+
+    replay = run.get("/replay")
+    expect replay.int_at("saved_inputs") == 1 and replay.int_at("batches_with_unsaved_inputs") == 2
+    for worker, saved in told {
+      expect (saved == "true") == (replay.text_at("inputs.0.id") == "{worker}")
+    }
+
+    expect run.get("/progress").int_at("seen_once") == 3
   })
 }

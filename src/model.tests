@@ -66,24 +66,36 @@ fn post(run: Run, sent: Sent, second_build: Str) -> Text {
     sent.build(second_build),
     sent.cpu_ms,
   )
-  reply.text_at(if reply.status() == 409 { "error" } else { "outcome" })
+  if reply.status() == 409 { reply.text_at("error") } else { reply.body }
+}
+
+// Returns whether the last of these batches had its inputs saved.
+fn saved_last(merged: [Sent], room: Room) -> Bool {
+  saved = saved_in(merged, room)
+  merged[merged.size - 1].listed().all((id, _) => saved.has(id))
+}
+
+// Returns the reply to the last of these batches.
+fn receipt(outcome: Str, merged: [Sent], room: Room) -> Text {
+  json.object().put("outcome", outcome).put("inputs_saved", saved_last(merged, room)).finish()
 }
 
 fn expected_outcome(merged: [Sent], room: Room, sent: Sent) -> Text {
   if sent.is_misdirected() { return "wrong_build" }
-  if merged.first_where(earlier => earlier.id == sent.id) is some(earlier) {
+  if merged.find_where(earlier => earlier.id == sent.id) is some(at) {
+    earlier = merged[at]
     is_same = Sent { ..earlier, mix_up: sent.mix_up, inputs: sent.inputs } == sent
       and earlier.listed() == sent.listed()
-    return if is_same { "duplicate" } else { "batch_conflict" }
+    return if is_same { receipt("duplicate", merged[..at + 1], room) } else { "batch_conflict" }
   }
 
-  if sent.effort() == 0 { return "idle" }
+  if sent.effort() == 0 { return `{"outcome":"idle"}` }
   saved = saved_in(merged, room)
   if sent.listed().any((id, reached) => saved.get(id) is some(earlier) and earlier != reached) {
     return "input_conflict"
   }
 
-  "merged"
+  receipt("merged", merged + [sent], room)
 }
 
 // Each batch's inputs are saved if they all fit.
@@ -216,6 +228,8 @@ fn expect_replay(run: Run, merged: [Sent], room: Room) {
 
   expect reply.int_at("saved_inputs") == saved.size and reply.int_at("branches") == everything.size
   expect reply.int_at("branches_without_input") == found_in(merged).size - everything.size
+  expect reply.int_at("batches_with_unsaved_inputs")
+    == List.filled_by(merged.size, at => saved_last(merged[..at + 1], room)).count(fit => not fit)
 }
 
 test "every report agrees with a plain model" (batches: List<Sent>, share_a_build: Bool, room: Room)
@@ -238,7 +252,7 @@ test "every report agrees with a plain model" (batches: List<Sent>, share_a_buil
       at = if sent.to_second { 1 } else { 0 }
       outcome = expected_outcome(merged[at], room, sent)
       expect post(runs[at], sent, second_build) == outcome
-      if outcome == "merged" { merged[at].push(sent) }
+      if outcome.contains("merged") { merged[at].push(sent) }
     }
 
     for at, run in runs {

@@ -42,6 +42,7 @@ spec fn have_same_rows(a: Campaigns, b: Campaigns, key: (Text, Text)) -> Bool {
   identical(a.campaign_at(key), b.campaign_at(key))
     and identical(a.branches_at(key), b.branches_at(key))
     and identical(a.inputs_at(key), b.inputs_at(key))
+    and a.left_out_at(key) == b.left_out_at(key)
 }
 
 // Someone who isn't on an engagement gets the same refusal whatever it holds, and whether or not it

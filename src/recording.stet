@@ -1,7 +1,11 @@
 // Merges a worker's batch into the tables.
 part of campaigns
 
-pub type Outcome = merged | duplicate | idle
+// `inputs_saved` is false if the batch's inputs were left out, because they didn't all fit.
+pub data Receipt { inputs_saved: Bool }
+
+pub type Outcome = merged(Receipt) | duplicate(Receipt) | idle
+pub Outcome is Json { tag = :member("outcome") }
 
 // Merges a batch into a campaign. `digest` is the batch's. If this fails, the change that it's in
 // has to be dropped.
@@ -22,26 +26,27 @@ pub fn Campaigns.record(
   claim @campaigns.differs_only_at(old @campaigns, target)
   claim differs_only_under(@branches, old @branches, target)
   claim differs_only_under(@inputs, old @inputs, target)
+  claim @left_out.differs_only_at(old @left_out, (worker.engagement, id, batch.id))
 
   // An idle batch changes nothing, and nor does one whose id has been merged.
   claim if is_idle(batch) or is_repeat { identical(self, old self) }
-  claim if succeeds and result is :merged {
+  claim if succeeds and result is :merged(_) {
     @batches.row((worker.engagement, id, batch.id)) is not none
   }
 
   // The campaign gains no more executions than the batch has hits to show for.
-  claim if succeeds and result is :merged {
+  claim if succeeds and result is :merged(_) {
     executions_of(self, target)
       == executions_of(old self, target) + min(batch.executions, batch.hits.values().sum())
   }
 
   // Each of its hits is counted once.
-  claim if succeeds and result is :merged {
+  claim if succeeds and result is :merged(_) {
     has_added_hits(@branches, old @branches, target, batch)
   }
 
   // The batch's strategy gains the same effort and hits, and no other strategy gains any.
-  claim if succeeds and result is :merged {
+  claim if succeeds and result is :merged(_) {
     old @campaigns.row(target) is some(before)
       and @campaigns.row(target) is some(after)
       and after.has_gained(
@@ -62,9 +67,24 @@ pub fn Campaigns.record(
   claim if (old self).is_valid() and succeeds { @is_valid() }
   claim @keeps_numbers(old self)
 
-  // Each of its inputs is saved with just the branches that it listed, and any other input reaches
-  // what it did before.
-  claim if (old self).is_valid() and succeeds and result is :merged {
+  // The worker is told whether the batch's inputs were left out, and so is a retry.
+  claim if (old self).is_valid() and succeeds and result is :merged(receipt) | :duplicate(receipt) {
+    receipt.inputs_saved == (@left_out.row((worker.engagement, id, batch.id)) is none)
+  }
+
+  // If they were, none of them is saved, and there wasn't room for all that the batch listed.
+  claim if succeeds and result is :merged(receipt) and not receipt.inputs_saved {
+    identical(@inputs, old @inputs)
+      and old @campaigns.row(target) is some(before)
+      and not has_room_for_all(@inputs.count_in(:under(target)), before.saved_reach, batch)
+  }
+
+  // Otherwise each is saved with just the branches that it listed. Any other input reaches what it
+  // did before.
+  claim if (old self).is_valid()
+      and succeeds
+      and result is :merged(receipt)
+      and receipt.inputs_saved {
     every input, listed in batch.inputs {
       @inputs.row((worker.engagement, id, input)) is some(reach)
         and has_just(reach, @branches, target, listed)
@@ -82,7 +102,7 @@ pub fn Campaigns.record(
 
   // A new batch from a busy worker is merged. Only its inputs can have it refused here.
   claim if is_same_build and not is_idle(batch) and not is_repeat {
-    if succeeds { result is :merged } else { not batch.inputs.is_empty() }
+    if succeeds { result is :merged(_) } else { not batch.inputs.is_empty() }
   }
 
   // That takes an input that was saved with other branches.
@@ -101,8 +121,12 @@ pub fn Campaigns.record(
 
   // Counting a retry would turn the branches seen once into branches seen twice, and the campaign
   // would look exhausted. So a batch's id is kept for good, unlike an idempotency key.
-  if @batches.get((key.0, key.1, batch.id)) is some(earlier) {
-    if earlier == digest { return :duplicate }
+  batch_key: RowKey = (key.0, key.1, batch.id)
+  if @batches.get(batch_key) is some(earlier) {
+    if earlier == digest {
+      return :duplicate(Receipt { inputs_saved: not @left_out.has(batch_key) })
+    }
+
     fail error.conflict("Another batch has that id.", code: "batch_conflict")
   }
 
@@ -116,10 +140,13 @@ pub fn Campaigns.record(
     }
   }
 
-  row.saved_reach += save_inputs(edit @inputs, key, batch, numbers)
+  // The batches that have new inputs are those that found something. So they're merged even if
+  // there's no room for their inputs, or the rest would make the campaign look exhausted.
+  inputs_saved = save_inputs(edit @inputs, edit row.saved_reach, key, batch, numbers)
+  if not inputs_saved { @left_out.insert(batch_key, ()) }
   @campaigns.put(key, row)
-  @batches.insert((key.0, key.1, batch.id), digest)
-  :merged
+  @batches.insert(batch_key, digest)
+  :merged(Receipt { inputs_saved })
 }
 
 spec fn differs_only_under<V: Copy + Owned>(
@@ -134,6 +161,12 @@ spec fn differs_only_under<V: Copy + Owned>(
 
 spec fn executions_of(tables: Campaigns, key: CampaignKey) -> Int {
   tables.campaigns.row(key)?.effort.executions else 0
+}
+
+// This counts an input that's already saved, and a branch that's listed twice, which take no room.
+spec fn has_room_for_all(saved_inputs: Int, saved_reach: Int, batch: Batch) -> Bool {
+  listed = batch.inputs.values().sum(names => names.size)
+  saved_inputs + batch.inputs.size <= max_inputs and saved_reach + listed <= max_saved_reach
 }
 
 spec fn hits_of(branches: store.Table<RowKey, Branch>, key: RowKey) -> Int {
@@ -224,38 +257,89 @@ fn merge_hits(
   numbers
 }
 
-// Returns how much this adds to the campaign's `saved_reach`.
+// Saves all of the batch's new inputs, or if they don't all fit, saves none and returns false.
 fn save_inputs(
   edit inputs: store.Table<RowKey, Reach>,
+  edit saved_reach: Count,
   key: CampaignKey,
   batch: Batch,
   numbers: Map<Text, BranchNumber>,
-) -> Count {
+) -> Bool {
   claim differs_only_under(inputs, old inputs, key)
   claim every id: Text {
     identical(inputs.row((key.0, key.1, id)), (old inputs).row((key.0, key.1, id)))
       or any listed, _ in batch.inputs { listed == id }
   }
 
-  claim if succeeds {
+  claim if succeeds and result {
     every id, names in batch.inputs {
       inputs.row((key.0, key.1, id)) is some(reach) and stands_for(reach, names, numbers)
     }
   } else {
-    any id, names in batch.inputs {
-      (old inputs).row((key.0, key.1, id)) is some(reach)
-        and not stands_for(reach, names, numbers)
-        and every name in names { numbers.has(name) }
-    }
+    identical(inputs, old inputs) and saved_reach == old saved_reach
   }
 
-  var added: Count = 0
+  claim if fails {
+    has_conflict(old inputs, key, batch, numbers)
+  } else if result {
+    inputs.count_in(:under(key)) <= max_inputs and saved_reach <= max_saved_reach
+  } else {
+    not has_room_for_all((old inputs).count_in(:under(key)), old saved_reach, batch)
+  }
+
+  new = new_inputs(inputs, key, batch, numbers)
+  added = new.values().sum(reach => reach.size)
+  if inputs.count_under(key) + new.size > max_inputs or saved_reach + added > max_saved_reach {
+    return false
+  }
+
+  for id, reach in new {
+    invariant every done, saved in new {
+      _rest.has(done) or identical(inputs.row((key.0, key.1, done)), some(saved))
+    }
+
+    invariant every other: Label {
+      new.has(other)
+        or identical(inputs.row((key.0, key.1, other)), (old inputs).row((key.0, key.1, other)))
+    }
+
+    inputs.insert((key.0, key.1, id), reach)
+  }
+
+  saved_reach += added
+  true
+}
+
+// Returns those of the batch's inputs that the campaign hasn't saved.
+fn new_inputs(
+  inputs: store.Table<RowKey, Reach>,
+  key: CampaignKey,
+  batch: Batch,
+  numbers: Map<Text, BranchNumber>,
+) -> Map<Label, Reach> {
+  claim if succeeds {
+    (every id, _ in result {
+      batch.inputs.has(id) and inputs.row((key.0, key.1, id)) is none
+    })
+      and every id, names in batch.inputs {
+        (result.get(id) is some(reach) and stands_for(reach, names, numbers))
+          or (inputs.row((key.0, key.1, id)) is some(saved) and stands_for(saved, names, numbers))
+      }
+  } else {
+    has_conflict(inputs, key, batch, numbers)
+  }
+
+  claim if succeeds {
+    result.size <= batch.inputs.size
+      and result.values().sum(reach => reach.size) <= batch.inputs.values().sum(names => names.size)
+  }
+
+  var new = Map<Label, Reach>()
   for id, names in batch.inputs {
     reach = reach_of(names, numbers)
 
     // Two inputs that share an id would be taken for one, and replaying it would miss branches.
-    input_key: RowKey = (key.0, key.1, id)
-    if inputs.get(input_key) is some(earlier) {
+    if inputs.get((key.0, key.1, id)) is some(earlier) {
       if earlier == reach { continue }
       fail error.conflict(
         "An input with that id was saved with other branches.",
@@ -263,11 +347,23 @@ fn save_inputs(
       )
     }
 
-    added += reach.size
-    inputs.insert(input_key, reach)
+    new[id] = reach
   }
 
-  added
+  new
+}
+
+spec fn has_conflict(
+  inputs: store.Table<RowKey, Reach>,
+  key: CampaignKey,
+  batch: Batch,
+  numbers: Map<Text, BranchNumber>,
+) -> Bool {
+  any id, names in batch.inputs {
+    inputs.row((key.0, key.1, id)) is some(reach)
+      and not stands_for(reach, names, numbers)
+      and every name in names { numbers.has(name) }
+  }
 }
 
 // Whether `reach` has the numbers of these branches and no others, in order.
@@ -280,7 +376,7 @@ spec fn stands_for(reach: Reach, names: [Label], numbers: Map<Text, BranchNumber
 }
 
 fn reach_of(names: [Label], numbers: Map<Text, BranchNumber>) -> Reach {
-  claim stands_for(result, names, numbers)
+  claim stands_for(result, names, numbers) and result.size <= names.size
   claim every other: Reach {
     if stands_for(other, names, numbers) { other == result }
   }

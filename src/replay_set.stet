@@ -13,6 +13,7 @@ pub data ReplaySet {
   saved_inputs: Int,
   branches: Int,
   branches_without_input: Int,
+  batches_with_unsaved_inputs: Int,
   inputs: List<ReplayInput>,
 }
 
@@ -77,6 +78,7 @@ pub fn ReplaySet.new(tables: Campaigns, auditor: Auditor, campaign: Str) -> Repl
     saved_inputs: saved.size,
     branches: covered,
     branches_without_input: tables.coverage(auditor.as_reader(), campaign).size - covered,
+    batches_with_unsaved_inputs: tables.count_left_out(auditor, campaign),
     inputs,
   }
 }

@@ -178,6 +178,7 @@ test "the replay set draws on every batch and strategy, and counts what it can't
     _ = run.post("3", 9, `{"f":1,"d":1,"c":1}`, "guided", `{"right":["c","d","f"]}`)
     expect run.get("/replay").body
       == `{"build":"v1","saved_inputs":3,"branches":6,"branches_without_input":1,`
+        + `"batches_with_unsaved_inputs":0,`
         + `"inputs":[{"id":"left","branches":3},{"id":"right","branches":3}]}`
   })
 }

@@ -73,6 +73,12 @@ pub fn Run.post(
   )
 }
 
+// Posts a batch that has one new branch, and the input that found it. All three have this name.
+pub fn Run.post_find(self, name: Str) -> Reply {
+  (hits, inputs) = (json.object().put(name, 1), json.object().put(name, [name]))
+  @post(name, 1, hits.finish(), inputs: inputs.finish())
+}
+
 // Reads the campaign, or one of its reports, as its auditor.
 pub fn Run.get(self, report: Str = "") -> Reply { @audit.auditor.get(@path + report) }
 

@@ -5,26 +5,27 @@
 import server/scenarios { anonymous, as_user }
 import server/two_worlds
 import ./main
-import ./scenes { Audit, Run, sign_up, start_run }
+import ./scenes { Audit, Run, edit_data, leave_room, sign_up, start_run }
 
 with scenarios
 
-fn with_server(scene: fn()) { scenarios.run(main.main, scene) }
+fn with_server(scene: fn()) { scenarios.run(main.main, other_programs: edit_data, scene) }
 
 test "a client can't tell branch names, inputs or strategies" {
   set_time_limit(10m)
   two_worlds.run(with_server, worlds => {
     run = start_run("ann")
     (cy, _) = run.audit.add_person("cy", "client")
+    leave_room(2)
 
     // The effort and the hit counts agree. The branches' names sort in another order, and there are
-    // other numbers of strategies and inputs.
+    // other numbers of strategies and inputs. Only the first world has an input that's left out.
     _ = worlds.secretly_either(
       owner: run.audit.auditor,
       outsiders: [cy],
       () => {
         _ = run.post("a", 9, `{"a":9,"b":1}`, "a", `{"a":["a","b"]}`)
-        run.post("b", 9, `{"a":9}`, "b")
+        run.post("b", 9, `{"a":9}`, "b", `{"b":["a"]}`)
       },
       () => {
         _ = run.post("b", 9, `{"c":9,"a":1}`, "b")

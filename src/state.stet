@@ -53,6 +53,12 @@ pub State is saved_state.Stored {
     )
     proved require kept_batches
 
+    kept_receipts = tx.keeps_rule(
+      "whether a merged batch's inputs were left out never changes",
+      after.campaigns.keeps_receipts(before.campaigns),
+    )
+    proved require kept_receipts
+
     kept_inputs =
       tx.keeps_rule("a saved input never changes", after.campaigns.keeps_inputs(before.campaigns))
     proved require kept_inputs

@@ -3,7 +3,9 @@
 part of campaigns
 
 pub spec fn Campaigns.is_valid(self) -> Bool {
-  are_valid(@branches) and are_readable(@inputs, @branches)
+  are_valid(@branches)
+    and are_readable(@inputs, @branches)
+    and every key: RowKey { @left_out.row(key) is none or @batches.row(key) is not none }
 }
 
 spec fn are_valid(branches: store.Table<RowKey, Branch>) -> Bool {

@@ -12,7 +12,13 @@ data Created is Json { id: Text }
 data Issued is Json { key: Text }
 data Progress is Json { branches: Int }
 data Member is Json { id: Text }
-data ReplaySet is Json { saved_inputs: Int, branches: Int, inputs: List<Member> }
+
+data ReplaySet is Json {
+  saved_inputs: Int,
+  branches: Int,
+  batches_with_unsaved_inputs: Int,
+  inputs: List<Member>,
+}
 
 data Batch is Json {
   id: Text,
@@ -87,8 +93,15 @@ fn fill(worker: web.Client, engagement: Str, campaign: Str) -> Map<Text, List<Te
     post(worker, engagement, campaign, batch)
   }
 
-  // The batch that takes a campaign past its limit on branches is merged whole.
-  post(worker, engagement, campaign, widest_batch("last", 0, branch_count))
+  // The batch that takes a campaign past its limit on branches is merged, though its inputs don't
+  // fit.
+  var last = widest_batch("last", 0, branch_count)
+  for input in 0..inputs_per_batch {
+    last.inputs["late-{input}"] =
+      List.filled_by(branches_per_input, at => "{branch_count + input + at}")
+  }
+
+  post(worker, engagement, campaign, last)
   saved
 }
 
@@ -99,6 +112,7 @@ fn check_replay_set(set: ReplaySet, saved: Map<Text, List<Text>>) {
   }
 
   if set.saved_inputs != input_count { panic("an input is lost") }
+  if set.batches_with_unsaved_inputs != 1 { panic("the last batch's inputs weren't left out") }
   if not saved.all((_, reached) => reached.all(branch => members_reaching.has(branch))) {
     panic("the replay set misses a branch")
   }

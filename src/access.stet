@@ -1,11 +1,27 @@
 // Who may do what. Only this module can make a Reader, an Auditor or a Worker, so a function that
 // takes one can't be called for someone who hasn't that right.
 import error
+import settings
+import sha256
 import server/api_keys
 import server/http
 import server/members
 import ./engagement { Role }
 import ./state { State }
+
+// Who may make an account.
+pub type Joining = open | by_code(settings.Secret)
+
+pub fn permit_joining(joining: Joining, sent: Text?) {
+  claim succeeds == match joining {
+    :open => true
+    :by_code(code) => sent is some(text) and text == code.expose()
+  }
+
+  :by_code(code) = joining else return
+  if sent is some(text) and sha256.constant_time_eq(text, code.expose()) { return }
+  fail error.forbidden("Joining takes the right code.", code: "wrong_code")
+}
 
 // The right to read an engagement's progress, which its clients and its auditors have.
 pub check Reader { pub readonly engagement: Text, pub readonly role: Role }

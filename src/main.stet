@@ -4,11 +4,13 @@
 import cores
 import settings
 import system
+import server/account
 import server/auth
 import server/config
 import server/http
 import server/members
 import server/saved_state
+import ./access
 import ./accounts
 import ./batch_routes
 import ./campaign_routes
@@ -17,6 +19,11 @@ import ./key_routes
 import ./privacy
 import ./report_routes
 import ./state { database }
+
+// Nobody signs up unless their own request has passed the check of the join code.
+claim before account.sign_up_with_rules(_, _, _, _, _) inside accounts.join {
+  access.permit_joining returned _
+}
 
 fn add_routes(edit router: http.Router<Text>) {
   accounts.add_routes(edit router)

@@ -1,7 +1,6 @@
 # Notes
 
 ## Open questions
-- **Who may sign up, and how much may one account store?** Anyone may, and the quotas allow each account a million campaigns. So a stranger can fill the server's memory, which took 10 seconds with 512 MB. Everyone's batches then get 507, and nothing can be deleted. The alternatives are invitations, or a storage quota for each account. Until then, keep the server where only trusted people can reach it.
 - **Should a batch that is itself too large be merged without its inputs?** "The limits on inputs" that no longer refuse a batch are taken to be the campaign's. A batch that has over 10,000 inputs still gets 400, and one of over 8 MiB gets 413, however much room there is. A worker that drops those loses what they found.
 
 ## Rules that must always hold
@@ -14,9 +13,11 @@
 7. No reply to a client depends on branch names, inputs or strategies, and no reply to a stranger depends on the engagement, even through a count, an order or a refusal.
 8. Following `next` gives each of a member's engagements, and each of an engagement's campaigns, exactly once.
 9. Whether there's room for a batch's inputs never changes a campaign's effort, coverage, chance or verdict.
+10. With a join code set, nobody gets an account without it.
+11. The join code is never in a reply, the log or the saved data.
 
 ## Other rules
-- Anyone may sign up and create engagements. An auditor adds a member by name, without their consent, and they may leave unless they're its last auditor. Names aren't verified, so confirm one with its owner before adding it.
+- Any member may create engagements. An auditor adds a member by name, without their consent, and they may leave unless they're its last auditor. Names aren't verified, so confirm one with its owner before adding it.
 - A client sees a campaign's settings, progress and overall discovery curve, but not branch names, input IDs or strategies, which may point at a finding that hasn't been reported yet.
 - An engagement can't lose its last auditor.
 - When someone stops being an auditor, the worker keys that they made for that engagement are revoked.

@@ -9,7 +9,11 @@ An *engagement* is one audit, with its auditors, clients and worker keys. It has
     stet build
     tmp/main
 
-It listens on 127.0.0.1:8080 and saves its data in data/. `HOST`, `PORT` and `DATA` change those, and `HOSTS` lists the names that it answers to once it's deployed. In another shell:
+It listens on 127.0.0.1:8080 and saves its data in data/. `HOST`, `PORT` and `DATA` change those, and `HOSTS` lists the names that it answers to once it's deployed.
+
+**Set `JOIN_CODE` wherever strangers can reach the server.** Without it anyone may join, and any member can fill the server's memory, which stops every audit. With it, `POST /join` needs exactly that text in its field `code`, and otherwise gets 403 `wrong_code`. The server doesn't start if it's set and has fewer than 16 bytes. Guesses aren't limited, so make it random, as with `openssl rand -hex 16`. Setting or changing it leaves existing accounts, sessions and keys working.
+
+To try a server that has no join code, run this in another shell:
 
 ```sh
 api=http://127.0.0.1:8080
@@ -37,7 +41,7 @@ E stands for `/engagements/ID`, and C for `E/campaigns/ID`. A client may use the
 
 | Route | Who | What |
 |-|-|-|
-| `POST /join`, `POST /login` | anyone | Takes `name` and `password`, and returns a `token` |
+| `POST /join`, `POST /login` | anyone | Takes `name` and `password`, and returns a `token`. Joining also takes the `code`, if one is set |
 | `POST /logout` | member | Ends the session |
 | `POST /engagements` | member | Takes `name`. The caller becomes its auditor |
 | `GET /engagements` | member | The caller's engagements and roles |
@@ -95,6 +99,7 @@ Proved, for calls that return, and taking the store's tables to work as document
 - **The chance of new coverage.** It's the formula above, lies between 0 and 1, and is 0 only if no branch has been seen once. A strategy's comes from its own hits, and from the branches whose only hit is its own. That the routes hand the right rows to these sums, and to the verdict, is only tested.
 - **A batch counts at most once.** A merged batch's id is kept for good, and a batch with that id changes nothing. Merging adds each of its hit counts, capped at its executions, to that branch, both overall and for its strategy alone. A new batch of the right build that isn't idle is merged, unless one of its inputs was saved with other branches. The quotas on branches, batches and strategies can still refuse it after that.
 - **Room for inputs.** No route takes a campaign past its limits on inputs, going by its running total of their branches, so those limits refuse no batch. A merged batch adds the same effort and hits whether or not its inputs are saved. If they're left out, no input is added, and there wasn't room for all that the batch listed. A retry gets the same `inputs_saved`. That the total is right, and that a repeated input or branch takes no room, are only tested.
+- **Joining.** No route signs anyone up without passing the check of the join code, which accepts exactly that code. Reading `JOIN_CODE` and the request's `code` for that check, and keeping the code out of replies, the log and the saved data, are only tested.
 - **Roles.** The right to read an engagement is given exactly to its people, the right to manage it exactly to its auditors, and the right to post exactly to its keys. No route lets anyone but an auditor change an engagement or start a campaign, apart from someone leaving. An auditor gets each of a campaign's reports, and a client gets just its settings, progress and overall curve. That the routes for keys and batches, and the list of people, ask for the proper right is only tested.
 - **What's hidden.** Any well-formed GET under `E/campaigns` gives a signed-in stranger the same 404, whether or not the engagement exists. What a client gets from a GET under `C`, including each refusal, depends only on the campaign's settings, its total effort, when it was last active, and its branches' hits and the efforts at which they were found, in any order. So it doesn't depend on branch names, inputs, batch ids or strategies. This takes sign-in to find the right member, and says nothing of how long a reply takes. The other routes, and a client's list of campaigns, are only tested.
 

@@ -7,6 +7,10 @@ limits src/main.stet
   // `including` lets an operator link a subfolder to another disk, which they name in MORE_DATA.
   may edit ($DATA or data) including $MORE_DATA
   nobody may use saved_state.Tx.skip_proof
+  // The claim on the join code in main.stet doesn't cover these other ways to make an account.
+  nobody may use members.add_account, members.add_admin_from_env, members.add_admin_from_env_with
+  nobody may use members.sign_up_as_guest, members.sign_up_with_identity
+  only src/access may use settings.Secret.expose
   // Campaigns are only read for the replies in replies.stet.
   only src/replies may use src/campaigns.Campaigns.list, src/campaigns.Campaigns.list_branches
   only src/replies may use src/replay_set.stet

@@ -1,6 +1,9 @@
 import json
-import server/scenarios { Reply, anonymous }
+import server/scenarios {
+  Reply, anonymous, checkpoint, count_writes_containing, run_command, start,
+}
 import ./main
+import ./scenes { start_run }
 
 with scenarios
 
@@ -30,5 +33,81 @@ test "a guess at the join code makes an account only if it's exact" (guess: Gues
   with_code(() => {
     statuses = (post("/join", "bob", sent).status(), post("/login", "bob", sent).status())
     expect statuses == if sent == code { (200, 200) } else { (403, 401) }
+  })
+}
+
+test "setting a join code keeps out only those who have no account and no code" {
+  scenarios.run(main.main, () => {
+    run = start_run("ann")
+    expect post("/join", "cy", "any code").status() == 200
+
+    start(["JOIN_CODE={code}"])
+    expect post("/login", "ann").status() == 200
+    expect run.get("/progress").status() == 200 and run.post_find("a").status() == 201
+
+    refusal = post("/join", "bob")
+    expect refusal.status() == 403
+    for name in ["ann", "bob"] {
+      guesses: List<Text?> = [
+        none,
+        "",
+        "Sixteen-bytes-ok",
+        "sixteen-bytes-o",
+        "{code} ",
+        "{code}\0",
+      ]
+      for guess in guesses {
+        reply = post("/join", name, guess)
+        expect reply.status() == 403 and reply.body == refusal.body
+      }
+    }
+
+    expect post("/login", "bob").status() == 401
+    expect anonymous().with_login(post("/join", "bob", code)).get("/engagements").status() == 200
+    expect post("/join", "ann", code).status() == 409
+    expect anonymous().post("/join", "name=di&password=di+password&code={code}", :form).status()
+      == 200
+    expect anonymous().post("/join", `{"name":"ed"}`).status() == 400
+  })
+}
+
+test "the join code is never in a reply, the log or the saved data" {
+  scenarios.run(main.main, autostart: false, () => {
+    since = checkpoint()
+    start(["JOIN_CODE={code}"])
+    form = "name=roberta&password=a+long+password&code={code}"
+    retrying = anonymous().with_header("idempotency-key", "first-try")
+    replies = [
+      retrying.post("/join", form, :form),
+      retrying.post("/join", form, :form),
+      post("/join", "roberta", code),
+      post("/join", "", code),
+      post("/join", "bob", "{code}!"),
+      post("/join?code={code}", "bob"),
+      anonymous().post("/join", "\{\"code\":\"{code}\","),
+    ]
+
+    start([])
+    expect not replies.any(reply => reply.contains(code))
+    expect since.places_reached(code).is_empty() and not since.output().contains(code)
+    expect count_writes_containing(code) == 0
+
+    // These show that the searches can find something.
+    expect since.places_reached("/join").has(:log) and count_writes_containing("roberta") > 0
+  })
+}
+
+test "the server doesn't start with a join code of under 16 bytes" {
+  scenarios.run(main.main, autostart: false, () => {
+    ended = run_command("JOIN_CODE={each("", "sixteen-bytes-o")}")
+    expect ended.exit_code == 2
+    expect ended.stderr.contains("JOIN_CODE: must have at least 16 bytes")
+    expect not ended.stderr.contains("sixteen")
+  })
+}
+
+test "a join code's length is counted in bytes" {
+  scenarios.run(main.main, settings: ["JOIN_CODE=éééééééé"], () => {
+    expect post("/join", "bob", "éééééééé").status() == 200
   })
 }

@@ -90,6 +90,10 @@ n is `confirmed_executions`, the hits of the most-hit branch, since any executio
 
 It assumes that testing goes on as before, with the same mix of strategies. A little-used strategy may still be finding things in an exhausted campaign, so look at `C/strategies` before stopping. It says nothing about code that these strategies can't reach.
 
+## Equal effort
+
+`C/strategies` counts the branches that each strategy had found by `common_effort`, which by default is the fewest executions and the least CPU time that any of them has had. A short trial makes that too small to be useful, so the query may give `executions`, `cpu_ms` or both, as in `?executions=1000000`. Each is a whole number from 1 to 10^15, and replaces its own half. A strategy that has had less shows null in `branches_at_common_executions` or `branches_at_common_cpu_ms`.
+
 ## What's proved, and what's tested
 
 Proved, for calls that return, and taking the store's tables to work as documented:
@@ -97,6 +101,7 @@ Proved, for calls that return, and taking the store's tables to work as document
 - **Builds stay apart.** Recording a batch of another build fails and changes nothing, recording a batch changes no other campaign's coverage, and no route can change a campaign's build. A campaign's settings, progress, curves, comparison and replay set depend only on its own rows and the caller's role. Each row on a page of branches is that campaign's, and each on a page of campaigns is that engagement's. That following `next` gives every row exactly once is only tested, for those two lists and for engagements.
 - **Idle workers.** A batch with no executions or no hits changes nothing in any campaign. A merged batch adds the same effort to the campaign and to its own strategy, with no more executions than it has hits, and adds none to another strategy. A campaign is called exhausted exactly when the formula above says so, which goes by hits alone, and takes no account of time or of the executions that were credited.
 - **The chance of new coverage.** It's the formula above, lies between 0 and 1, and is 0 only if no branch has been seen once. A strategy's comes from its own hits, and from the branches whose only hit is its own. That the routes hand the right rows to these sums, and to the verdict, is only tested.
+- **Equal effort.** The comparison uses any effort that it's given, and a strategy shows null exactly when it has had less. Reading the query, the default effort and the counts of branches are only tested.
 - **A batch counts at most once.** A merged batch's id is kept for good, and a batch with that id changes nothing. Merging adds each of its hit counts, capped at its executions, to that branch, both overall and for its strategy alone. A new batch of the right build that isn't idle is merged, unless one of its inputs was saved with other branches. The quotas on branches, batches and strategies can still refuse it after that.
 - **Room for inputs.** No route takes a campaign past its limits on inputs, going by its running total of their branches, so those limits refuse no batch. A merged batch adds the same effort and hits whether or not its inputs are saved. If they're left out, no input is added, and there wasn't room for all that the batch listed. A retry gets the same `inputs_saved`. That the total is right, and that a repeated input or branch takes no room, are only tested.
 - **Joining.** No route signs anyone up without passing the check of the join code, which accepts exactly that code. Reading `JOIN_CODE` and the request's `code` for that check, and keeping the code out of replies, the log and the saved data, are only tested.

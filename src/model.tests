@@ -176,22 +176,32 @@ fn expect_branches(run: Run, merged: [Sent]) {
   expect listed == found_in(merged).map(branch => ("{branch}", hits_in(merged, branch)))
 }
 
-// Returns how many branches the batches had found by the time that they'd spent `budget`.
-fn found_within(merged: [Sent], budget: Int, spent: fn([Sent]) -> Int) -> Int {
+// Returns how many branches the batches had found by the time that they'd spent `budget`, as JSON.
+fn found_within(merged: [Sent], budget: Int, spent: fn([Sent]) -> Int) -> Text {
+  if spent(merged) < budget { return "null" }
   var size = merged.size
   while spent(merged[..size]) > budget { size -= 1 }
-  found_in(merged[..size]).size
+  "{found_in(merged[..size]).size}"
 }
 
-fn expect_comparison(run: Run, merged: [Sent]) {
-  reply = run.get("/strategies")
+type Amount = Int where 1 <= it <= 8
+data Asked { executions: Amount? = none, cpu_ms: Amount? = none }
+
+fn expect_comparison(run: Run, merged: [Sent], asked: Asked) {
+  var query = List<Text>()
+  if asked.executions is some(amount) { query.push("executions={amount}") }
+  if asked.cpu_ms is some(amount) { query.push("cpu_ms={amount}") }
+  reply = run.get("/strategies?{query.join("&")}")
+
   groups = merged.group_by(sent => sent.strategy())
+  executions = asked.executions else groups.values().map(group => effort_in(group)).min() else 0
+  cpu_ms = asked.cpu_ms else groups.values().map(group => cpu_in(group)).min() else 0
+  expect reply.int_at("common_effort.executions") == executions
+  expect reply.int_at("common_effort.cpu_ms") == cpu_ms
   expect reply.int_at("strategies.size") == groups.size
   for at, name in groups.keys() {
     (own, others) = (groups[name], merged.filter(sent => sent.strategy() != name))
     exclusive = found_in(own).filter(branch => hits_in(others, branch) == 0)
-    executions = groups.values().map(group => effort_in(group)).min() else 0
-    cpu_ms = groups.values().map(group => cpu_in(group)).min() else 0
     seen_once = exclusive.count(branch => hits_in(own, branch) == 1)
     expect reply.text_at("strategies.{at}.name") == name
     expect reply.int_at("strategies.{at}.executions") == effort_in(own)
@@ -201,9 +211,9 @@ fn expect_comparison(run: Run, merged: [Sent]) {
     expect reply.int_at("strategies.{at}.exclusive_branches") == exclusive.size
     expect reply.int_at("strategies.{at}.seen_once") == seen_once
     expect reply.json_at("strategies.{at}.chance_of_new") == chance(seen_once, confirmed_in(own))
-    expect reply.int_at("strategies.{at}.branches_at_common_executions")
+    expect reply.json_at("strategies.{at}.branches_at_common_executions")
       == found_within(own, executions, effort_in)
-    expect reply.int_at("strategies.{at}.branches_at_common_cpu_ms")
+    expect reply.json_at("strategies.{at}.branches_at_common_cpu_ms")
       == found_within(own, cpu_ms, cpu_in)
     expect_curve(run, "/strategies/{name}/curve", own)
   }
@@ -232,8 +242,12 @@ fn expect_replay(run: Run, merged: [Sent], room: Room) {
     == List.filled_by(merged.size, at => saved_last(merged[..at + 1], room)).count(fit => not fit)
 }
 
-test "every report agrees with a plain model" (batches: List<Sent>, share_a_build: Bool, room: Room)
-    with scenarios {
+test "every report agrees with a plain model" (
+  batches: List<Sent>,
+  share_a_build: Bool,
+  room: Room,
+  asked: Asked,
+) with scenarios {
   second_build = if share_a_build { "v1" } else { "v2" }
   scenarios.run(main.main, other_programs: edit_data, () => {
     audit = start_audit("ann")
@@ -259,7 +273,8 @@ test "every report agrees with a plain model" (batches: List<Sent>, share_a_buil
       expect_progress(run, merged[at])
       expect_branches(run, merged[at])
       expect_curve(run, "/curve", merged[at])
-      expect_comparison(run, merged[at])
+      expect_comparison(run, merged[at], Asked {})
+      expect_comparison(run, merged[at], asked)
       expect_replay(run, merged[at], room)
     }
   })

@@ -6,14 +6,20 @@ import json { Json }
 import server/http { Request, Response, SignedIn }
 import ./access
 import ./campaign { Campaign }
-import ./comparison { Comparison }
+import ./comparison { AskedEffort, Comparison }
 import ./curve { Curve }
 import ./paging { Wanted }
 import ./progress { Progress }
 import ./replay_set { ReplaySet }
 import ./state { database, State }
 
-pub type Report = settings | progress | curve | strategy_curve(name: Text) | strategies | replay
+pub type Report =
+  | settings
+  | progress
+  | curve
+  | strategy_curve(name: Text)
+  | strategies(AskedEffort)
+  | replay
 
 pub type Get =
   | campaigns(Wanted)
@@ -79,9 +85,10 @@ fn report_on(
         tables.coverage(reader, campaign).filter_map(branch => branch.sighting_by(at)?.found_at)
       http.json_of(200, Curve(found_at, row.strategies[at].effort))
     }
-    :strategies => {
+    :strategies(asked) => {
       _ = access.auditor(state, member, engagement)
-      http.json_of(200, Comparison(tables.get(reader, campaign), tables.coverage(reader, campaign)))
+      row = tables.get(reader, campaign)
+      http.json_of(200, Comparison(row, tables.coverage(reader, campaign), asked))
     }
     :replay =>
       http.json_of(200, ReplaySet(tables, access.auditor(state, member, engagement), campaign))

@@ -1,6 +1,7 @@
 // The routes that report on what a campaign has found.
 import server/http { Request, Response, SignedIn }
 import server/verbs { Verbs }
+import ./comparison { AskedEffort }
 import ./replies
 
 pub fn add_routes(edit router: http.Router<Text>) {
@@ -64,8 +65,9 @@ fn compare_strategies(
   request: Request,
   engagement: Str,
   campaign: Str,
+  asked: AskedEffort,
 ) -> Response {
-  replies.send(caller, request, engagement, :report(campaign, :strategies))
+  replies.send(caller, request, engagement, :report(campaign, :strategies(asked)))
 }
 
 fn show_replay_set(

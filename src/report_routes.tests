@@ -163,6 +163,42 @@ test "a strategy that has only run longer doesn't win at equal effort" {
   })
 }
 
+// Expects the comparison's common effort, and its strategies' branches at each half of that.
+fn expect_compared(run: Run, query: Str, executions: (Int, Str), cpu_ms: (Int, Str)) {
+  reply = run.get("/strategies{query}")
+  for (half, (amount, branches)) in [("executions", executions), ("cpu_ms", cpu_ms)] {
+    found = List.filled_by(3, at => reply.json_at("strategies.{at}.branches_at_common_{half}"))
+    expect reply.int_at("common_effort.{half}") == amount and found.join(" ") == branches
+  }
+}
+
+test "an auditor chooses the effort, so that a short trial doesn't spoil the comparison" {
+  with_run(run => {
+    _ = run.post("1", 1_000, `{"a":1000,"b":1,"c":1}`, "guided", cpu_ms: 500)
+    _ = run.post("2", 1_000, `{"a":1000,"b":1}`, "random", cpu_ms: 100)
+    _ = run.post("3", 10, `{"a":10}`, "trial", cpu_ms: 5)
+    expect_compared(run, "", (10, "0 0 1"), (5, "0 0 1"))
+    expect_compared(run, "?executions=1000", (1_000, "3 2 null"), (5, "0 0 1"))
+    expect_compared(run, "?cpu_ms=500", (10, "0 0 1"), (500, "3 null null"))
+    expect_compared(
+      run,
+      "?executions=1001&cpu_ms=100",
+      (1_001, "null null null"),
+      (100, "0 2 null"),
+    )
+  })
+}
+
+test "the effort to compare at is a whole number from 1 to 10^15" {
+  with_run(run => {
+    path = "/strategies?{each("executions", "cpu_ms")}="
+    for good in ["1", "1000000000000000"] { expect run.get(path + good).status() == 200 }
+    for bad in ["0", "-1", "x", "", "1.5", "null", "1000000000000001", "99999999999999999999"] {
+      expect run.get(path + bad).status() == 400
+    }
+  })
+}
+
 test "the replay set draws on every batch and strategy, and counts what it can't reach" {
   with_run(run => {
     expect run.get("/replay").int_at("inputs.size") == 0

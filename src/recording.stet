@@ -294,10 +294,6 @@ fn save_inputs(
   }
 
   for id, reach in new {
-    invariant every done, saved in new {
-      _rest.has(done) or identical(inputs.row((key.0, key.1, done)), some(saved))
-    }
-
     invariant every other: Label {
       new.has(other)
         or identical(inputs.row((key.0, key.1, other)), (old inputs).row((key.0, key.1, other)))

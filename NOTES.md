@@ -35,5 +35,6 @@
 - A branch counts as found at the end of the batch that first hit it, so a strategy that posts very large batches looks slower at equal effort.
 - The replay set prefers the input that adds the most branches, and in a tie the one whose id sorts first.
 - An exhausted campaign still takes batches, and goes back to discovering if they find enough.
+- The batch that takes a campaign past 50,000 branches is merged, and is its last.
 - A member may create 1,000 engagements. Each may have 200 people, 100 keys and 1,000 campaigns.
 - Accounts, engagements, campaigns and results can't be deleted.

@@ -103,7 +103,7 @@ Proved, for calls that return, and taking the store's tables to work as document
 - **The chance of new coverage.** It's the formula above, lies between 0 and 1, and is 0 only if no branch has been seen once. A strategy's comes from its own hits, and from the branches whose only hit is its own. That the routes hand the right rows to these sums, and to the verdict, is only tested.
 - **Equal effort.** The comparison uses any effort that it's given, and a strategy shows null exactly when it has had less. Reading the query, the default effort and the counts of branches are only tested.
 - **A batch counts at most once.** A merged batch's id is kept for good, and a batch with that id changes nothing. Merging adds each of its hit counts, capped at its executions, to that branch, both overall and for its strategy alone. A new batch of the right build that isn't idle is merged, unless one of its inputs was saved with other branches. The quotas on branches, batches and strategies can still refuse it after that.
-- **Room for inputs.** No route takes a campaign past its limits on inputs, going by its running total of their branches, so those limits refuse no batch. A merged batch adds the same effort and hits whether or not its inputs are saved. If they're left out, no input is added, and there wasn't room for all that the batch listed. A retry gets the same `inputs_saved`. That the total is right, and that a repeated input or branch takes no room, are only tested.
+- **Room for inputs.** No route takes a campaign past its limits on inputs, going by its running total of their branches, so those limits refuse no batch. A merged batch adds the same effort and hits whether or not its inputs are saved. If they're left out, no input is added, and there wasn't room for all that the batch listed. A retry gets the same `inputs_saved`. That the total is right, that a repeated input or branch takes no room, and sending the reply as JSON are only tested.
 - **Joining.** No route signs anyone up without passing the check of the join code, which accepts exactly that code. Reading `JOIN_CODE` and the request's `code` for that check, and keeping the code out of replies, the log and the saved data, are only tested.
 - **Roles.** The right to read an engagement is given exactly to its people, the right to manage it exactly to its auditors, and the right to post exactly to its keys. No route lets anyone but an auditor change an engagement or start a campaign, apart from someone leaving. An auditor gets each of a campaign's reports, and a client gets just its settings, progress and overall curve. That the routes for keys and batches, and the list of people, ask for the proper right is only tested.
 - **What's hidden.** Any well-formed GET under `E/campaigns` gives a signed-in stranger the same 404, whether or not the engagement exists. What a client gets from a GET under `C`, including each refusal, depends only on the campaign's settings, its total effort, when it was last active, and its branches' hits and the efforts at which they were found, in any order. So it doesn't depend on branch names, inputs, batch ids or strategies. This takes sign-in to find the right member, and says nothing of how long a reply takes. The other routes, and a client's list of campaigns, are only tested.

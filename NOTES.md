@@ -1,7 +1,7 @@
 # Notes
 
 ## Open questions
-- **Should a batch that is itself too large be merged without its inputs?** "The limits on inputs" that no longer refuse a batch are taken to be the campaign's. A batch that has over 10,000 inputs still gets 400, and one of over 8 MiB gets 413, however much room there is. A worker that drops those loses what they found.
+- **What should the advice be for a campaign that can take no more batches?** The ticket makes no exception, so there is none. The batch that takes a campaign past 50,000 branches is a find and is its last, so it stays `discovering` and `keep_running` for good, and `run_next` names a strategy whose batches get 409. One that has had its million batches can be stuck in the same way.
 
 ## Rules that must always hold
 1. Replaying the replay set reaches every branch that any saved input reaches.
@@ -10,11 +10,13 @@
 4. Idle workers never make a campaign look exhausted.
 5. A batch counts exactly once, however often it's sent, and one that was acknowledged is never lost.
 6. Nobody sees or changes an engagement that they aren't on, and a client can only read its progress.
-7. No reply to a client depends on branch names, inputs or strategies, and no reply to a stranger depends on the engagement, even through a count, an order or a refusal.
+7. No reply to a client depends on branch names, inputs, strategies or which of them are retired, and no reply to a stranger depends on the engagement, even through a count, an order or a refusal.
 8. Following `next` gives each of a member's engagements, and each of an engagement's campaigns, exactly once.
 9. Whether there's room for a batch's inputs never changes a campaign's effort, coverage, chance or verdict.
 10. With a join code set, nobody gets an account without it.
 11. The join code is never in a reply, the log or the saved data.
+12. The advice is never `stop` until the campaign, and each strategy that isn't retired, has had three times `stop_at_one_in` executions that reached code since its last find. Idle workers and retries never bring that nearer.
+13. `more_executions` is 0 exactly when the verdict beside it is `exhausted`.
 
 ## Other rules
 - Any member may create engagements. An auditor adds a member by name, without their consent, and they may leave unless they're its last auditor. Names aren't verified, so confirm one with its owner before adding it.
@@ -34,7 +36,11 @@
 - Equal effort is the executions and the CPU time that the auditor asks for. A half that isn't given is the least that any strategy has had, and a strategy that has had less than was asked for shows null.
 - A branch counts as found at the end of the batch that first hit it, so a strategy that posts very large batches looks slower at equal effort.
 - The replay set prefers the input that adds the most branches, and in a tie the one whose id sorts first.
-- An exhausted campaign still takes batches, and goes back to discovering if they find enough.
+- An exhausted campaign still takes batches, and goes back to discovering with any find.
+- A branch that's new to a strategy, but that another has already hit, isn't a find. It doesn't end that strategy's quiet run or its retirement.
+- Strategies can be retired and put back even in a campaign that takes no more batches.
+- A client or a stranger who posts a retirement gets their 403 or 404 even if its fields are wrong.
+- A batch that is itself too large is refused, however much room its campaign has, and its worker sends it again without its inputs.
 - The batch that takes a campaign past 50,000 branches is merged, and is its last.
 - A member may create 1,000 engagements. Each may have 200 people, 100 keys and 1,000 campaigns.
 - Accounts, engagements, campaigns and results can't be deleted.

@@ -1,7 +1,8 @@
 // A campaign is all the fuzzing of one build, by any number of strategies.
 import ./batch { Count, Effort, Label }
-import ./branch { Spent }
+import ./branch { Branch, Spent }
 import ./engagement { Title }
+import ./tally { Tally }
 
 pub type Odds = Int where 1 <= it <= 1_000_000_000_000_000
 
@@ -16,6 +17,12 @@ pub data Campaign {
   strategies: List<Strategy> = [],  // Branches refer to these by position, so only add at the end.
   last_active_at: Moment? = none,
   saved_reach: Count = 0,  // The lengths of its saved inputs' lists of branches, added up.
+  tally: Tally? = none,    // It's none until a release that keeps tallies has merged a batch.
+}
+
+// Returns its confirmed executions at the end of its last find.
+pub fn Campaign.last_find(self, branches: [Branch]) -> Count {
+  (@tally else Tally.of_campaign(branches)).at_last_find
 }
 
 pub fn Campaign.find_strategy(self, name: Str) -> Size? {

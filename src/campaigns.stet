@@ -12,6 +12,7 @@ import ./branch { Branch, Spent }
 import ./campaign { Campaign }
 import ./paging { Page, Wanted }
 import ./replay { BranchNumber, Reach }
+import ./tally { Tally }
 
 const max_branches = 50_000
 const max_batches = 1_000_000

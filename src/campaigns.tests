@@ -120,6 +120,12 @@ pub fn leave_room(edit tables: Campaigns, room: Count) {
   }
 }
 
+pub fn forget_tallies(edit tables: Campaigns) {
+  for key in tables.campaigns.all().keys() {
+    _ = tables.campaigns.update(key, row => { row.tally = none })
+  }
+}
+
 test "a campaign has at most 1,000,000 batches" {
   set_time_limit(120s)
   batches = each(1_000_000, 1_000_001)

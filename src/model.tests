@@ -3,7 +3,7 @@
 import json
 import server/scenarios
 import ./main
-import ./scenes { Run, edit_data, leave_room, start_audit }
+import ./scenes { Run, edit_data, leave_room, start_audit, upgrade }
 
 type Small = Int where 0 <= it <= 3
 type Id = Int where 0 <= it <= 11
@@ -52,15 +52,18 @@ fn Sent.listed(self) -> Map<Text, List<Size>> {
 const stop_at_one_in = 2
 const all_branches: List<Size> = [0, 1, 2, 3]
 
+fn Sent.hits_json(self) -> Text {
+  json.encode(Map.of(all_branches, branch => ("{branch}", @hits[branch])))
+}
+
 fn post(run: Run, sent: Sent, second_build: Str) -> Text {
-  var hits = json.object(), inputs = json.object()
-  for branch in all_branches { hits = hits.put("{branch}", sent.hits[branch]) }
+  var inputs = json.object()
   for id, reached in sent.listed() { inputs = inputs.put(id, reached.map(branch => "{branch}")) }
 
   reply = run.post(
     "{sent.id}",
     sent.executions,
-    hits.finish(),
+    sent.hits_json(),
     sent.strategy(),
     inputs.finish(),
     sent.build(second_build),
@@ -120,6 +123,27 @@ fn effort_in(merged: [Sent]) -> Int { merged.sum(sent => sent.effort()) }
 fn confirmed_in(merged: [Sent]) -> Int { all_branches.map(at => hits_in(merged, at)).max() else 0 }
 fn cpu_in(merged: [Sent]) -> Int { merged.sum(sent => sent.cpu_ms) }
 
+fn ends_in_find(merged: [Sent]) -> Bool {
+  found_in(merged).size > found_in(merged[..merged.size - 1]).size
+}
+
+// Returns the quiet executions of the batches that `is_own` picks. The first `old_count` of all the
+// batches were merged before the upgrade.
+fn quiet_in(merged: [Sent], old_count: Size, is_own: fn(Sent) -> Bool) -> Int {
+  var at_last_find = 0
+  for at, sent in merged {
+    if not is_own(sent) or not ends_in_find(merged[..at + 1]) { continue }
+    so_far = merged[..at + 1].filter(is_own)
+    at_last_find = if at < old_count {
+      min(effort_in(so_far), confirmed_in(merged[..old_count].filter(is_own)))
+    } else {
+      confirmed_in(so_far)
+    }
+  }
+
+  confirmed_in(merged.filter(is_own)) - at_last_find
+}
+
 fn expect_curve(run: Run, path: Str, merged: [Sent]) {
   var points = List<Text>()
   for size in 0..=merged.size {
@@ -148,7 +172,7 @@ fn verdict(seen_once: Int, executions: Int) -> Text {
   if (seen_once + 1) * stop_at_one_in <= executions { "exhausted" } else { "discovering" }
 }
 
-fn expect_progress(run: Run, merged: [Sent]) {
+fn expect_progress(run: Run, merged: [Sent], old_count: Size = 0) {
   progress = run.get("/progress")
   seen_once = all_branches.count(branch => hits_in(merged, branch) == 1)
   expect progress.int_at("executions") == effort_in(merged)
@@ -158,6 +182,7 @@ fn expect_progress(run: Run, merged: [Sent]) {
   expect progress.int_at("seen_once") == seen_once
   expect progress.json_at("chance_of_new") == chance(seen_once, confirmed_in(merged))
   expect progress.text_at("verdict") == verdict(seen_once, confirmed_in(merged))
+  expect progress.int_at("quiet_executions") == quiet_in(merged, old_count, _ => true)
 }
 
 // Reads the list in pages of two.
@@ -276,6 +301,47 @@ test "every report agrees with a plain model" (
       expect_comparison(run, merged[at], Asked {})
       expect_comparison(run, merged[at], asked)
       expect_replay(run, merged[at], room)
+    }
+  })
+}
+
+// A new batch for the first campaign, with nothing that could have it refused.
+data Work { guided: Bool, executions: Small, cpu_ms: Small, hits: [Small; 4] }
+
+fn post_work(run: Run, work: Work, edit merged: List<Sent>) {
+  Work { guided, executions, cpu_ms, hits } = work
+  sent = Sent {
+    id: 0,
+    to_second: false,
+    mix_up: 0,
+    guided,
+    executions,
+    cpu_ms,
+    hits,
+    inputs: [none; 4],
+  }
+
+  _ = run.post("{merged.size}", executions, sent.hits_json(), sent.strategy(), cpu_ms: cpu_ms)
+  if sent.effort() > 0 { merged.push(sent) }
+}
+
+// The test above merges too few batches into one campaign for many long quiet runs.
+test "quiet runs agree with the model at each step after an upgrade" (
+  earlier: [Work?; 3],
+  later: List<Work>,
+) with scenarios {
+  scenarios.run(main.main, other_programs: edit_data, () => {
+    audit = start_audit("ann")
+    run = Run { audit, worker: audit.add_worker(), path: audit.add_campaign("v1", stop_at_one_in) }
+    var merged = List<Sent>()
+    for work in earlier { post_work(run, work else continue, edit merged) }
+
+    upgrade()
+    old_count = merged.size
+    expect_progress(run, merged, old_count)
+    for work in later {
+      post_work(run, work, edit merged)
+      expect_progress(run, merged, old_count)
     }
   })
 }

@@ -3,6 +3,7 @@ import json { Json }
 import ./branch { Branch }
 import ./campaign { Campaign }
 import ./estimate { Verdict }
+import ./batch { Count }
 
 // The chance and the verdict come from `confirmed_executions`, which leaves out any that may have
 // been idle.
@@ -15,6 +16,7 @@ pub data Progress {
   seen_once: Int,
   chance_of_new: F64?,
   verdict: Verdict,
+  quiet_executions: Int,
 }
 
 pub Progress is Json { writes_null = true }
@@ -38,6 +40,7 @@ pub fn Progress.new(campaign: Campaign, branches: [Branch]) -> Progress {
 
   confirmed_executions = estimate.confirmed_executions(branches.map(row => row.overall.hits))
   seen_once = branches.count(row => row.is_seen_once())
+  quiet_executions: Count = confirmed_executions - campaign.last_find(branches)
   Progress {
     executions: campaign.effort.executions,
     confirmed_executions,
@@ -47,5 +50,6 @@ pub fn Progress.new(campaign: Campaign, branches: [Branch]) -> Progress {
     seen_once,
     chance_of_new: estimate.chance_of_new(seen_once, confirmed_executions),
     verdict: estimate.verdict(seen_once, confirmed_executions, campaign.stop_at_one_in),
+    quiet_executions,
   }
 }

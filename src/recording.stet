@@ -132,7 +132,7 @@ pub fn Campaigns.record(
 
   effort = batch.counted_effort() else return :idle
   spent = row.add_effort(batch.strategy, effort, now)
-  numbers = merge_hits(edit @branches, key, batch, spent)
+  numbers = merge_and_tally(edit @branches, edit row, key, batch, spent)
   proof {
     if (old self).is_valid() {
       keep_their_meaning(@inputs, @branches, old @branches)
@@ -204,24 +204,50 @@ spec fn has_added_hits_by(
   }
 }
 
-// Returns the number of each branch that the batch hit.
+// Merges the batch's hits, and brings the campaign's tally up to date. Returns the number of each
+// branch that the batch hit.
+fn merge_and_tally(
+  edit branches: store.Table<RowKey, Branch>,
+  edit row: Campaign,
+  key: CampaignKey,
+  batch: Batch,
+  spent: Spent,
+) -> Map<Text, BranchNumber> {
+  // A missing tally comes from the hits as they were at the upgrade, and so without this batch's.
+  overall = row.tally else Tally.of_campaign(values_under(branches, key))
+
+  merged = merge_hits(edit branches, key, batch, spent)
+  row.tally = overall.after_batch(merged.most_hits, merged.is_find)
+  take merged.numbers
+}
+
+// What became of the branches that a batch hit. `most_hits` is the highest total among them.
+data Merged {
+  numbers: Map<Text, BranchNumber> = Map(),
+  is_find: Bool = false,
+  most_hits: Count = 0,
+}
+
 fn merge_hits(
   edit branches: store.Table<RowKey, Branch>,
   key: CampaignKey,
   batch: Batch,
   spent: Spent,
-) -> Map<Text, BranchNumber> {
+) -> Merged {
   proved require batch.executions > 0
   claim differs_only_under(branches, old branches, key)
   claim has_added_hits(branches, old branches, key, batch)
   claim has_added_hits_by(branches, old branches, key, batch, spent.strategy)
   claim if are_valid(old branches) { are_valid(branches) }
   claim have_kept_numbers(branches, old branches)
-  claim every name, number in result { number_of(branches, (key.0, key.1, name)) == number }
+  claim every name, number in result.numbers { number_of(branches, (key.0, key.1, name)) == number }
 
-  var numbers = Map<Text, BranchNumber>(), known = branches.count_under(key)
+  var merged = Merged {}, known = branches.count_under(key)
   for name, count in batch.hits {
-    invariant every hit, number in numbers { number_of(branches, (key.0, key.1, hit)) == number }
+    invariant every hit, number in merged.numbers {
+      number_of(branches, (key.0, key.1, hit)) == number
+    }
+
     invariant if are_valid(old branches) {
       are_valid(branches) and known == branches.count_in(:under(key))
     }
@@ -248,13 +274,18 @@ fn merge_hits(
     if count == 0 { continue }
     branch_key: RowKey = (key.0, key.1, name)
     var row = branches.get(branch_key) else Branch(BranchNumber(known), spent)
-    if row.number == known { known += 1 }
+    if row.number == known {
+      known += 1
+      merged.is_find = true
+    }
+
     row.add_hits(batch.counted_hits(count), spent)
-    numbers[name] = row.number
+    merged.numbers[name] = row.number
+    merged.most_hits = max(merged.most_hits, row.overall.hits)
     branches.put(branch_key, row)
   }
 
-  numbers
+  merged
 }
 
 // Saves all of the batch's new inputs, or if they don't all fit, saves none and returns false.

@@ -88,20 +88,26 @@ pub fn Run.get_strategy_curve(self, name: Str) -> Reply {
 
 // Makes the campaigns nearly full, without sending five million branches. New inputs may then list
 // `room` more in each. The scene has to have `edit_data` as its `other_programs`.
-pub fn leave_room(room: Int) {
+pub fn leave_room(room: Int) { restart_after("leave-room", "ROOM={room}") }
+
+// Restarts the server on the data as a release that kept no tallies would have left it. This needs
+// `edit_data` too.
+pub fn upgrade() { restart_after("forget-tallies", "") }
+
+fn restart_after(program: Str, command: Str) {
   kill()
-  expect run_command("ROOM={room}", program: "edit-data").exit_code == 0
+  expect run_command(command, program: program).exit_code == 0
   start([])
 }
 
-pub fn edit_data(_program: Str) -> u8 {
+pub fn edit_data(program: Str) -> u8 {
   {
-    room = settings.int("ROOM", 0) else panic("ROOM isn't set")
+    room = settings.int("ROOM", 0)
     with saved_state.Store = database.open() {
-      database.change(
-        rules.no_caller(),
-        (state, _) => campaigns.leave_room(edit state.campaigns, room),
-      )
+      database.change(rules.no_caller(), (state, _) => {
+        if program == "forget-tallies" { return campaigns.forget_tallies(edit state.campaigns) }
+        campaigns.leave_room(edit state.campaigns, room else panic("ROOM isn't set"))
+      })
     }
   } catch e {
     panic("couldn't edit the data: {e}")

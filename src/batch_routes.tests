@@ -131,7 +131,7 @@ test "a campaign doesn't look exhausted because it has no room for what's being 
     }
 
     // Every second batch finds a branch, which is five times the odds that it should stop at.
-    for round in 0..20 {
+    for round in 0..40 {
       _ = run.post("new-{round}", 100, json.object().put("0-0", 100).put("{round}", 1).finish())
       _ = run.post("old-{round}", 100, `{"0-0":100}`)
     }

@@ -35,16 +35,26 @@ pub fn chance_of_new(seen_once: Count, executions: Count) -> F64? {
 
 pub type Verdict = not_started | discovering | exhausted
 
+// A guided fuzzer mutates each discovery, so a new branch is seldom seen just once, and a campaign
+// also needs a long run with no find. If finds came once in `stop_at_one_in` executions, a run this
+// many times as long would have none about one time in twenty.
+pub const quiet_factor = 3
+
+pub spec fn is_exhausted(seen_once: Int, executions: Int, quiet: Int, stop_at_one_in: Int) -> Bool {
+  (seen_once + 1) * stop_at_one_in <= executions and 3 * stop_at_one_in <= quiet
+}
+
 // This allows for one more branch seen once than there is. Otherwise two executions that took the
-// same path would give a chance of 0, and end the campaign.
-pub fn verdict(seen_once: Count, executions: Count, stop_at_one_in: Odds) -> Verdict {
+// same path would give a chance of 0. `quiet` is how many of the executions followed the last find.
+pub fn verdict(seen_once: Count, executions: Count, quiet: Count, stop_at_one_in: Odds) -> Verdict {
   claim (result is :not_started) == (executions == 0)
-  claim (result is :exhausted) == ((seen_once + 1) * stop_at_one_in <= executions)
+  claim (result is :exhausted) == is_exhausted(seen_once, executions, quiet, stop_at_one_in)
 
   // Nobody is told to stop before they've run as many executions as their odds speak of.
   claim if result is :exhausted { executions >= stop_at_one_in }
 
   if executions == 0 { return :not_started }
+  if quiet < quiet_factor * stop_at_one_in { return :discovering }
   if seen_once < executions / stop_at_one_in { :exhausted } else { :discovering }
 }
 
@@ -53,7 +63,8 @@ expect chance_of_new(0, 8) == 0.0
 expect chance_of_new(2, 8) == 0.25
 expect chance_of_new(30, 1) == 1.0
 
-expect verdict(0, 0, 1) is :not_started
-expect verdict(0, 2, 1_000) is :discovering
-expect verdict(3, 3_999, 1_000) is :discovering
-expect verdict(3, 4_000, 1_000) is :exhausted
+expect verdict(0, 0, 0, 1) is :not_started
+expect verdict(0, 2, 2, 1_000) is :discovering
+expect verdict(3, 3_999, 3_000, 1_000) is :discovering
+expect verdict(3, 4_000, 2_999, 1_000) is :discovering
+expect verdict(3, 4_000, 3_000, 1_000) is :exhausted

@@ -52,6 +52,7 @@ test "a campaign doesn't look exhausted because it has no room for inputs" {
     (progress, replay) = (run.get("/progress"), run.get("/replay"))
     expect progress.text_at("verdict") == "discovering"
     expect progress.int_at("confirmed_executions") == 1_011_000
+    expect progress.int_at("quiet_executions") == 1_000_000
     expect progress.int_at("branches") == 2_001 and progress.int_at("seen_once") == 1
     expect replay.int_at("saved_inputs") == 2_500 and replay.int_at("branches") == 2_000
     expect replay.int_at("branches_without_input") == 1

@@ -26,6 +26,21 @@ fn busy_in(works: [Work]) -> List<Execution> {
   works.flat_map(work => work.ran.filter(reached => reached.has(true)))
 }
 
+// Returns the busy executions of the works that `is_own` picks, since the last of those that
+// reached a branch that no work had.
+fn quiet_in(works: [Work], is_own: fn(Work) -> Bool) -> Size {
+  var quiet = 0
+  for at, work in works {
+    if not is_own(work) { continue }
+    earlier = busy_in(works[..at])
+    is_find =
+      all_branches.any(branch => hits_in(work.ran, branch) > 0 and hits_in(earlier, branch) == 0)
+    quiet = if is_find { 0 } else { quiet + busy_in([work]).size }
+  }
+
+  quiet
+}
+
 // Returns whether there's a branch that all of them reached, such as a contract's entry.
 fn share_a_branch(busy: [Execution]) -> Bool {
   all_branches.any(branch => hits_in(busy, branch) == busy.size)
@@ -56,7 +71,9 @@ test "executions that reach nothing never make more running look less promising"
     rare = all_branches.filter(branch => hits_in(busy, branch) == 1)
     expect_chance(progress.json_at("chance_of_new"), rare.size, busy)
 
-    may_stop = (rare.size + 1) * stop_at_one_in <= busy.size
+    quiet = quiet_in(works, _ => true)
+    expect progress.int_at("quiet_executions") <= quiet
+    may_stop = (rare.size + 1) * stop_at_one_in <= busy.size and 3 * stop_at_one_in <= quiet
     is_exhausted = progress.text_at("verdict") == "exhausted"
     expect may_stop or not is_exhausted
     if share_a_branch(busy) { expect is_exhausted == may_stop }

@@ -167,8 +167,9 @@ fn chance(seen_once: Int, executions: Int) -> Text {
   if executions == 0 { "null" } else { json.encode(min(F64(seen_once) / F64(executions), 1.0)) }
 }
 
-fn verdict(seen_once: Int, executions: Int) -> Text {
+fn verdict(seen_once: Int, executions: Int, quiet: Int) -> Text {
   if executions == 0 { return "not_started" }
+  if quiet < 3 * stop_at_one_in { return "discovering" }
   if (seen_once + 1) * stop_at_one_in <= executions { "exhausted" } else { "discovering" }
 }
 
@@ -181,8 +182,10 @@ fn expect_progress(run: Run, merged: [Sent], old_count: Size = 0) {
   expect progress.int_at("branches") == found_in(merged).size
   expect progress.int_at("seen_once") == seen_once
   expect progress.json_at("chance_of_new") == chance(seen_once, confirmed_in(merged))
-  expect progress.text_at("verdict") == verdict(seen_once, confirmed_in(merged))
-  expect progress.int_at("quiet_executions") == quiet_in(merged, old_count, _ => true)
+
+  quiet = quiet_in(merged, old_count, _ => true)
+  expect progress.text_at("verdict") == verdict(seen_once, confirmed_in(merged), quiet)
+  expect progress.int_at("quiet_executions") == quiet
 }
 
 // Reads the list in pages of two.

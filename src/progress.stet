@@ -22,9 +22,11 @@ pub data Progress {
 pub Progress is Json { writes_null = true }
 
 pub fn Progress.new(campaign: Campaign, branches: [Branch]) -> Progress {
-  // It's exhausted only once some branch's own hits show that enough executions have reached code.
+  // It's exhausted only once some branch's own hits show that enough executions have reached code,
+  // both in all and since the last find.
   claim (result.verdict is :exhausted) == any row in branches {
     (result.seen_once + 1) * campaign.stop_at_one_in <= row.overall.hits
+      and campaign.last_find(branches) + 3 * campaign.stop_at_one_in <= row.overall.hits
   }
 
   claim result.executions == campaign.effort.executions and result.cpu_ms == campaign.effort.cpu_ms
@@ -33,6 +35,7 @@ pub fn Progress.new(campaign: Campaign, branches: [Branch]) -> Progress {
   claim result.confirmed_executions
     == estimate.confirmed_executions(branches.map(row => row.overall.hits))
 
+  claim result.quiet_executions == result.confirmed_executions - campaign.last_find(branches)
   claim identical(
     result.chance_of_new,
     estimate.chance_of_new(result.seen_once, result.confirmed_executions),
@@ -49,7 +52,9 @@ pub fn Progress.new(campaign: Campaign, branches: [Branch]) -> Progress {
     branches: branches.size,
     seen_once,
     chance_of_new: estimate.chance_of_new(seen_once, confirmed_executions),
-    verdict: estimate.verdict(seen_once, confirmed_executions, campaign.stop_at_one_in),
+    verdict: estimate.verdict(
+      seen_once, confirmed_executions, quiet_executions, campaign.stop_at_one_in,
+    ),
     quiet_executions,
   }
 }

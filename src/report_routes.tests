@@ -21,7 +21,7 @@ test "a campaign is exhausted as its rare branches are seen again, until it find
     expect progress.int_at("branches") == 3 and progress.json_at("chance_of_new") == "0.002"
     expect progress.text_at("verdict") == "discovering"
 
-    _ = run.post("2", 1_000, `{"a":1000,"b":1}`)
+    _ = run.post("2", 3_000, `{"a":3000,"b":1}`)
     expect run.get("/progress").text_at("verdict") == "exhausted"
 
     _ = run.post("3", 1, `{"a":1,"d":40}`)
@@ -56,6 +56,10 @@ test "a worker that goes idle partway through a batch doesn't exhaust the campai
     expect progress.text_at("verdict") == "discovering"
     expect progress.json_at("chance_of_new") == "0.002"
     expect run.get("/strategies").json_at("strategies.0.chance_of_new") == "0.002"
+
+    // Nor does the idle part of a batch that finds nothing lengthen the quiet run.
+    _ = run.post("2", 8_000, `{"a":2000,"b":2000,"c":2000,"d":2000}`)
+    expect run.get("/progress").text_at("verdict") == "discovering"
   })
 }
 

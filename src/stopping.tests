@@ -1,4 +1,5 @@
 // When a campaign may stop, and how much it has left to run.
+import json
 import server/scenarios
 import ./main
 import ./scenes { Run, edit_data, start_audit, upgrade }
@@ -13,6 +14,17 @@ fn with_run(scene: fn(Run)) {
 }
 
 fn quiet(run: Run) -> Int { run.get("/progress").int_at("quiet_executions") }
+
+test "a guided fuzzer that finds 25 branches in every batch isn't exhausted" {
+  with_run(run => {
+    for batch in 0..5 {
+      var hits = json.object().put("entry", 1_000)
+      for at in 0..25 { hits = hits.put("{batch}-{at}", 30) }
+      _ = run.post("{batch}", 1_000, hits.finish(), "guided")
+      expect run.get("/progress").text_at("verdict") == "discovering"
+    }
+  })
+}
 
 test "a find ends the quiet run, even if it doesn't hit the most-hit branch" {
   with_run(run => {

@@ -3,7 +3,7 @@
 import json
 import server/scenarios
 import ./main
-import ./scenes { Run, edit_data, leave_room, start_audit, upgrade }
+import ./scenes { Run, edit_data, leave_room, outlook, start_audit, upgrade }
 
 type Small = Int where 0 <= it <= 3
 type Id = Int where 0 <= it <= 11
@@ -168,9 +168,17 @@ fn chance(seen_once: Int, executions: Int) -> Text {
 }
 
 fn verdict(seen_once: Int, executions: Int, quiet: Int) -> Text {
-  if executions == 0 { return "not_started" }
   if quiet < 3 * stop_at_one_in { return "discovering" }
   if (seen_once + 1) * stop_at_one_in <= executions { "exhausted" } else { "discovering" }
+}
+
+fn expected_outlook(merged: [Sent], seen_once: Int, quiet: Int) -> Text {
+  if merged.is_empty() { return "not_started (0, null, null)" }
+  confirmed = confirmed_in(merged)
+  var more = 0, more_ms = 0
+  while verdict(seen_once, confirmed + more, quiet + more) != "exhausted" { more += 1 }
+  while more_ms * confirmed < more * cpu_in(merged) { more_ms += 1 }
+  "{verdict(seen_once, confirmed, quiet)} ({quiet}, {more}, {more_ms})"
 }
 
 fn expect_progress(run: Run, merged: [Sent], old_count: Size = 0) {
@@ -182,10 +190,8 @@ fn expect_progress(run: Run, merged: [Sent], old_count: Size = 0) {
   expect progress.int_at("branches") == found_in(merged).size
   expect progress.int_at("seen_once") == seen_once
   expect progress.json_at("chance_of_new") == chance(seen_once, confirmed_in(merged))
-
-  quiet = quiet_in(merged, old_count, _ => true)
-  expect progress.text_at("verdict") == verdict(seen_once, confirmed_in(merged), quiet)
-  expect progress.int_at("quiet_executions") == quiet
+  expect outlook(progress)
+    == expected_outlook(merged, seen_once, quiet_in(merged, old_count, _ => true))
 }
 
 // Reads the list in pages of two.

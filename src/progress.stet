@@ -3,6 +3,7 @@ import json { Json }
 import ./branch { Branch }
 import ./campaign { Campaign }
 import ./estimate { Verdict }
+import ./forecast
 import ./batch { Count }
 
 // The chance and the verdict come from `confirmed_executions`, which leaves out any that may have
@@ -17,6 +18,8 @@ pub data Progress {
   chance_of_new: F64?,
   verdict: Verdict,
   quiet_executions: Int,
+  more_executions: Int?,
+  more_cpu_ms: Int?,
 }
 
 pub Progress is Json { writes_null = true }
@@ -29,6 +32,7 @@ pub fn Progress.new(campaign: Campaign, branches: [Branch]) -> Progress {
       and campaign.last_find(branches) + 3 * campaign.stop_at_one_in <= row.overall.hits
   }
 
+  claim (result.more_executions == 0) == (result.verdict is :exhausted)
   claim result.executions == campaign.effort.executions and result.cpu_ms == campaign.effort.cpu_ms
   claim result.branches == branches.size
   claim result.seen_once == branches.count(row => row.overall.hits == 1)
@@ -44,6 +48,11 @@ pub fn Progress.new(campaign: Campaign, branches: [Branch]) -> Progress {
   confirmed_executions = estimate.confirmed_executions(branches.map(row => row.overall.hits))
   seen_once = branches.count(row => row.is_seen_once())
   quiet_executions: Count = confirmed_executions - campaign.last_find(branches)
+  more = forecast.remaining(
+    seen_once, confirmed_executions, quiet_executions, campaign.effort.cpu_ms,
+    campaign.stop_at_one_in,
+  )
+
   Progress {
     executions: campaign.effort.executions,
     confirmed_executions,
@@ -56,5 +65,7 @@ pub fn Progress.new(campaign: Campaign, branches: [Branch]) -> Progress {
       seen_once, confirmed_executions, quiet_executions, campaign.stop_at_one_in,
     ),
     quiet_executions,
+    more_executions: more?.executions,
+    more_cpu_ms: more?.cpu_ms,
   }
 }

@@ -14,7 +14,7 @@ test "a campaign is exhausted as its rare branches are seen again, until it find
     expect cy.get("{run.path}/progress").body
       == `{"executions":0,"confirmed_executions":0,"cpu_ms":0,"last_active_at":null,`
         + `"branches":0,"seen_once":0,"chance_of_new":null,"verdict":"not_started",`
-        + `"quiet_executions":0}`
+        + `"quiet_executions":0,"more_executions":null,"more_cpu_ms":null}`
 
     _ = run.post("1", 1_000, `{"a":1000,"b":1,"c":1}`)
     progress = cy.get("{run.path}/progress")

@@ -82,6 +82,16 @@ pub fn Run.post_find(self, name: Str) -> Reply {
 // Reads the campaign, or one of its reports, as its auditor.
 pub fn Run.get(self, report: Str = "") -> Reply { @audit.auditor.get(@path + report) }
 
+// Returns a verdict with its quiet executions and its forecasts, as in "discovering (0, 300, 150)".
+// `prefix` says where they are in the reply.
+pub fn outlook(reply: Reply, prefix: Str = "") -> Text {
+  figures =
+    ["quiet_executions", "more_executions", "more_cpu_ms"].map(name => reply.json_at(prefix + name))
+  "{reply.text_at("{prefix}verdict")} ({figures.join(", ")})"
+}
+
+pub fn Run.outlook(self) -> Text { outlook(@get("/progress")) }
+
 pub fn Run.get_strategy_curve(self, name: Str) -> Reply {
   @get("/strategies/curve?name={name.percent_encode()}")
 }

@@ -15,6 +15,59 @@ fn with_run(scene: fn(Run)) {
 
 fn quiet(run: Run) -> Int { run.get("/progress").int_at("quiet_executions") }
 
+// Returns these hits as JSON, along with one on each of `rare` other branches.
+fn with_rare(common: [(Text, Int)], rare: Size) -> Text {
+  var hits = Map.of_pairs(common)
+  for at in 0..rare { hits["{at}"] = 1 }
+  json.encode(hits)
+}
+
+test "the forecast counts down to exhausted, and idle batches and retries don't move it" {
+  with_run(run => {
+    expect run.outlook() == "not_started (0, null, null)"
+
+    _ = run.post("1", 1_000, `{"a":1000,"b":30}`, "guided", cpu_ms: 500)
+    expect run.get("/progress").json_at("chance_of_new") == "0"
+    expect run.outlook() == "discovering (0, 300, 150)"
+
+    _ = run.post("2", 299, `{"a":299}`, "guided", cpu_ms: 100)
+    expect run.outlook() == "discovering (299, 1, 1)"
+    _ = run.post("idle", 1_000, `{}`, "guided")
+    _ = run.post("2", 299, `{"a":299}`, "guided", cpu_ms: 100)
+    expect run.outlook() == "discovering (299, 1, 1)"
+
+    _ = run.post("3", 1, `{"a":1}`, "guided", cpu_ms: 1)
+    expect run.outlook() == "exhausted (300, 0, 0)"
+    expect run.post("1", 1_000, `{"a":1000,"b":30}`, "guided", cpu_ms: 500).status() == 200
+    expect run.outlook() == "exhausted (300, 0, 0)"
+  })
+}
+
+test "the forecast allows for the branches seen once, and goes by confirmed executions" {
+  with_run(run => {
+    _ = run.post("1", 150, with_rare([("a", 150), ("b", 2)], 9), cpu_ms: 70)
+    expect run.outlook() == "discovering (0, 850, 397)"
+
+    _ = run.post("2", 1_000, `{"a":100,"b":100}`, cpu_ms: 30)
+    progress = run.get("/progress")
+    expect progress.int_at("executions") == 350 and progress.int_at("confirmed_executions") == 250
+    expect run.outlook() == "discovering (100, 750, 300)"
+  })
+}
+
+test "each forecast is capped at 10^15" {
+  with_run(run => {
+    cap = 1_000_000_000_000_000
+    wide = Run { ..run, path: run.audit.add_campaign("v1", cap) }
+    _ = wide.post("1", 1_000_000, with_rare([("a", 1_000_000)], 20_000), cpu_ms: 30_000)
+    expect wide.outlook() == "discovering (0, {cap}, 30000000000000)"
+
+    slow = Run { ..run, path: run.audit.add_campaign("v1", cap) }
+    _ = slow.post("1", 1, `{"a":1}`, cpu_ms: 1_000_000_000)
+    expect slow.outlook() == "discovering (0, {cap}, {cap})"
+  })
+}
+
 test "a guided fuzzer that finds 25 branches in every batch isn't exhausted" {
   with_run(run => {
     for batch in 0..5 {
@@ -48,9 +101,10 @@ test "a campaign from before the upgrade is quiet only for as long as its data s
     _ = first.post("2", 700, `{"a":700}`)
 
     upgrade()
-    expect quiet(first) == 300 and quiet(second) == 0
+    expect first.outlook() == "exhausted (300, 0, 0)"
+    expect second.outlook() == "discovering (0, 300, 1000)"
 
     _ = second.post("2", 300, `{"a":300}`)
-    expect quiet(second) == 300
+    expect second.outlook() == "exhausted (300, 0, 0)"
   })
 }

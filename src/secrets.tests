@@ -1,11 +1,11 @@
 // Each test plays a scene twice, with a secret that differs, and fails if an outsider is sent
 // anything different. They find every route by themselves, including the writes and the others that
 // privacy.stet leaves out. Each id and word of a scene is tried in each place of each path, so keep
-// those few.
+// those few. Each number in a reply is a word too, so choose figures that repeat.
 import server/scenarios { anonymous, as_user }
 import server/two_worlds
 import ./main
-import ./scenes { Audit, Run, edit_data, leave_room, sign_up, start_run }
+import ./scenes { Audit, Run, edit_data, leave_room, sign_up, start_audit }
 
 with scenarios
 
@@ -14,7 +14,8 @@ fn with_server(scene: fn()) { scenarios.run(main.main, other_programs: edit_data
 test "a client can't tell branch names, inputs or strategies" {
   set_time_limit(10m)
   two_worlds.run(with_server, worlds => {
-    run = start_run("ann")
+    audit = start_audit("ann")
+    run = Run { audit, worker: audit.add_worker(), path: audit.add_campaign("v1", 2) }
     (cy, _) = run.audit.add_person("cy", "client")
     leave_room(2)
 
@@ -24,12 +25,12 @@ test "a client can't tell branch names, inputs or strategies" {
       owner: run.audit.auditor,
       outsiders: [cy],
       () => {
-        _ = run.post("a", 9, `{"a":9,"b":1}`, "a", `{"a":["a","b"]}`)
-        run.post("b", 9, `{"a":9}`, "b", `{"b":["a"]}`)
+        _ = run.post("a", 2, `{"a":2,"b":1}`, "a", `{"a":["a","b"]}`, cpu_ms: 2)
+        run.post("b", 2, `{"a":2}`, "b", `{"b":["a"]}`, cpu_ms: 2)
       },
       () => {
-        _ = run.post("b", 9, `{"c":9,"a":1}`, "b")
-        run.post("c", 9, `{"c":9}`, "b")
+        _ = run.post("b", 2, `{"c":2,"a":1}`, "b", cpu_ms: 2)
+        run.post("c", 2, `{"c":2}`, "b", cpu_ms: 2)
       },
     )
 

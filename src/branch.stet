@@ -5,8 +5,9 @@ import ./replay { BranchNumber }
 // `found_at` is the effort that had been spent by the end of the first batch that hit the branch.
 pub data Sighting { hits: Count, found_at: Effort }
 
-// `by_strategy` has the strategies that hit the branch, by their positions in the campaign. Each
-// one's `found_at` is in its own effort. Saved inputs refer to the branch by its `number`.
+// `by_strategy` has the strategies that hit the branch, by their positions in the campaign, and the
+// first of them found it. Each one's `found_at` is in its own effort. Saved inputs refer to the
+// branch by its `number`.
 pub data Branch {
   number: BranchNumber,
   overall: Sighting,
@@ -40,6 +41,12 @@ pub fn Branch.sighting_by(self, strategy: Size) -> Sighting? {
 
   (_, sighting) = try @by_strategy.first_where(((each_strategy, _)) => each_strategy == strategy)
   sighting
+}
+
+// Returns none unless that strategy was the first to hit the branch.
+pub fn Branch.find_by(self, strategy: Size) -> Sighting? {
+  (finder, sighting) = try @by_strategy.first()
+  if finder == strategy { sighting } else { none }
 }
 
 pub spec fn Branch.hits_by(self, strategy: Int) -> Int {

@@ -6,7 +6,8 @@ import ./tally { Tally }
 
 pub type Odds = Int where 1 <= it <= 1_000_000_000_000_000
 
-pub data Strategy { name: Label, effort: Effort = Effort {} }
+// `tally` is none until a release that keeps tallies has merged one of its batches.
+pub data Strategy { name: Label, effort: Effort = Effort {}, tally: Tally? = none }
 
 // It's exhausted once new coverage is less likely than one execution in `stop_at_one_in`.
 pub data Campaign {
@@ -23,6 +24,11 @@ pub data Campaign {
 // Returns its confirmed executions at the end of its last find.
 pub fn Campaign.last_find(self, branches: [Branch]) -> Count {
   (@tally else Tally.of_campaign(branches)).at_last_find
+}
+
+// Returns a strategy's own confirmed executions at the end of its last find, or 0 if it has none.
+pub fn Campaign.last_find_by(self, strategy: Size, branches: [Branch]) -> Count {
+  (@strategies[strategy].tally else Tally.of_strategy(strategy, branches)).at_last_find
 }
 
 pub fn Campaign.find_strategy(self, name: Str) -> Size? {
@@ -59,7 +65,7 @@ pub fn Campaign.add_effort(edit self, name: Label, effort: Effort, now: Moment) 
   claim result.strategy == (old self).position_of(name)
 
   at = @find_strategy(name) else @strategies.size
-  if at == @strategies.size { @strategies.push(Strategy { name }) }
+  if at == @strategies.size { @strategies.push(Strategy { name, tally: Tally {} }) }
   @strategies[at].effort = @strategies[at].effort.plus(effort)
   @effort = @effort.plus(effort)
   @last_active_at = now

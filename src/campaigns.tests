@@ -122,7 +122,10 @@ pub fn leave_room(edit tables: Campaigns, room: Count) {
 
 pub fn forget_tallies(edit tables: Campaigns) {
   for key in tables.campaigns.all().keys() {
-    _ = tables.campaigns.update(key, row => { row.tally = none })
+    _ = tables.campaigns.update(key, row => {
+      row.tally = none
+      for edit strategy in row.strategies { strategy.tally = none }
+    })
   }
 }
 

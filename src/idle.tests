@@ -78,11 +78,16 @@ test "executions that reach nothing never make more running look less promising"
     expect may_stop or not is_exhausted
     if share_a_branch(busy) { expect is_exhausted == may_stop }
 
+    advice = run.get("/advice")
     for at in 0..comparison.int_at("strategies.size") {
       name = comparison.text_at("strategies.{at}.name")
       own = busy_in(works.filter(work => work.strategy() == name))
       own_rare = rare.count(branch => hits_in(own, branch) == 1)
       expect_chance(comparison.json_at("strategies.{at}.chance_of_new"), own_rare, own)
+
+      own_quiet = quiet_in(works, work => work.strategy() == name)
+      expect advice.int_at("strategies.{at}.quiet_executions") <= own_quiet
+      if advice.text_at("advice") == "stop" { expect may_stop and 3 * stop_at_one_in <= own_quiet }
     }
   })
 }

@@ -27,6 +27,7 @@ fn set_up_customer(name: Str) -> Customer {
       (client, "GET /engagements/:engagement/keys"),
       (client, "GET /engagements/:engagement/campaigns/:campaign/branches"),
       (client, "GET /engagements/:engagement/campaigns/:campaign/replay"),
+      (client, "GET /engagements/:engagement/campaigns/:campaign/advice"),
       (client, "GET /engagements/:engagement/campaigns/:campaign/strategies/*"),
       (
         run.worker,

@@ -253,6 +253,26 @@ fn expect_comparison(run: Run, merged: [Sent], asked: Asked) {
   }
 }
 
+fn expect_advice(run: Run, merged: [Sent], old_count: Size = 0) {
+  rare = all_branches.filter(branch => hits_in(merged, branch) == 1)
+  var prospects = List<Text>(), next: (Text, Int)? = none
+  for name, own in merged.group_by(sent => sent.strategy()) {
+    quiet = quiet_in(merged, old_count, sent => sent.strategy() == name)
+    expected = expected_outlook(own, rare.count(branch => hits_in(own, branch) == 1), quiet)
+    prospects.push("{name} {expected}")
+    if expected.starts_with("exhausted") { continue }
+    if next is some((_, fewest)) and fewest <= quiet { continue }
+    next = (name, quiet)
+  }
+
+  overall = expected_outlook(merged, rare.size, quiet_in(merged, old_count, _ => true))
+  expect run.prospects() == prospects
+  expect run.advice() == match next {
+    some((name, _)) => "keep_running \"{name}\""
+    none => if overall.starts_with("exhausted") { "stop null" } else { "keep_running null" }
+  }
+}
+
 fn reached_by(ids: [Text], saved: Map<Text, List<Size>>) -> Set<Size> {
   Set.of(ids.flat_map(id => saved[id]))
 }
@@ -309,6 +329,7 @@ test "every report agrees with a plain model" (
       expect_curve(run, "/curve", merged[at])
       expect_comparison(run, merged[at], Asked {})
       expect_comparison(run, merged[at], asked)
+      expect_advice(run, merged[at])
       expect_replay(run, merged[at], room)
     }
   })
@@ -348,9 +369,11 @@ test "quiet runs agree with the model at each step after an upgrade" (
     upgrade()
     old_count = merged.size
     expect_progress(run, merged, old_count)
+    expect_advice(run, merged, old_count)
     for work in later {
       post_work(run, work, edit merged)
       expect_progress(run, merged, old_count)
+      expect_advice(run, merged, old_count)
     }
   })
 }

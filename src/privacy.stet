@@ -96,7 +96,10 @@ pub fn a_client_learns_only_progress(
     )
   }
 
-  prove if report is :strategies(_) | :replay | :strategy_curve(_) { identical(first, second) }
+  prove if report is :strategies(_) | :advice | :replay | :strategy_curve(_) {
+    identical(first, second)
+  }
+
   proof_only(identical(first, second))
 }
 
@@ -162,7 +165,7 @@ pub fn gets_report(
       and role_of(state, member, engagement) is some(role) {
     result == match report {
       :settings | :progress | :curve => true
-      :strategies(_) | :replay => role is :auditor
+      :strategies(_) | :advice | :replay => role is :auditor
       :strategy_curve(name) =>
         role is :auditor and row.strategies.any(strategy => strategy.name == name)
     }

@@ -204,8 +204,8 @@ spec fn has_added_hits_by(
   }
 }
 
-// Merges the batch's hits, and brings the campaign's tally up to date. Returns the number of each
-// branch that the batch hit.
+// Merges the batch's hits, and brings the tallies of the campaign and of the batch's strategy up to
+// date. Returns the number of each branch that the batch hit.
 fn merge_and_tally(
   edit branches: store.Table<RowKey, Branch>,
   edit row: Campaign,
@@ -215,17 +215,22 @@ fn merge_and_tally(
 ) -> Map<Text, BranchNumber> {
   // A missing tally comes from the hits as they were at the upgrade, and so without this batch's.
   overall = row.tally else Tally.of_campaign(values_under(branches, key))
+  edit strategy = row.strategies[spent.strategy]
+  own = strategy.tally else Tally.of_strategy(spent.strategy, values_under(branches, key))
 
   merged = merge_hits(edit branches, key, batch, spent)
   row.tally = overall.after_batch(merged.most_hits, merged.is_find)
+  strategy.tally = own.after_batch(merged.most_own_hits, merged.is_find)
   take merged.numbers
 }
 
-// What became of the branches that a batch hit. `most_hits` is the highest total among them.
+// What became of the branches that a batch hit. `most_hits` is the highest total among them, and
+// `most_own_hits` is the highest by the batch's strategy.
 data Merged {
   numbers: Map<Text, BranchNumber> = Map(),
   is_find: Bool = false,
   most_hits: Count = 0,
+  most_own_hits: Count = 0,
 }
 
 fn merge_hits(
@@ -282,6 +287,8 @@ fn merge_hits(
     row.add_hits(batch.counted_hits(count), spent)
     merged.numbers[name] = row.number
     merged.most_hits = max(merged.most_hits, row.overall.hits)
+    own = row.sighting_by(spent.strategy) else panic("the strategy has just hit this branch")
+    merged.most_own_hits = max(merged.most_own_hits, own.hits)
     branches.put(branch_key, row)
   }
 

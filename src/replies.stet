@@ -5,6 +5,7 @@ import error
 import json { Json }
 import server/http { Request, Response, SignedIn }
 import ./access
+import ./advice { Advice }
 import ./campaign { Campaign }
 import ./comparison { AskedEffort, Comparison }
 import ./curve { Curve }
@@ -19,6 +20,7 @@ pub type Report =
   | curve
   | strategy_curve(name: Text)
   | strategies(AskedEffort)
+  | advice
   | replay
 
 pub type Get =
@@ -89,6 +91,10 @@ fn report_on(
       _ = access.auditor(state, member, engagement)
       row = tables.get(reader, campaign)
       http.json_of(200, Comparison(row, tables.coverage(reader, campaign), asked))
+    }
+    :advice => {
+      _ = access.auditor(state, member, engagement)
+      http.json_of(200, Advice(tables.get(reader, campaign), tables.coverage(reader, campaign)))
     }
     :replay =>
       http.json_of(200, ReplaySet(tables, access.auditor(state, member, engagement), campaign))

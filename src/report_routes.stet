@@ -8,6 +8,7 @@ pub fn add_routes(edit router: http.Router<Text>) {
   router.read("GET /engagements/:engagement/campaigns/:campaign/progress", show_progress)
   router.read("GET /engagements/:engagement/campaigns/:campaign/curve", show_curve)
   router.read("GET /engagements/:engagement/campaigns/:campaign/replay", show_replay_set)
+  router.read("GET /engagements/:engagement/campaigns/:campaign/advice", show_advice)
   router.read("GET /engagements/:engagement/campaigns/:campaign/strategies", compare_strategies)
   router.read(
     "GET /engagements/:engagement/campaigns/:campaign/strategies/curve",
@@ -68,6 +69,15 @@ fn compare_strategies(
   asked: AskedEffort,
 ) -> Response {
   replies.send(caller, request, engagement, :report(campaign, :strategies(asked)))
+}
+
+fn show_advice(
+  caller: SignedIn<Text>,
+  request: Request,
+  engagement: Str,
+  campaign: Str,
+) -> Response {
+  replies.send(caller, request, engagement, :report(campaign, :advice))
 }
 
 fn show_replay_set(

@@ -92,6 +92,20 @@ pub fn outlook(reply: Reply, prefix: Str = "") -> Text {
 
 pub fn Run.outlook(self) -> Text { outlook(@get("/progress")) }
 
+// Returns the advice, and then what to run next as JSON.
+pub fn Run.advice(self) -> Text {
+  reply = @get("/advice")
+  "{reply.text_at("advice")} {reply.json_at("run_next")}"
+}
+
+// Returns the name and the outlook of each strategy in the advice.
+pub fn Run.prospects(self) -> List<Text> {
+  reply = @get("/advice")
+  List.filled_by(reply.int_at("strategies.size"), at => {
+    "{reply.text_at("strategies.{at}.name")} {outlook(reply, "strategies.{at}.")}"
+  })
+}
+
 pub fn Run.get_strategy_curve(self, name: Str) -> Reply {
   @get("/strategies/curve?name={name.percent_encode()}")
 }

@@ -25,6 +25,7 @@ fn with_rare(common: [(Text, Int)], rare: Size) -> Text {
 test "the forecast counts down to exhausted, and idle batches and retries don't move it" {
   with_run(run => {
     expect run.outlook() == "not_started (0, null, null)"
+    expect run.get("/advice").body == `{"advice":"keep_running","run_next":null,"strategies":[]}`
 
     _ = run.post("1", 1_000, `{"a":1000,"b":30}`, "guided", cpu_ms: 500)
     expect run.get("/progress").json_at("chance_of_new") == "0"
@@ -37,9 +38,9 @@ test "the forecast counts down to exhausted, and idle batches and retries don't 
     expect run.outlook() == "discovering (299, 1, 1)"
 
     _ = run.post("3", 1, `{"a":1}`, "guided", cpu_ms: 1)
-    expect run.outlook() == "exhausted (300, 0, 0)"
+    expect run.outlook() == "exhausted (300, 0, 0)" and run.advice() == "stop null"
     expect run.post("1", 1_000, `{"a":1000,"b":30}`, "guided", cpu_ms: 500).status() == 200
-    expect run.outlook() == "exhausted (300, 0, 0)"
+    expect run.outlook() == "exhausted (300, 0, 0)" and run.advice() == "stop null"
   })
 }
 
@@ -101,10 +102,13 @@ test "a campaign from before the upgrade is quiet only for as long as its data s
     _ = first.post("2", 700, `{"a":700}`)
 
     upgrade()
-    expect first.outlook() == "exhausted (300, 0, 0)"
+    expect first.outlook() == "exhausted (300, 0, 0)" and first.advice() == "stop null"
+    expect first.prospects() == ["random exhausted (300, 0, 0)"]
     expect second.outlook() == "discovering (0, 300, 1000)"
+    expect second.prospects() == ["random discovering (0, 300, 1000)"]
 
     _ = second.post("2", 300, `{"a":300}`)
     expect second.outlook() == "exhausted (300, 0, 0)"
+    expect second.prospects() == ["random exhausted (300, 0, 0)"]
   })
 }

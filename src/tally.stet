@@ -22,6 +22,14 @@ pub fn Tally.of_campaign(branches: [Branch]) -> Tally {
   )
 }
 
+// Returns the tally of the strategy at this position, if it hasn't saved one.
+pub fn Tally.of_strategy(at: Size, branches: [Branch]) -> Tally {
+  infer(
+    branches.map(branch => branch.sighting_by(at)?.hits else 0),
+    branches.filter_map(branch => branch.find_by(at)?.found_at.executions),
+  )
+}
+
 // Earlier releases saved only the executions credited by each find. No more than that were
 // confirmed then, and no more than are now, so the smaller of the two never makes a quiet run look
 // longer.

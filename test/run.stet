@@ -137,7 +137,7 @@ fn main() {
   ).id
 
   saved = fill(worker, engagement, campaign)
-  names: List<Text> = ["progress", "replay", "curve", "strategies", "branches"]
+  names: List<Text> = ["progress", "replay", "curve", "strategies", "branches", "advice"]
   reports = names.map(name => read(auditor, engagement, campaign, name))
   if json.decode<Progress>(reports[0]).branches != branch_count + branches_per_batch {
     panic("a branch is lost")

@@ -16,13 +16,14 @@ pub Advice is Json { writes_null = true }
 // What progress says of the campaign, from one strategy's own figures and its own last find.
 pub data Prospect {
   name: Text,
+  retired: Bool,
   verdict: Verdict,
   quiet_executions: Int,
   more_executions: Int?,
   more_cpu_ms: Int?,
 }
 
-fn Prospect.needs_running(self) -> Bool { @verdict is not :exhausted }
+fn Prospect.needs_running(self) -> Bool { not @retired and @verdict is not :exhausted }
 
 pub fn Advice.new(campaign: Campaign, branches: [Branch]) -> Advice {
   strategies = prospects(campaign, branches)
@@ -47,6 +48,7 @@ fn prospects(campaign: Campaign, branches: [Branch]) -> List<Prospect> {
     more = forecast.remaining(seen_once, confirmed, quiet, standing.cpu_ms, odds)
     listed.push(Prospect {
       name: standing.name,
+      retired: campaign.strategies[at].is_retired,
       verdict: estimate.verdict(seen_once, confirmed, quiet, odds),
       quiet_executions: quiet,
       more_executions: more?.executions,

@@ -1,4 +1,5 @@
-import server/scenarios
+import tasks
+import server/scenarios { kill, start }
 import ./main
 import ./scenes { Run, edit_data, start_audit, upgrade }
 
@@ -46,13 +47,108 @@ test "reaching a branch that another strategy found isn't a find" {
   })
 }
 
-test "the advice is for auditors, as the comparison is" {
+// Leaves "trial" as the only strategy that isn't exhausted.
+fn exhaust_guided(run: Run) {
+  _ = run.post("4", 10, `{"a":10}`, "guided")
+  _ = run.post("5", 290, `{"a":290}`, "guided")
+}
+
+test "a retired trial doesn't hold up the advice, and no other report changes" {
+  with_three_strategies(run => {
+    exhaust_guided(run)
+    if each(false, true) { upgrade() }
+    (cy, _) = run.audit.add_person("cy", "client")
+    before = (run.get("/strategies").body, cy.get("{run.path}/progress").body)
+    for retired in [true, true, false, false, true] {
+      reply = run.set_retired("trial", retired)
+      expect reply.status() == 200
+
+      kill()
+      start([])
+      expect run.get("/advice").body == reply.body
+      expect run.advice() == if retired { "stop null" } else { `keep_running "trial"` }
+      expect (run.get("/strategies").body, cy.get("{run.path}/progress").body) == before
+    }
+
+    expect run.get("/advice").json_at("strategies.2")
+      == `{"name":"trial","retired":true,"verdict":"discovering",`
+        + `"quiet_executions":10,"more_executions":290,"more_cpu_ms":145}`
+  })
+}
+
+test "only a new find of its own puts a retired strategy back in use" {
+  with_three_strategies(run => {
+    exhaust_guided(run)
+    _ = run.set_retired("trial", true)
+    expect run.post("6", 10, `{"a":10}`, "trial", cpu_ms: 5).status() == 201
+    expect run.prospects()[2] == "trial retired discovering (20, 280, 140)"
+    expect run.advice() == "stop null"
+
+    _ = run.post("7", 10, `{"a":10,"c":1}`, "trial", cpu_ms: 5)
+    expect run.prospects()[2] == "trial discovering (0, 300, 150)"
+    expect run.advice() == `keep_running "trial"` and run.outlook() == "discovering (0, 300, 8)"
+
+    for name in ["guided", "random", "trial"] { _ = run.set_retired(name, true) }
+    expect run.post("7", 10, `{"a":10,"c":1}`, "trial", cpu_ms: 5).status() == 200
+    expect run.prospects().all(prospect => prospect.contains("retired"))
+    expect run.advice() == "keep_running null"
+
+    _ = run.post("8", 1, `{"d":1}`, "random", `{"x":["d"]}`)
+    _ = run.post("9", 1, `{"d":1}`, "guided")
+    expect run.post("10", 1, `{"e":1}`, "trial", `{"x":["e"]}`).status() == 409
+    expect run.prospects().map(prospect => prospect.contains("retired")) == [true, false, true]
+  })
+}
+
+test "whatever fails, a retirement and two batches that race for one find each count once" {
+  with_three_strategies(run => {
+    racers = ["guided", "random"]
+    replies = simulate(() => tasks.map_index(3, i => {
+      if i == 2 { return run.set_retired("trial", true) }
+      run.post(racers[i], 400, `{"a":400,"c":2}`, racers[i])
+    }))
+
+    for name in racers {
+      expect run.post(name, 400, `{"a":400,"c":2}`, name).status() is 200 | 201
+    }
+
+    if replies[2].end is :status(200) { expect run.prospects()[2].contains("retired") }
+
+    advice = run.get("/advice")
+    quiet = List.filled_by(2, at => advice.int_at("strategies.{at}.quiet_executions"))
+    expect quiet == [0, 50_400] or quiet == [400, 0]
+    expect run.get("/progress").int_at("quiet_executions") == 400
+  })
+}
+
+test "a retirement needs one of the campaign's strategies, and true or false" {
+  with_three_strategies(run => {
+    before = run.get("/advice").body
+    for name in ["nosuch", "Trial", ""] { expect run.set_retired(name, true).status() == 404 }
+    for rest in ["", `,"retired":"yes"`, `,"retired":null`, `,"retired":1`] {
+      body = "\{\"strategy\":\"trial\"{rest}}"
+      expect run.audit.auditor.post("{run.path}/retirements", body).status() == 400
+    }
+
+    expect run.get("/advice").body == before
+  })
+}
+
+test "advice and retirements are for auditors, as the comparison is" {
   with_three_strategies(run => {
     (cy, _) = run.audit.add_person("cy", "client")
     for (caller, status) in [(cy, 403), (start_audit("bo").auditor, 404), (run.worker, 401)] {
       refusal = caller.get("{run.path}/strategies").body
       reply = caller.get("{run.path}/advice")
       expect reply.status() == status and reply.body == refusal
+      for body in [
+        `{"strategy":"trial","retired":true}`,
+        `{"strategy":"nosuch","retired":true}`,
+        `{}`,
+      ] {
+        posted = caller.post("{run.path}/retirements", body)
+        expect posted.status() == status and posted.body == refusal
+      }
     }
   })
 }

@@ -142,5 +142,8 @@ test "a campaign doesn't look exhausted because it has no room for what's being 
     expect run.get("/progress").int_at("branches") == 50_001
     expect run.post("late", 100, `{"0-0":100}`).status() == 409
     expect run.post("new-0", 100, `{"0-0":100,"0":1}`).text_at("outcome") == "duplicate"
+
+    // A retirement isn't a batch.
+    for retired in [true, false] { expect run.set_retired("random", retired).status() == 200 }
   })
 }

@@ -7,7 +7,12 @@ import ./tally { Tally }
 pub type Odds = Int where 1 <= it <= 1_000_000_000_000_000
 
 // `tally` is none until a release that keeps tallies has merged one of its batches.
-pub data Strategy { name: Label, effort: Effort = Effort {}, tally: Tally? = none }
+pub data Strategy {
+  name: Label,
+  effort: Effort = Effort {},
+  tally: Tally? = none,
+  is_retired: Bool = false,
+}
 
 // It's exhausted once new coverage is less likely than one execution in `stop_at_one_in`.
 pub data Campaign {
@@ -33,6 +38,14 @@ pub fn Campaign.last_find_by(self, strategy: Size, branches: [Branch]) -> Count 
 
 pub fn Campaign.find_strategy(self, name: Str) -> Size? {
   @strategies.find_where(strategy => strategy.name == name)
+}
+
+pub fn Campaign.has_retired_since(self, before: Campaign) -> Bool {
+  for at, strategy in @strategies {
+    if strategy.is_retired and before.strategies.get(at)?.is_retired != true { return true }
+  }
+
+  false
 }
 
 // The position that a strategy has, or that it gets with its first batch.

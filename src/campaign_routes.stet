@@ -1,4 +1,4 @@
-// The routes that start campaigns and list what they hold.
+// The routes that start campaigns, list what they hold and retire their strategies.
 import json { Json }
 import server/http { Created, Reply, Request, Response, SignedIn }
 import server/verbs { Verbs }
@@ -15,6 +15,11 @@ pub fn add_routes(edit router: http.Router<Text>) {
   router.read("GET /engagements/:engagement/campaigns", list)
   router.read("GET /engagements/:engagement/campaigns/:campaign", show)
   router.read("GET /engagements/:engagement/campaigns/:campaign/branches", list_branches)
+
+  // Its reply is the advice, which reads all of the campaign's branches.
+  router.with(http.Options { cpu: 2s }, group => {
+    group.write("POST /engagements/:engagement/campaigns/:campaign/retirements", set_retired)
+  })
 }
 
 data NewCampaign is Json { name: Title, build: Label, stop_at_one_in: Odds = 1_000_000 }
@@ -45,4 +50,21 @@ fn list_branches(
   wanted: Wanted,
 ) -> Response {
   replies.send(caller, request, engagement, :branches(campaign, wanted))
+}
+
+data Retirement is Json { strategy: Text, retired: Bool }
+
+fn set_retired(
+  caller: SignedIn<Text>,
+  request: Request,
+  engagement: Str,
+  campaign: Str,
+  body: http.Later<Retirement>,
+) -> Response {
+  database.write(request, caller, (state, tx) => {
+    auditor = access.auditor(state, tx.user_id, engagement)
+    asked = body.read()
+    state.campaigns.set_retired(auditor, campaign, asked.strategy, asked.retired)
+    replies.reply_to(state, tx.user_id, engagement, :report(campaign, :advice))
+  })
 }

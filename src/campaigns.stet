@@ -42,6 +42,20 @@ pub fn Campaigns.add(edit self, auditor: Auditor, id: Str, take new: Campaign) {
   @campaigns.insert((auditor.engagement, id), new)
 }
 
+pub fn Campaigns.set_retired(
+  edit self,
+  auditor: Auditor,
+  id: Str,
+  strategy: Str,
+  is_retired: Bool,
+) {
+  key: CampaignKey = (auditor.engagement, id)
+  var row = error.found(@campaigns.get(key))
+  at = error.found(row.find_strategy(strategy))
+  row.strategies[at].is_retired = is_retired
+  @campaigns.put(key, row)
+}
+
 pub fn Campaigns.list<T: Owned>(
   self,
   reader: Reader,
@@ -186,6 +200,14 @@ pub fn Campaigns.are_started_in(self, before: Campaigns, allows: fn(Text) -> Boo
   )
 }
 
+// Returns whether `allows` is true of the engagement of each strategy that's newly retired.
+pub fn Campaigns.are_retired_in(self, before: Campaigns, allows: fn(Text) -> Bool) -> Bool {
+  @campaigns.all_changes(before.campaigns, (key, old_row, new_row) => {
+    (some(was), some(now)) = (old_row, new_row) else return true
+    not now.has_retired_since(was) or allows(key.0)
+  })
+}
+
 pub fn Campaigns.keeps_builds(self, before: Campaigns) -> Bool {
   @campaigns.all_changes(before.campaigns, (_, old_row, new_row) => {
     old_row is none or new_row?.build == old_row?.build
@@ -210,11 +232,11 @@ pub fn guard_quotas(before: Campaigns, after: Campaigns, edit tx: Tx) {
 
   // Each batch changes its campaign's row, so these three test every campaign that has grown. The
   // first counts what was there before. If it refused just the batches that find something, the
-  // rest would make the campaign look exhausted.
+  // rest would make the campaign look exhausted. A retirement adds no effort, and isn't a batch.
   tx.guard_rule(
     "a campaign that has over 50,000 branches takes no more batches",
-    campaigns.all_changes(before.campaigns, (key, _, _) => {
-      before.branches.count_under(key) <= max_branches
+    campaigns.all_changes(before.campaigns, (key, old_row, new_row) => {
+      new_row?.effort == old_row?.effort or before.branches.count_under(key) <= max_branches
     }),
     message: "The campaign has too many branches to take any more batches.",
   )

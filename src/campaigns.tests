@@ -73,6 +73,17 @@ fn grow(edit tables: Campaigns, branches: Int, strategies: Int) {
   tables.campaigns.put(("e", "c"), row)
 }
 
+test "only an engagement's auditors retire its strategies" {
+  var before = first_state()
+  grow(edit before.campaigns, 1, 2)
+  user_id = each("ann", "cy", "bo", "")
+  allowed = is_allowed_to(user_id, tables => {
+    _ = tables.campaigns.update(("e", "c"), row => { row.strategies[1].is_retired = true })
+  }, before)
+
+  expect allowed == (user_id == "ann")
+}
+
 test "a campaign has at most 16 strategies" {
   expect is_allowed(tables => grow(edit tables, 50_000, 16))
   expect not is_allowed(tables => grow(edit tables, 1, 17))

@@ -19,6 +19,7 @@ fn set_up_customer(name: Str) -> Customer {
   inputs = json.object().put("{name}-input", branches).put("{name}-other-input", branches).finish()
   _ = run.post("{name}-batch", 3, hits, "{name}-strategy", inputs)
   _ = run.get_strategy_curve("{name}-strategy")
+  _ = run.set_retired("{name}-strategy", true)
   Customer {
     people: [audit.auditor, client, run.worker],
     refused: [

@@ -23,9 +23,11 @@ data Sent {
   inputs: [[Bool; 4]?; 4],
 }
 
-fn Sent.strategy(self) -> Text {
-  if @guided { "guided" } else { "random" }
+fn strategy_name(guided: Bool) -> Text {
+  if guided { "guided" } else { "random" }
 }
+
+fn Sent.strategy(self) -> Text { strategy_name(@guided) }
 
 fn Sent.is_misdirected(self) -> Bool { @mix_up == 3 }
 
@@ -253,14 +255,16 @@ fn expect_comparison(run: Run, merged: [Sent], asked: Asked) {
   }
 }
 
-fn expect_advice(run: Run, merged: [Sent], old_count: Size = 0) {
+fn expect_advice(run: Run, merged: [Sent], old_count: Size = 0, retired: Set<Text> = Set()) {
   rare = all_branches.filter(branch => hits_in(merged, branch) == 1)
   var prospects = List<Text>(), next: (Text, Int)? = none
   for name, own in merged.group_by(sent => sent.strategy()) {
     quiet = quiet_in(merged, old_count, sent => sent.strategy() == name)
     expected = expected_outlook(own, rare.count(branch => hits_in(own, branch) == 1), quiet)
-    prospects.push("{name} {expected}")
-    if expected.starts_with("exhausted") { continue }
+    prospects.push(
+      if retired.has(name) { "{name} retired {expected}" } else { "{name} {expected}" }
+    )
+    if retired.has(name) or expected.starts_with("exhausted") { continue }
     if next is some((_, fewest)) and fewest <= quiet { continue }
     next = (name, quiet)
   }
@@ -355,10 +359,12 @@ fn post_work(run: Run, work: Work, edit merged: List<Sent>) {
   if sent.effort() > 0 { merged.push(sent) }
 }
 
+type Step = post(Work) | set_retired(guided: Bool, is_retired: Bool)
+
 // The test above merges too few batches into one campaign for many long quiet runs.
-test "quiet runs agree with the model at each step after an upgrade" (
+test "quiet runs and retirements agree with the model at each step after an upgrade" (
   earlier: [Work?; 3],
-  later: List<Work>,
+  later: List<Step>,
 ) with scenarios {
   scenarios.run(main.main, other_programs: edit_data, () => {
     audit = start_audit("ann")
@@ -370,10 +376,24 @@ test "quiet runs agree with the model at each step after an upgrade" (
     old_count = merged.size
     expect_progress(run, merged, old_count)
     expect_advice(run, merged, old_count)
-    for work in later {
-      post_work(run, work, edit merged)
+
+    var retired = Set<Text>()
+    for step in later {
+      match step {
+        :post(work) => {
+          found = found_in(merged)
+          post_work(run, work, edit merged)
+          if found_in(merged) != found { _ = retired.swap_remove(strategy_name(work.guided)) }
+        }
+        :set_retired(guided, is_retired) => {
+          (name, exists) = (strategy_name(guided), merged.any(sent => sent.guided == guided))
+          expect run.set_retired(name, is_retired).status() == if exists { 200 } else { 404 }
+          if exists and is_retired { retired.add(name) } else { _ = retired.swap_remove(name) }
+        }
+      }
+
       expect_progress(run, merged, old_count)
-      expect_advice(run, merged, old_count)
+      expect_advice(run, merged, old_count, retired)
     }
   })
 }

@@ -221,6 +221,7 @@ fn merge_and_tally(
   merged = merge_hits(edit branches, key, batch, spent)
   row.tally = overall.after_batch(merged.most_hits, merged.is_find)
   strategy.tally = own.after_batch(merged.most_own_hits, merged.is_find)
+  if merged.is_find { strategy.is_retired = false }
   take merged.numbers
 }
 

@@ -79,6 +79,11 @@ pub fn Run.post_find(self, name: Str) -> Reply {
   @post(name, 1, hits.finish(), inputs: inputs.finish())
 }
 
+pub fn Run.set_retired(self, strategy: Str, retired: Bool) -> Reply {
+  body = json.object().put("strategy", strategy).put("retired", retired)
+  @audit.auditor.post("{@path}/retirements", body.finish())
+}
+
 // Reads the campaign, or one of its reports, as its auditor.
 pub fn Run.get(self, report: Str = "") -> Reply { @audit.auditor.get(@path + report) }
 
@@ -98,11 +103,13 @@ pub fn Run.advice(self) -> Text {
   "{reply.text_at("advice")} {reply.json_at("run_next")}"
 }
 
-// Returns the name and the outlook of each strategy in the advice.
+// Returns the name and the outlook of each strategy in the advice, and marks those that are
+// retired.
 pub fn Run.prospects(self) -> List<Text> {
   reply = @get("/advice")
   List.filled_by(reply.int_at("strategies.size"), at => {
-    "{reply.text_at("strategies.{at}.name")} {outlook(reply, "strategies.{at}.")}"
+    mark = if json.decode<Bool>(reply.json_at("strategies.{at}.retired")) { " retired" } else { "" }
+    "{reply.text_at("strategies.{at}.name")}{mark} {outlook(reply, "strategies.{at}.")}"
   })
 }
 

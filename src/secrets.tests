@@ -11,7 +11,7 @@ with scenarios
 
 fn with_server(scene: fn()) { scenarios.run(main.main, other_programs: edit_data, scene) }
 
-test "a client can't tell branch names, inputs or strategies" {
+test "a client can't tell branch names, inputs, strategies or which are retired" {
   set_time_limit(10m)
   two_worlds.run(with_server, worlds => {
     audit = start_audit("ann")
@@ -20,13 +20,15 @@ test "a client can't tell branch names, inputs or strategies" {
     leave_room(2)
 
     // The effort and the hit counts agree. The branches' names sort in another order, and there are
-    // other numbers of strategies and inputs. Only the first world has an input that's left out.
+    // other numbers of strategies and inputs. Only the first world has an input that's left out,
+    // and a strategy that's retired.
     _ = worlds.secretly_either(
       owner: run.audit.auditor,
       outsiders: [cy],
       () => {
         _ = run.post("a", 2, `{"a":2,"b":1}`, "a", `{"a":["a","b"]}`, cpu_ms: 2)
-        run.post("b", 2, `{"a":2}`, "b", `{"b":["a"]}`, cpu_ms: 2)
+        _ = run.post("b", 2, `{"a":2}`, "b", `{"b":["a"]}`, cpu_ms: 2)
+        run.set_retired("a", true)
       },
       () => {
         _ = run.post("b", 2, `{"c":2,"a":1}`, "b", cpu_ms: 2)

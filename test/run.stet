@@ -1,5 +1,5 @@
-// Fills one campaign of the built server to its limits on branches, strategies and inputs, and
-// reads every report before and after a kill. It logs how long each step takes.
+// Fills one campaign of the built server to its limits on branches, strategies and inputs, retires
+// a strategy, and reads every report before and after a kill. It logs how long each step takes.
 import exec
 import json { Json }
 import random
@@ -57,6 +57,15 @@ fn read(auditor: web.Client, engagement: Str, campaign: Str, report: Str) -> Tex
   reply = auditor.get_json<json.RawJson>("/engagements/{engagement}/campaigns/{campaign}/{report}")
   Log.line("{report}: {Clock.monotonic() - started}")
   copy reply.text()
+}
+
+fn retire(auditor: web.Client, engagement: Str, campaign: Str) {
+  started = Clock.monotonic()
+  _ = auditor.post_json<json.RawJson>(
+    "/engagements/{engagement}/campaigns/{campaign}/retirements",
+    `{"strategy":"strategy-0","retired":true}`,
+  )
+  Log.line("retirement: {Clock.monotonic() - started}")
 }
 
 fn widest_batch(id: Str, strategy: Int, first_branch: Int) -> Batch {
@@ -137,6 +146,7 @@ fn main() {
   ).id
 
   saved = fill(worker, engagement, campaign)
+  retire(auditor, engagement, campaign)
   names: List<Text> = ["progress", "replay", "curve", "strategies", "branches", "advice"]
   reports = names.map(name => read(auditor, engagement, campaign, name))
   if json.decode<Progress>(reports[0]).branches != branch_count + branches_per_batch {

@@ -10,6 +10,7 @@ import ./estimate
 import ./paging { Wanted }
 import ./replies { Get, Report }
 import ./state { State }
+import ./tally { Tally }
 
 type Outcome = replied(Response) | refused(error.Error)
 
@@ -83,9 +84,9 @@ pub fn a_client_learns_only_progress(
   first = outcome_of(a, member, engagement, :report(campaign, report))
   second = outcome_of(b, member, engagement, :report(campaign, report))
   prove if report is :progress { identical(first, second) } by {
-    estimate.confirms_in_any_order(
-      a.campaigns.branches_at((engagement, campaign)).map(row => row.overall.hits),
-      b.campaigns.branches_at((engagement, campaign)).map(row => row.overall.hits),
+    tally_in_any_order(
+      a.campaigns.branches_at((engagement, campaign)),
+      b.campaigns.branches_at((engagement, campaign)),
     )
   }
 
@@ -103,8 +104,8 @@ pub fn a_client_learns_only_progress(
   proof_only(identical(first, second))
 }
 
-// They have the same settings and totals, and their branches, in some order, have the same hits and
-// were found at the same efforts.
+// They have the same settings, totals and tally, and their branches, in some order, have the same
+// hits and were found at the same efforts.
 spec fn have_same_progress(a: Campaigns, b: Campaigns, key: (Text, Text)) -> Bool {
   a.campaign_at(key) is some(first)
     and b.campaign_at(key) is some(second)
@@ -112,6 +113,7 @@ spec fn have_same_progress(a: Campaigns, b: Campaigns, key: (Text, Text)) -> Boo
     and first.build == second.build
     and first.stop_at_one_in == second.stop_at_one_in
     and first.effort == second.effort
+    and first.tally == second.tally
     and first.last_active_at == second.last_active_at
     and are_seen_alike(a.branches_at(key), b.branches_at(key))
 }
@@ -126,6 +128,10 @@ proof fn order_is_ignored(a: [Branch], b: [Branch]) {
   claim a.count(row => row.overall.hits == 1) == b.count(row => row.overall.hits == 1)
   claim is_permutation(a.map(row => row.overall.found_at), b.map(row => row.overall.found_at))
   claim is_permutation(a.map(row => row.overall.hits), b.map(row => row.overall.hits))
+  claim is_permutation(
+    a.map(row => row.overall.found_at.executions),
+    b.map(row => row.overall.found_at.executions),
+  )
 
   (first, second) = (a.map(row => row.overall), b.map(row => row.overall))
   prove first.count(seen => seen.hits == 1) == second.count(seen => seen.hits == 1)
@@ -133,6 +139,20 @@ proof fn order_is_ignored(a: [Branch], b: [Branch]) {
   prove first.map(seen => seen.found_at) == a.map(row => row.overall.found_at)
   permutation_map(first, second, seen => seen.hits)
   prove first.map(seen => seen.hits) == a.map(row => row.overall.hits)
+  permutation_map(first, second, seen => seen.found_at.executions)
+  prove first.map(seen => seen.found_at.executions) == a.map(row => row.overall.found_at.executions)
+}
+
+proof fn tally_in_any_order(a: [Branch], b: [Branch]) {
+  require are_seen_alike(a, b), a.size <= Size.max_items(), b.size <= Size.max_items()
+  claim estimate.confirmed_executions(a.map(row => row.overall.hits))
+    == estimate.confirmed_executions(b.map(row => row.overall.hits))
+  claim Tally.of_campaign(a) == Tally.of_campaign(b)
+
+  order_is_ignored(a, b)
+  estimate.confirms_in_any_order(a.map(row => row.overall.hits), b.map(row => row.overall.hits))
+  prove a.map(row => row.overall.found_at.executions).max()
+    == b.map(row => row.overall.found_at.executions).max()
 }
 
 // A client is refused the list of branches, in the same words whatever is stored.

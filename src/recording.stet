@@ -213,6 +213,8 @@ fn merge_and_tally(
   batch: Batch,
   spent: Spent,
 ) -> Map<Text, BranchNumber> {
+  proved require batch.executions > 0
+
   // A missing tally comes from the hits as they were at the upgrade, and so without this batch's.
   overall = row.tally else Tally.of_campaign(values_under(branches, key))
   edit strategy = row.strategies[spent.strategy]

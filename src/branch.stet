@@ -36,7 +36,11 @@ pub fn Branch.is_seen_once_by(self, strategy: Size) -> Bool {
 // Returns none if that strategy has never hit the branch.
 pub fn Branch.sighting_by(self, strategy: Size) -> Sighting? {
   claim if @adds_up() {
-    if result is some(seen) { 0 < seen.hits <= @hits_by(strategy) } else { @hits_by(strategy) == 0 }
+    if result is some(seen) {
+      seen.hits > 0 and seen.hits == @hits_by(strategy)
+    } else {
+      @hits_by(strategy) == 0
+    }
   }
 
   (_, sighting) = try @by_strategy.first_where(((each_strategy, _)) => each_strategy == strategy)
@@ -53,10 +57,10 @@ pub spec fn Branch.hits_by(self, strategy: Int) -> Int {
   @by_strategy.sum(entry => if entry.0 == strategy { entry.1.hits } else { 0 })
 }
 
-// Whether each strategy that it lists has hit it, and their hits add up to the campaign's.
+// Whether each strategy is listed once and has hit it, and their hits add up to the campaign's.
 pub spec fn Branch.adds_up(self) -> Bool {
   @overall.hits == @by_strategy.sum(entry => entry.1.hits)
-    and every entry in @by_strategy { entry.1.hits > 0 }
+    and every entry in @by_strategy { entry.1.hits > 0 and entry.1.hits == @hits_by(entry.0) }
 }
 
 pub fn Branch.add_hits(edit self, hits: Count, spent: Spent) {

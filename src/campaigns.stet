@@ -1,6 +1,6 @@
 // The tables of campaigns and their results. They're private to this module, whose functions take
 // a right from access.stet and reach only the rows of that right's engagement.
-part numbering, own_rows, recording, validity
+part numbering, own_rows, recording, tallying, validity
 
 import error
 import json { Json }
@@ -9,7 +9,7 @@ import server/store
 import ./access { Auditor, Reader, Worker }
 import ./batch { Batch, Count, Digest, Label, is_idle }
 import ./branch { Branch, Spent }
-import ./campaign { Campaign }
+import ./campaign { Campaign, Strategy }
 import ./paging { Page, Wanted }
 import ./replay { BranchNumber, Reach }
 import ./tally { Tally }
@@ -49,6 +49,31 @@ pub fn Campaigns.set_retired(
   strategy: Str,
   is_retired: Bool,
 ) {
+  spec target = (auditor.engagement, id)
+  claim succeeds
+    == (old @campaigns.row(target) is some(before)
+      and before.strategies.any(each => each.name == strategy))
+
+  // Nothing changes but whether that strategy is retired.
+  claim identical(self, Campaigns { ..old self, campaigns: @campaigns })
+  claim @campaigns.differs_only_at(old @campaigns, target)
+  claim if succeeds {
+    old @campaigns.row(target) is some(before)
+      and @campaigns.row(target) is some(after)
+      and after == Campaign { ..before, strategies: after.strategies }
+      and after.strategies.size == before.strategies.size
+      and every position, was in before.strategies {
+        after.strategies[position]
+          == if position == before.position_of(strategy) {
+            Strategy { ..was, is_retired }
+          } else {
+            was
+          }
+      }
+  }
+
+  claim if (old self).is_valid() { @is_valid() }
+
   key: CampaignKey = (auditor.engagement, id)
   var row = error.found(@campaigns.get(key))
   at = error.found(row.find_strategy(strategy))

@@ -41,6 +41,13 @@ proof fn are_rows_under<V: Copy + Owned>(
 // This is the walk's `values()`, as a loop that a proof can follow.
 fn values_under(table: store.Table<RowKey, Branch>, key: CampaignKey) -> List<Branch> {
   claim identical(result, rows_under(table, key).map(entry => entry.1))
+  claim every name: Text {
+    if table.row((key.0, key.1, name)) is some(row) { result.has(row) }
+  }
+
+  claim every row in result {
+    any name: Text { table.row((key.0, key.1, name)) == some(row) }
+  }
 
   var values = List<Branch>()
   spec var seen: [(RowKey, Branch)] = []

@@ -64,6 +64,18 @@ pub fn Campaigns.record(
       )
   }
 
+  // Only a find starts their quiet runs again, and puts the strategy back in use.
+  claim if (old self).is_valid() and succeeds and result is :merged(_) {
+    old @campaigns.row(target) is some(before)
+      and @campaigns.row(target) is some(after)
+      and has_tallied(
+        after,
+        before,
+        before.position_of(batch.strategy),
+        is_find(batch, old @branches, target),
+      )
+  }
+
   claim if (old self).is_valid() and succeeds { @is_valid() }
   claim @keeps_numbers(old self)
 
@@ -132,6 +144,7 @@ pub fn Campaigns.record(
 
   effort = batch.counted_effort() else return :idle
   spent = row.add_effort(batch.strategy, effort, now)
+  prove if (old self).is_valid() { has_true_tallies(row, @branches, key) }
   numbers = merge_and_tally(edit @branches, edit row, key, batch, spent)
   proof {
     if (old self).is_valid() {
@@ -143,8 +156,16 @@ pub fn Campaigns.record(
   // The batches that have new inputs are those that found something. So they're merged even if
   // there's no room for their inputs, or the rest would make the campaign look exhausted.
   inputs_saved = save_inputs(edit @inputs, edit row.saved_reach, key, batch, numbers)
+  prove if (old self).is_valid() { are_readable(@inputs, @branches) }
   if not inputs_saved { @left_out.insert(batch_key, ()) }
+  prove if (old self).is_valid() { has_true_tallies(row, @branches, key) }
   @campaigns.put(key, row)
+  proof {
+    if (old self).is_valid() {
+      others_stay_tallied(@campaigns, old @campaigns, @branches, old @branches, key)
+    }
+  }
+
   @batches.insert(batch_key, digest)
   :merged(Receipt { inputs_saved })
 }
@@ -214,17 +235,52 @@ fn merge_and_tally(
   spent: Spent,
 ) -> Map<Text, BranchNumber> {
   proved require batch.executions > 0
+  claim differs_only_under(branches, old branches, key)
+  claim if are_valid(old branches) { are_valid(branches) }
+  claim have_kept_numbers(branches, old branches)
+  claim every name, number in result { number_of(branches, (key.0, key.1, name)) == number }
+  claim if are_valid(old branches) {
+    has_tallied(row, old row, spent.strategy, is_find(batch, old branches, key))
+  }
+
+  claim if are_valid(old branches) and has_true_tallies(old row, old branches, key) {
+    has_true_tallies(row, branches, key)
+  }
 
   // A missing tally comes from the hits as they were at the upgrade, and so without this batch's.
-  overall = row.tally else Tally.of_campaign(values_under(branches, key))
+  overall = row.tally else infer_tally(branches, key)
   edit strategy = row.strategies[spent.strategy]
-  own = strategy.tally else Tally.of_strategy(spent.strategy, values_under(branches, key))
+  own = strategy.tally else infer_tally_by(branches, key, spent.strategy)
+
+  spec was_true = are_valid(branches) and has_true_tallies(old row, branches, key)
+  prove if was_true {
+    is_most_hits(overall.confirmed, branches, key)
+      and is_most_hits_by(own.confirmed, branches, key, spent.strategy)
+  }
 
   merged = merge_hits(edit branches, key, batch, spent)
   row.tally = overall.after_batch(merged.most_hits, merged.is_find)
   strategy.tally = own.after_batch(merged.most_own_hits, merged.is_find)
   if merged.is_find { strategy.is_retired = false }
+  prove if was_true {
+    every at: Size {
+      if tally_of(row, at) is some(kept) { is_most_hits_by(kept.confirmed, branches, key, at) }
+    }
+  }
+
   take merged.numbers
+}
+
+fn infer_tally(branches: store.Table<RowKey, Branch>, key: CampaignKey) -> Tally {
+  claim is_most_hits(result.confirmed, branches, key)
+
+  Tally.of_campaign(values_under(branches, key))
+}
+
+fn infer_tally_by(branches: store.Table<RowKey, Branch>, key: CampaignKey, at: Size) -> Tally {
+  claim if are_valid(branches) { is_most_hits_by(result.confirmed, branches, key, at) }
+
+  Tally.of_strategy(at, values_under(branches, key))
 }
 
 // What became of the branches that a batch hit. `most_hits` is the highest total among them, and
@@ -249,6 +305,26 @@ fn merge_hits(
   claim if are_valid(old branches) { are_valid(branches) }
   claim have_kept_numbers(branches, old branches)
   claim every name, number in result.numbers { number_of(branches, (key.0, key.1, name)) == number }
+  claim if are_valid(old branches) { result.is_find == is_find(batch, old branches, key) }
+  claim every most: Count {
+    if is_most_hits(most, old branches, key) {
+      is_most_hits(max(most, result.most_hits), branches, key)
+    }
+  }
+
+  claim every most: Count {
+    if are_valid(old branches) and is_most_hits_by(most, old branches, key, spent.strategy) {
+      is_most_hits_by(max(most, result.most_own_hits), branches, key, spent.strategy)
+    }
+  }
+
+  claim every at: Size {
+    every most: Count {
+      if at != spent.strategy and is_most_hits_by(most, old branches, key, at) {
+        is_most_hits_by(most, branches, key, at)
+      }
+    }
+  }
 
   var merged = Merged {}, known = branches.count_under(key)
   for name, count in batch.hits {
@@ -276,6 +352,35 @@ fn merge_hits(
         }
 
         hits_by(branches, row_key, at) == hits_by(old branches, row_key, at) + added
+      }
+    }
+
+    invariant every label: Text {
+      row_key: RowKey = (key.0, key.1, label)
+      if merged.numbers.has(label) {
+        hits_of(branches, row_key) <= merged.most_hits
+          and if are_valid(old branches) {
+            hits_by(branches, row_key, spent.strategy) <= merged.most_own_hits
+          }
+      } else {
+        identical(branches.row(row_key), (old branches).row(row_key))
+      }
+    }
+
+    invariant every label, hits in batch.hits {
+      merged.numbers.has(label) == (hits > 0 and not _rest.has(label))
+    }
+
+    invariant if are_valid(old branches) and not merged.is_find {
+      every hit, _ in merged.numbers { (old branches).row((key.0, key.1, hit)) is not none }
+    }
+
+    invariant if are_valid(old branches) and merged.is_find { is_find(batch, old branches, key) }
+    invariant merged.most_hits == 0
+      or any hit, _ in merged.numbers { hits_of(branches, (key.0, key.1, hit)) == merged.most_hits }
+    invariant if are_valid(old branches) and merged.most_own_hits > 0 {
+      any hit, _ in merged.numbers {
+        hits_by(branches, (key.0, key.1, hit), spent.strategy) == merged.most_own_hits
       }
     }
 

@@ -5,6 +5,7 @@ part of campaigns
 pub spec fn Campaigns.is_valid(self) -> Bool {
   are_valid(@branches)
     and are_readable(@inputs, @branches)
+    and are_tallied(@campaigns, @branches)
     and every key: RowKey { @left_out.row(key) is none or @batches.row(key) is not none }
 }
 

@@ -150,6 +150,8 @@ proof fn tally_in_any_order(a: [Branch], b: [Branch]) {
   claim Tally.of_campaign(a) == Tally.of_campaign(b)
 
   order_is_ignored(a, b)
+
+  // A tally comes from the most hits and the latest find, and neither depends on the order.
   estimate.confirms_in_any_order(a.map(row => row.overall.hits), b.map(row => row.overall.hits))
   prove a.map(row => row.overall.found_at.executions).max()
     == b.map(row => row.overall.found_at.executions).max()

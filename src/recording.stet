@@ -280,7 +280,16 @@ fn infer_tally(branches: store.Table<RowKey, Branch>, key: CampaignKey) -> Tally
 fn infer_tally_by(branches: store.Table<RowKey, Branch>, key: CampaignKey, at: Size) -> Tally {
   claim if are_valid(branches) { is_most_hits_by(result.confirmed, branches, key, at) }
 
-  Tally.of_strategy(at, values_under(branches, key))
+  listed = values_under(branches, key)
+  prove if are_valid(branches) {
+    every branch in listed { branch.adds_up() }
+  }
+
+  prove if are_valid(branches) {
+    every branch in listed { (branch.sighting_by(at)?.hits else 0) == branch.hits_by(at) }
+  }
+
+  Tally.of_strategy(at, listed)
 }
 
 // What became of the branches that a batch hit. `most_hits` is the highest total among them, and

@@ -1,6 +1,6 @@
 # Fuzzing Campaign Progress
 
-An HTTP service for auditors who fuzz smart contracts. Workers post batches of coverage. The service merges them, draws discovery curves, estimates whether more running will find anything new, compares strategies and picks a small set of inputs to replay.
+An HTTP service for auditors who fuzz smart contracts. Workers post batches of coverage. The service merges them, draws discovery curves, estimates whether more running will find anything new, says when to stop and what to run next, compares strategies and picks a small set of inputs to replay.
 
 An *engagement* is one audit, with its auditors, clients and worker keys. It has *campaigns*, each of which is all the fuzzing of one build, by any number of strategies.
 
@@ -32,6 +32,7 @@ curl -s $campaign/batches -H "Authorization: Bearer $key" --json '{
 }'; echo
 
 ann $campaign/progress  # 3 branches, 1 seen once, a chance of 0.001, "discovering"
+ann $campaign/advice    # "keep_running", with "random" to run next
 ann $campaign/replay    # just in-b
 ```
 
@@ -51,7 +52,9 @@ E stands for `/engagements/ID`, and C for `E/campaigns/ID`. A client may use the
 | `POST E/campaigns` | auditor | Takes `name`, `build` and `stop_at_one_in`, which defaults to 1,000,000 |
 | `GET E/campaigns`, `GET C` | client | Campaigns and their settings |
 | `POST C/batches` | worker key | Merges a batch |
-| `GET C/progress` | client | Effort, branches, the chance of new coverage and a verdict |
+| `GET C/progress` | client | Effort, branches, the chance of new coverage, a verdict and a forecast of what's left |
+| `GET C/advice` | auditor | Whether to stop, which strategy to run next, and each strategy's verdict and forecast |
+| `POST C/retirements` | auditor | Takes `strategy`, and `retired` as true or false, and returns the advice |
 | `GET C/curve` | client | Branches found against executions and CPU time |
 | `GET C/branches` | auditor | Each branch's merged hits |
 | `GET C/strategies` | auditor | Each strategy's coverage in all, at equal effort and that no other has, and its chance of finding something new to the campaign |
@@ -84,11 +87,23 @@ If a batch gets `input_conflict`, or its inputs make it too large, send it again
 
 ## The estimate
 
-If n executions have hit f branches exactly once, `chance_of_new` is f / n, or 1 if that's more. This is the Good-Turing estimate of the chance that the next execution reaches a new branch. The `verdict` is `not_started` while n is 0, `exhausted` once (f + 1) / n is at most 1 / `stop_at_one_in`, and otherwise `discovering`.
+If n executions have hit f branches exactly once, `chance_of_new` is f / n, or 1 if that's more. This is the Good-Turing estimate of the chance that the next execution reaches a new branch. **The chance runs low for guided fuzzers,** which mutate each discovery, so that a new branch is seldom seen just once.
 
 n is `confirmed_executions`, the hits of the most-hit branch, since any executions beyond those may have been idle. So have workers report a branch that every execution reaches, such as the contract's entry. Without one, n is less than `executions`, the chance is too high and `exhausted` comes late.
 
-It assumes that testing goes on as before, with the same mix of strategies. A little-used strategy may still be finding things in an exhausted campaign, so look at `C/strategies` before stopping. It says nothing about code that these strategies can't reach.
+A *find* is a merged batch that hits a branch new to the campaign, and `quiet_executions` is how much n has grown since the end of the last one. The `verdict` is `not_started` while n is 0. It's `exhausted` when (f + 1) / n is at most 1 / `stop_at_one_in` and `quiet_executions` is at least three times `stop_at_one_in`, and otherwise `discovering`.
+
+`more_executions` is the fewest further confirmed executions that would make it exhausted, and `more_cpu_ms` is how long that many would take at the pace so far. **A forecast assumes no more finds,** and no change in f. Each is capped at 10^15, and is null until a batch has been merged.
+
+The estimate assumes that testing goes on as before, with the same mix of strategies. A little-used strategy may still be finding things in an exhausted campaign, so look at `C/advice` before stopping. It says nothing about code that these strategies can't reach.
+
+## Advice
+
+`C/advice` gives each strategy a verdict and a forecast by the same rules, from its own figures in `C/strategies` and its own last find. One that has made no find has been quiet throughout. `advice` is `stop` when the campaign is exhausted, and so is every strategy that isn't retired, and otherwise `keep_running`. `run_next` is the strategy with the fewest quiet executions, of those that are neither exhausted nor retired. A tie goes to the first listed, and it's null if there is none.
+
+Retire an abandoned trial so that it doesn't hold up the advice. Its batches, old and new, still count in every report and limit, and a new find of its own puts it back in use.
+
+Releases from before the advice didn't save n at each find. For a find that one of them merged, it's taken to be the smaller of `executions` at that find and n at the upgrade, which can only make the quiet run shorter. Those releases won't open the data once this one has merged a batch or retired a strategy, so take a backup first.
 
 ## Equal effort
 
@@ -99,21 +114,24 @@ It assumes that testing goes on as before, with the same mix of strategies. A li
 Proved, for calls that return, and taking the store's tables to work as documented:
 - **The replay set.** A batch that's merged with `inputs_saved` true has its inputs saved with just the branches that it listed, by name. No route changes a saved input, renumbers a branch or gives two branches of a campaign one number. The ids in the replay set are those of saved inputs, which reach every branch that any saved input does, and each reaches one that no other member does. That it's greedy, the reply's counts, and sending it as JSON are only tested. It needn't be the smallest possible set.
 - **Builds stay apart.** Recording a batch of another build fails and changes nothing, recording a batch changes no other campaign's coverage, and no route can change a campaign's build. A campaign's settings, progress, curves, comparison and replay set depend only on its own rows and the caller's role. Each row on a page of branches is that campaign's, and each on a page of campaigns is that engagement's. That following `next` gives every row exactly once is only tested, for those two lists and for engagements.
-- **Idle workers.** A batch with no executions or no hits changes nothing in any campaign. A merged batch adds the same effort to the campaign and to its own strategy, with no more executions than it has hits, and adds none to another strategy. A campaign is called exhausted exactly when the formula above says so, which goes by hits alone, and takes no account of time or of the executions that were credited.
+- **Idle workers.** A batch with no executions or no hits changes nothing in any campaign. A merged batch adds the same effort to the campaign and to its own strategy, with no more executions than it has hits, and adds none to another strategy. A campaign is called exhausted exactly when the rule above says so, which goes by hits and by where the last find ended, and takes no account of time.
+- **When to stop.** The advice and `run_next` follow the rules above. It's never `stop` until some branch's hits are three times `stop_at_one_in` above the campaign's n at its last find, and the same holds of each strategy that isn't retired, by its own hits. A find sets that mark to the most hits that any branch then has, for the campaign and for its strategy, and no other batch moves a mark that's been saved. Working out the mark for a find from before the upgrade is only tested, as is handing the right rows to the advice.
+- **Forecasts.** `more_executions` is 0 exactly when the verdict beside it is `exhausted`, in progress and in the advice. The forecast's arithmetic gives the fewest executions that would do, and their time rounded up, or else the cap. That each report gives it the right figures and shows its answer is only tested.
+- **Retirement.** No route lets anyone but an auditor retire a strategy. Retiring one, or putting it back, changes nothing else in any campaign. A merged batch puts its own strategy back in use exactly when it's a find, and leaves the others as they were. That only an auditor can put one back by hand is only tested.
 - **The chance of new coverage.** It's the formula above, lies between 0 and 1, and is 0 only if no branch has been seen once. A strategy's comes from its own hits, and from the branches whose only hit is its own. That the routes hand the right rows to these sums, and to the verdict, is only tested.
 - **Equal effort.** The comparison uses any effort that it's given, and a strategy shows null exactly when it has had less. Reading the query, the default effort and the counts of branches are only tested.
 - **A batch counts at most once.** A merged batch's id is kept for good, and a batch with that id changes nothing. Merging adds each of its hit counts, capped at its executions, to that branch, both overall and for its strategy alone. A new batch of the right build that isn't idle is merged, unless one of its inputs was saved with other branches. The quotas on branches, batches and strategies can still refuse it after that.
 - **Room for inputs.** No route takes a campaign past its limits on inputs, going by its running total of their branches, so those limits refuse no batch. A merged batch adds the same effort and hits whether or not its inputs are saved. If they're left out, no input is added, and there wasn't room for all that the batch listed. A retry gets the same `inputs_saved`. That the total is right, that a repeated input or branch takes no room, and sending the reply as JSON are only tested.
 - **Joining.** No route signs anyone up without passing the check of the join code, which accepts exactly that code. Reading `JOIN_CODE` and the request's `code` for that check, and keeping the code out of replies, the log and the saved data, are only tested.
 - **Roles.** The right to read an engagement is given exactly to its people, the right to manage it exactly to its auditors, and the right to post exactly to its keys. No route lets anyone but an auditor change an engagement or start a campaign, apart from someone leaving. An auditor gets each of a campaign's reports, and a client gets just its settings, progress and overall curve. That the routes for keys and batches, and the list of people, ask for the proper right is only tested.
-- **What's hidden.** Any well-formed GET under `E/campaigns` gives a signed-in stranger the same 404, whether or not the engagement exists. What a client gets from a GET under `C`, including each refusal, depends only on the campaign's settings, its total effort, when it was last active, and its branches' hits and the efforts at which they were found, in any order. So it doesn't depend on branch names, inputs, batch ids or strategies. This takes sign-in to find the right member, and says nothing of how long a reply takes. The other routes, and a client's list of campaigns, are only tested.
+- **What's hidden.** Any well-formed GET under `E/campaigns` gives a signed-in stranger the same 404, whether or not the engagement exists. What a client gets from a GET under `C`, including each refusal, depends only on the campaign's settings, its total effort, its n now and at its last find, when it was last active, and its branches' hits and the efforts at which they were found, in any order. So it doesn't depend on branch names, inputs, batch ids, strategies or which are retired. This takes sign-in to find the right member, and says nothing of how long a reply takes. The other routes, and a client's list of campaigns, are only tested.
 
 Several of those rest on the facts in src/validity.stet, such as that branches have their own numbers. A new store is proved to have them, and every route to keep them. Nothing checks them of data that's read from disk.
 
 Checked on every write, and not proved: an engagement keeps an auditor, and the other quotas hold.
 
 Only tested: the curves' points, the rest of the comparison of strategies, issuing and revoking keys, telling a retry from another batch with its id, and that an acknowledged batch survives crashes, disk faults and simultaneous retries.
-- src/model.tests compares the reports with a plain model on generated batches, with any amount of room for their inputs.
-- src/idle.tests draws single executions, some of them idle, and checks that the idle ones never lower a chance or bring on `exhausted`.
+- src/model.tests compares the reports with a plain model on generated batches, with any amount of room for their inputs, and with retirements after an upgrade.
+- src/idle.tests draws single executions, some of them idle, and checks that the idle ones never lower a chance, lengthen a quiet run or bring on `exhausted` or `stop`.
 - src/secrets.tests runs the server twice, with secrets that differ, and compares all that a client or a stranger is sent by the routes, byte for byte.
 - test/run.stet runs the built server with a campaign at its limits on branches, strategies and inputs.

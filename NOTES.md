@@ -1,7 +1,7 @@
 # Notes
 
 ## Open questions
-- **What should the advice be for a campaign that can take no more batches?** The ticket makes no exception, so there is none. The batch that takes a campaign past 50,000 branches is a find and is its last, so it stays `discovering` and `keep_running` for good, and `run_next` names a strategy whose batches get 409. One that has had its million batches can be stuck in the same way.
+- **Should a campaign's build be correctable once it has merged a batch?** The ticket on corrections makes no exception, but the next batch would then be merged with another build's coverage, against rule 3, and dropping the old coverage would break rules 5 and 16. So that correction is refused whole, with 409 `has_coverage`. A mistyped build can still be corrected, unless the workers mistyped it too and were merged. The server can't tell that from a new build, so it takes a new campaign.
 
 ## Rules that must always hold
 1. Replaying the replay set reaches every branch that any saved input reaches.
@@ -17,6 +17,9 @@
 11. The join code is never in a reply, the log or the saved data.
 12. The advice is never `stop` until the campaign, and each strategy that isn't retired, has had three times `stop_at_one_in` executions that reached code since its last find. Idle workers and retries never bring that nearer.
 13. `more_executions` is 0 exactly when the verdict beside it is `exhausted`.
+14. Only an engagement's auditors can change its campaigns' settings.
+15. A correction takes effect whole or not at all, and one that was acknowledged is never lost.
+16. A correction never changes any campaign's effort, hits or saved inputs.
 
 ## Other rules
 - Any member may create engagements. An auditor adds a member by name, without their consent, and they may leave unless they're its last auditor. Names aren't verified, so confirm one with its owner before adding it.
@@ -38,8 +41,9 @@
 - The replay set prefers the input that adds the most branches, and in a tie the one whose id sorts first.
 - An exhausted campaign still takes batches, and goes back to discovering with any find.
 - A branch that's new to a strategy, but that another has already hit, isn't a find. It doesn't end that strategy's quiet run or its retirement.
-- Strategies can be retired and put back even in a campaign that takes no more batches.
-- A client or a stranger who posts a retirement gets their 403 or 404 even if its fields are wrong.
+- Strategies can be retired and put back, and the name and threshold corrected, even in a campaign that takes no more batches.
+- A client or a stranger who sends a retirement or a correction gets their 403 or 404 even if its fields are wrong. So does an auditor who corrects a campaign that their engagement doesn't have.
+- Nothing records a campaign's earlier settings, and nobody is told of a correction. If two set the same field, the later one wins.
 - A batch that is itself too large is refused, however much room its campaign has, and its worker sends it again without its inputs.
 - The batch that takes a campaign past 50,000 branches is merged, and is its last.
 - A member may create 1,000 engagements. Each may have 200 people, 100 keys and 1,000 campaigns.

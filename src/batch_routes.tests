@@ -145,5 +145,11 @@ test "a campaign doesn't look exhausted because it has no room for what's being 
 
     // A retirement isn't a batch.
     for retired in [true, false] { expect run.set_retired("random", retired).status() == 200 }
+
+    // Nor is a correction, and it makes no room for one.
+    expect run.correct(`{"name":"Full","stop_at_one_in":7}`).status() == 200
+    expect run.get().text_at("name") == "Full" and run.get().int_at("stop_at_one_in") == 7
+    refused = run.post("later", 100, `{"0-0":100}`)
+    expect refused.status() == 409 and refused.text_at("error") == "conflict"
   })
 }

@@ -1,4 +1,5 @@
 // A campaign is all the fuzzing of one build, by any number of strategies.
+import json { Json }
 import ./batch { Count, Effort, Label }
 import ./branch { Branch, Spent }
 import ./engagement { Title }
@@ -24,6 +25,14 @@ pub data Campaign {
   last_active_at: Moment? = none,
   saved_reach: Count = 0,  // The lengths of its saved inputs' lists of branches, added up.
   tally: Tally? = none,    // It's none until a release that keeps tallies has merged a batch.
+}
+
+// What an auditor chooses for a new campaign, and may correct later.
+pub data Settings { name: Title, build: Label, stop_at_one_in: Odds = 1_000_000 }
+pub Settings is Json
+
+pub fn Campaign.settings(self) -> Settings {
+  Settings { name: @name, build: @build, stop_at_one_in: @stop_at_one_in }
 }
 
 // Returns its confirmed executions at the end of its last find.

@@ -1,11 +1,9 @@
-// The routes that start campaigns, list what they hold and retire their strategies.
+// The routes that start and correct campaigns, list what they hold and retire their strategies.
 import json { Json }
 import server/http { Created, Reply, Request, Response, SignedIn }
 import server/verbs { Verbs }
 import ./access
-import ./batch { Label }
-import ./campaign { Campaign, Odds }
-import ./engagement { Title }
+import ./campaign { Campaign, Settings }
 import ./paging { Wanted }
 import ./replies { CampaignView }
 import ./state { database }
@@ -14,6 +12,7 @@ pub fn add_routes(edit router: http.Router<Text>) {
   router.write("POST /engagements/:engagement/campaigns", create)
   router.read("GET /engagements/:engagement/campaigns", list)
   router.read("GET /engagements/:engagement/campaigns/:campaign", show)
+  router.write("PATCH /engagements/:engagement/campaigns/:campaign", correct)
   router.read("GET /engagements/:engagement/campaigns/:campaign/branches", list_branches)
 
   // Its reply is the advice, which reads all of the campaign's branches.
@@ -22,9 +21,7 @@ pub fn add_routes(edit router: http.Router<Text>) {
   })
 }
 
-data NewCampaign is Json { name: Title, build: Label, stop_at_one_in: Odds = 1_000_000 }
-
-fn create(caller: SignedIn<Text>, request: Request, engagement: Str, new: NewCampaign) -> Response {
+fn create(caller: SignedIn<Text>, request: Request, engagement: Str, new: Settings) -> Response {
   database.write(request, caller, (state, tx) => {
     auditor = access.auditor(state, tx.user_id, engagement)
     id = tx.new_id()
@@ -40,6 +37,21 @@ fn list(caller: SignedIn<Text>, request: Request, engagement: Str, wanted: Wante
 
 fn show(caller: SignedIn<Text>, request: Request, engagement: Str, campaign: Str) -> Response {
   replies.send(caller, request, engagement, :report(campaign, :settings))
+}
+
+fn correct(
+  caller: SignedIn<Text>,
+  request: Request,
+  engagement: Str,
+  campaign: Str,
+  correction: http.Patch<Settings>,
+) -> Response {
+  database.write(request, caller, (state, tx) => {
+    auditor = access.auditor(state, tx.user_id, engagement)
+    corrected = correction.applied_to(state.campaigns.settings(auditor, campaign))
+    state.campaigns.correct(auditor, campaign, corrected)
+    replies.reply_to(state, tx.user_id, engagement, :report(campaign, :settings))
+  })
 }
 
 fn list_branches(

@@ -9,7 +9,7 @@ import server/store
 import ./access { Auditor, Reader, Worker }
 import ./batch { Batch, Count, Digest, Label, is_idle }
 import ./branch { Branch, Spent }
-import ./campaign { Campaign, Strategy }
+import ./campaign { Campaign, Settings, Strategy }
 import ./paging { Page, Wanted }
 import ./replay { BranchNumber, Reach }
 import ./tally { Tally }
@@ -41,6 +41,28 @@ pub fn Campaigns.new() -> Campaigns { Campaigns {} }
 pub fn Campaigns.add(edit self, auditor: Auditor, id: Str, take new: Campaign) {
   @campaigns.insert((auditor.engagement, id), new)
 }
+
+pub fn Campaigns.settings(self, auditor: Auditor, id: Str) -> Settings {
+  error.found(@campaigns.get((auditor.engagement, id))).settings()
+}
+
+pub fn Campaigns.correct(edit self, auditor: Auditor, id: Str, settings: Settings) {
+  key: CampaignKey = (auditor.engagement, id)
+  row = error.found(@campaigns.get(key))
+  Settings { name, build, stop_at_one_in } = settings
+
+  // Batches of the new build would be merged with the old one's coverage.
+  if build != row.build and @has_coverage(key) {
+    fail error.conflict(
+      "This campaign already has coverage of its build, so start a new one for another.",
+      code: "has_coverage",
+    )
+  }
+
+  @campaigns.put(key, Campaign { ..row, name, build, stop_at_one_in })
+}
+
+fn Campaigns.has_coverage(self, key: CampaignKey) -> Bool { @branches.count_under(key) > 0 }
 
 pub fn Campaigns.set_retired(
   edit self,
@@ -234,8 +256,10 @@ pub fn Campaigns.are_retired_in(self, before: Campaigns, allows: fn(Text) -> Boo
 }
 
 pub fn Campaigns.keeps_builds(self, before: Campaigns) -> Bool {
-  @campaigns.all_changes(before.campaigns, (_, old_row, new_row) => {
-    old_row is none or new_row?.build == old_row?.build
+  @campaigns.all_changes(before.campaigns, (key, old_row, new_row) => {
+    was = old_row else return true
+    now = new_row else return false
+    now.build == was.build or not before.has_coverage(key)
   })
 }
 
@@ -257,7 +281,8 @@ pub fn guard_quotas(before: Campaigns, after: Campaigns, edit tx: Tx) {
 
   // Each batch changes its campaign's row, so these three test every campaign that has grown. The
   // first counts what was there before. If it refused just the batches that find something, the
-  // rest would make the campaign look exhausted. A retirement adds no effort, and isn't a batch.
+  // rest would make the campaign look exhausted. A retirement or a correction adds no effort, and
+  // isn't a batch.
   tx.guard_rule(
     "a campaign that has over 50,000 branches takes no more batches",
     campaigns.all_changes(before.campaigns, (key, old_row, new_row) => {

@@ -38,9 +38,13 @@ test "only an engagement's auditors start its campaigns" {
     == (user_id == "ann")
 }
 
-test "a campaign keeps its build" {
-  expect is_allowed(tables => add_campaign(edit tables, "d", "v2"))
-  expect not is_allowed(tables => add_campaign(edit tables, "c", "v2"))
+test "a campaign that has coverage keeps its build" {
+  var before = first_state()
+  add_campaign(edit before.campaigns, "d", "v1")
+  grow(edit before.campaigns, 1, 1)
+  expect is_allowed_to("ann", tables => add_campaign(edit tables, each("d", "new"), "v2"), before)
+  expect not is_allowed_to("ann", tables => add_campaign(edit tables, "c", "v2"), before)
+  expect not is_allowed_to("ann", tables => tables.campaigns.remove(("e", each("c", "d"))), before)
 }
 
 test "an engagement has at most 1,000 campaigns" {

@@ -14,6 +14,7 @@ fn set_up_customer(name: Str) -> Customer {
   audit = run.audit
   (client, _) = audit.add_person("{name}-client", "client")
   (spare, spare_path) = audit.add_person("{name}-spare", "auditor")
+  _ = run.correct(json.object().put("name", "{name}'s corrected campaign").finish())
   branches = ["{name}-branch", "{name}-other-branch"]
   hits = json.object().put(branches[0], 1).put(branches[1], 2).finish()
   inputs = json.object().put("{name}-input", branches).put("{name}-other-input", branches).finish()
@@ -23,7 +24,7 @@ fn set_up_customer(name: Str) -> Customer {
   Customer {
     people: [audit.auditor, client, run.worker],
     refused: [
-      (client, "POST DELETE /engagements/:engagement/*"),
+      (client, "POST PATCH DELETE /engagements/:engagement/*"),
       (client, "GET /engagements/:engagement/people"),
       (client, "GET /engagements/:engagement/keys"),
       (client, "GET /engagements/:engagement/campaigns/:campaign/branches"),

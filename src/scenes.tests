@@ -79,6 +79,8 @@ pub fn Run.post_find(self, name: Str) -> Reply {
   @post(name, 1, hits.finish(), inputs: inputs.finish())
 }
 
+pub fn Run.correct(self, body: Str) -> Reply { @audit.auditor.patch(@path, body) }
+
 pub fn Run.set_retired(self, strategy: Str, retired: Bool) -> Reply {
   body = json.object().put("strategy", strategy).put("retired", retired)
   @audit.auditor.post("{@path}/retirements", body.finish())

@@ -49,8 +49,10 @@ pub State is saved_state.Stored {
     )
     proved require kept_retirers
 
-    kept_builds =
-      tx.keeps_rule("a campaign keeps its build", after.campaigns.keeps_builds(before.campaigns))
+    kept_builds = tx.keeps_rule(
+      "a campaign that has coverage keeps its build",
+      after.campaigns.keeps_builds(before.campaigns),
+    )
     proved require kept_builds
 
     kept_batches = tx.keeps_rule(

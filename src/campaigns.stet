@@ -47,6 +47,34 @@ pub fn Campaigns.settings(self, auditor: Auditor, id: Str) -> Settings {
 }
 
 pub fn Campaigns.correct(edit self, auditor: Auditor, id: Str, settings: Settings) {
+  spec target = (auditor.engagement, id)
+  claim succeeds
+    == (old @campaigns.row(target) is some(before)
+      and (settings.build == before.build or (old @branches).count_in(:under(target)) == 0))
+
+  // The campaign gets all three settings or none of them, and nothing else changes.
+  claim if fails { identical(self, old self) }
+  claim identical(self, Campaigns { ..old self, campaigns: @campaigns })
+  claim @campaigns.differs_only_at(old @campaigns, target)
+  claim if succeeds {
+    old @campaigns.row(target) is some(before)
+      and @campaigns.row(target) == some(Campaign {
+        ..before,
+        name: settings.name,
+        build: settings.build,
+        stop_at_one_in: settings.stop_at_one_in,
+      })
+  }
+
+  // No branch that was hit under one build is ever shown under another.
+  claim every branch: Text {
+    if @branches.row((auditor.engagement, id, branch)) is not none {
+      @campaigns.row(target)?.build == (old @campaigns).row(target)?.build
+    }
+  }
+
+  claim if (old self).is_valid() { @is_valid() }
+
   key: CampaignKey = (auditor.engagement, id)
   row = error.found(@campaigns.get(key))
   Settings { name, build, stop_at_one_in } = settings
@@ -245,6 +273,14 @@ pub fn Campaigns.are_started_in(self, before: Campaigns, allows: fn(Text) -> Boo
     before.campaigns,
     (key, old_row, _) => old_row is not none or allows(key.0),
   )
+}
+
+// Returns whether `allows` is true of the engagement of each campaign whose settings have changed.
+pub fn Campaigns.are_corrected_in(self, before: Campaigns, allows: fn(Text) -> Bool) -> Bool {
+  @campaigns.all_changes(before.campaigns, (key, old_row, new_row) => {
+    (some(was), some(now)) = (old_row, new_row) else return true
+    now.settings() == was.settings() or allows(key.0)
+  })
 }
 
 // Returns whether `allows` is true of the engagement of each strategy that's newly retired.

@@ -38,6 +38,17 @@ test "only an engagement's auditors start its campaigns" {
     == (user_id == "ann")
 }
 
+test "only an engagement's auditors change its campaigns' settings" {
+  user_id = each("ann", "cy", "bo", "")
+  (name, build, stop_at_one_in) =
+    each(("Other", "v1", 100), ("Vault", "v2", 100), ("Vault", "v1", 1))
+  allowed = is_allowed_to(user_id, tables => {
+    tables.campaigns.put(("e", "c"), Campaign { name, build, stop_at_one_in })
+  })
+
+  expect allowed == (user_id == "ann")
+}
+
 test "a campaign that has coverage keeps its build" {
   var before = first_state()
   add_campaign(edit before.campaigns, "d", "v1")

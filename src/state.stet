@@ -43,6 +43,12 @@ pub State is saved_state.Stored {
     )
     proved require kept_starters
 
+    kept_correctors = tx.keeps_rule(
+      "only an engagement's auditors change its campaigns' settings",
+      after.campaigns.are_corrected_in(before.campaigns, id => before.is_auditor(tx.user_id, id)),
+    )
+    proved require kept_correctors
+
     kept_retirers = tx.keeps_rule(
       "only an engagement's auditors retire its strategies",
       after.campaigns.are_retired_in(before.campaigns, id => before.is_auditor(tx.user_id, id)),

@@ -1,5 +1,6 @@
 // Auditors correct a campaign's name, build and threshold.
 import json
+import tasks
 import server/scenarios { Reply, kill, start, wait }
 import ./main
 import ./scenes { Run, edit_data, start_audit, upgrade }
@@ -190,5 +191,45 @@ test "anyone but the campaign's auditors is refused as for a retirement, whateve
     }
 
     expect run.get().body == before
+  })
+}
+
+test "whatever fails, when a first batch races a correction of the build, just one of them wins" {
+  with_run(run => {
+    replies = simulate(() => tasks.map_index(2, i => {
+      if i == 0 { return run.post("old", 1, `{"old":1}`) }
+      run.correct(`{"name":"Other","build":"v2"}`)
+    }))
+
+    is_corrected = run.get().text_at("build") == "v2"
+    if replies[0].end is :status(200 | 201) { expect not is_corrected }
+    if replies[1].end is :status(200) { expect is_corrected }
+    expect (run.get().text_at("name") == "Other") == is_corrected
+
+    // Workers of both builds carry on, and only one build's branch is ever recorded.
+    _ = run.post("new", 1, `{"new":1}`, build: "v2")
+    _ = run.post("old", 1, `{"old":1}`)
+    expect run.get("/branches").json_at("items")
+      == if is_corrected { `[{"name":"new","hits":1}]` } else { `[{"name":"old","hits":1}]` }
+  })
+}
+
+test "whatever fails, simultaneous corrections and a batch don't undo each other" {
+  with_run(run => {
+    _ = post_first(run)
+    replies = simulate(() => tasks.map_index(3, i => match i {
+      0 => run.correct(`{"name":"Other"}`)
+      1 => run.correct(`{"stop_at_one_in":7}`)
+      else => run.post("2", 300, `{"a":300}`)
+    }))
+
+    kill()
+    start([])
+    (name, _, odds) = settings_in(run.get())
+    if replies[0].end is :status(200) { expect name == "Other" }
+    if replies[1].end is :status(200) { expect odds == 7 }
+    expect run.post("2", 300, `{"a":300}`).status() is 200 | 201
+    expect run.get("/progress").int_at("executions") == 1_300
+    expect run.get("/branches").int_at("items.0.hits") == 1_300
   })
 }

@@ -169,21 +169,21 @@ fn chance(seen_once: Int, executions: Int) -> Text {
   if executions == 0 { "null" } else { json.encode(min(F64(seen_once) / F64(executions), 1.0)) }
 }
 
-fn verdict(seen_once: Int, executions: Int, quiet: Int) -> Text {
-  if quiet < 3 * stop_at_one_in { return "discovering" }
-  if (seen_once + 1) * stop_at_one_in <= executions { "exhausted" } else { "discovering" }
+fn verdict(seen_once: Int, executions: Int, quiet: Int, odds: Int) -> Text {
+  if quiet < 3 * odds { return "discovering" }
+  if (seen_once + 1) * odds <= executions { "exhausted" } else { "discovering" }
 }
 
-fn expected_outlook(merged: [Sent], seen_once: Int, quiet: Int) -> Text {
+fn expected_outlook(merged: [Sent], seen_once: Int, quiet: Int, odds: Int) -> Text {
   if merged.is_empty() { return "not_started (0, null, null)" }
   confirmed = confirmed_in(merged)
   var more = 0, more_ms = 0
-  while verdict(seen_once, confirmed + more, quiet + more) != "exhausted" { more += 1 }
+  while verdict(seen_once, confirmed + more, quiet + more, odds) != "exhausted" { more += 1 }
   while more_ms * confirmed < more * cpu_in(merged) { more_ms += 1 }
-  "{verdict(seen_once, confirmed, quiet)} ({quiet}, {more}, {more_ms})"
+  "{verdict(seen_once, confirmed, quiet, odds)} ({quiet}, {more}, {more_ms})"
 }
 
-fn expect_progress(run: Run, merged: [Sent], old_count: Size = 0) {
+fn expect_progress(run: Run, merged: [Sent], old_count: Size = 0, odds: Int = stop_at_one_in) {
   progress = run.get("/progress")
   seen_once = all_branches.count(branch => hits_in(merged, branch) == 1)
   expect progress.int_at("executions") == effort_in(merged)
@@ -193,7 +193,7 @@ fn expect_progress(run: Run, merged: [Sent], old_count: Size = 0) {
   expect progress.int_at("seen_once") == seen_once
   expect progress.json_at("chance_of_new") == chance(seen_once, confirmed_in(merged))
   expect outlook(progress)
-    == expected_outlook(merged, seen_once, quiet_in(merged, old_count, _ => true))
+    == expected_outlook(merged, seen_once, quiet_in(merged, old_count, _ => true), odds)
 }
 
 // Reads the list in pages of two.
@@ -255,12 +255,18 @@ fn expect_comparison(run: Run, merged: [Sent], asked: Asked) {
   }
 }
 
-fn expect_advice(run: Run, merged: [Sent], old_count: Size = 0, retired: Set<Text> = Set()) {
+fn expect_advice(
+  run: Run,
+  merged: [Sent],
+  old_count: Size = 0,
+  retired: Set<Text> = Set(),
+  odds: Int = stop_at_one_in,
+) {
   rare = all_branches.filter(branch => hits_in(merged, branch) == 1)
   var prospects = List<Text>(), next: (Text, Int)? = none
   for name, own in merged.group_by(sent => sent.strategy()) {
     quiet = quiet_in(merged, old_count, sent => sent.strategy() == name)
-    expected = expected_outlook(own, rare.count(branch => hits_in(own, branch) == 1), quiet)
+    expected = expected_outlook(own, rare.count(branch => hits_in(own, branch) == 1), quiet, odds)
     prospects.push(
       if retired.has(name) { "{name} retired {expected}" } else { "{name} {expected}" }
     )
@@ -269,7 +275,7 @@ fn expect_advice(run: Run, merged: [Sent], old_count: Size = 0, retired: Set<Tex
     next = (name, quiet)
   }
 
-  overall = expected_outlook(merged, rare.size, quiet_in(merged, old_count, _ => true))
+  overall = expected_outlook(merged, rare.size, quiet_in(merged, old_count, _ => true), odds)
   expect run.prospects() == prospects
   expect run.advice() == match next {
     some((name, _)) => "keep_running \"{name}\""
@@ -342,7 +348,7 @@ test "every report agrees with a plain model" (
 // A new batch for the first campaign, with nothing that could have it refused.
 data Work { guided: Bool, executions: Small, cpu_ms: Small, hits: [Small; 4] }
 
-fn post_work(run: Run, work: Work, edit merged: List<Sent>) {
+fn post_work(run: Run, work: Work, edit merged: List<Sent>, build: Str = "v1") {
   Work { guided, executions, cpu_ms, hits } = work
   sent = Sent {
     id: 0,
@@ -355,14 +361,27 @@ fn post_work(run: Run, work: Work, edit merged: List<Sent>) {
     inputs: [none; 4],
   }
 
-  _ = run.post("{merged.size}", executions, sent.hits_json(), sent.strategy(), cpu_ms: cpu_ms)
+  _ = run.post(
+    "{merged.size}",
+    executions,
+    sent.hits_json(),
+    sent.strategy(),
+    build: build,
+    cpu_ms: cpu_ms,
+  )
   if sent.effort() > 0 { merged.push(sent) }
 }
 
-type Step = post(Work) | set_retired(guided: Bool, is_retired: Bool)
+type Odds = Int where 1 <= it <= 4
+type Build = v1 | v2
+
+type Step =
+  | post(Work)
+  | set_retired(guided: Bool, is_retired: Bool)
+  | correct(odds: Odds?, build: Build?)
 
 // The test above merges too few batches into one campaign for many long quiet runs.
-test "quiet runs and retirements agree with the model at each step after an upgrade" (
+test "quiet runs, retirements and corrections agree with the model at each step after an upgrade" (
   earlier: [Work?; 3],
   later: List<Step>,
 ) with scenarios {
@@ -377,12 +396,12 @@ test "quiet runs and retirements agree with the model at each step after an upgr
     expect_progress(run, merged, old_count)
     expect_advice(run, merged, old_count)
 
-    var retired = Set<Text>()
+    var retired = Set<Text>(), odds = stop_at_one_in, build = Build.v1
     for step in later {
       match step {
         :post(work) => {
           found = found_in(merged)
-          post_work(run, work, edit merged)
+          post_work(run, work, edit merged, build.name)
           if found_in(merged) != found { _ = retired.swap_remove(strategy_name(work.guided)) }
         }
         :set_retired(guided, is_retired) => {
@@ -390,10 +409,21 @@ test "quiet runs and retirements agree with the model at each step after an upgr
           expect run.set_retired(name, is_retired).status() == if exists { 200 } else { 404 }
           if exists and is_retired { retired.add(name) } else { _ = retired.swap_remove(name) }
         }
+        :correct(new_odds, new_build) => {
+          var body = json.object()
+          if new_odds is some(sent) { body = body.put("stop_at_one_in", sent) }
+          if new_build is some(sent) { body = body.put("build", sent.name) }
+          mixes_builds = not merged.is_empty() and (new_build else build) != build
+          expect run.correct(body.finish()).status() == if mixes_builds { 409 } else { 200 }
+          if not mixes_builds {
+            odds = new_odds else odds
+            build = new_build else build
+          }
+        }
       }
 
-      expect_progress(run, merged, old_count)
-      expect_advice(run, merged, old_count, retired)
+      expect_progress(run, merged, old_count, odds)
+      expect_advice(run, merged, old_count, retired, odds)
     }
   })
 }

@@ -1,5 +1,6 @@
 // Fills one campaign of the built server to its limits on branches, strategies and inputs, retires
-// a strategy, and reads every report before and after a kill. It logs how long each step takes.
+// a strategy, corrects its settings, and reads every report before and after a kill. It logs how
+// long each step takes.
 import exec
 import json { Json }
 import random
@@ -10,7 +11,7 @@ import web
 data Joined is Json { token: Text }
 data Created is Json { id: Text }
 data Issued is Json { key: Text }
-data Progress is Json { branches: Int }
+data Progress is Json { branches: Int, more_executions: Int }
 data Member is Json { id: Text }
 
 data ReplaySet is Json {
@@ -30,6 +31,7 @@ data Batch is Json {
   inputs: Map<Text, List<Text>> = Map(),
 }
 
+const longest_odds = 1_000_000_000_000_000
 const branch_count = 50_000
 const strategy_count = 16
 const input_count = 100_000
@@ -66,6 +68,21 @@ fn retire(auditor: web.Client, engagement: Str, campaign: Str) {
     `{"strategy":"strategy-0","retired":true}`,
   )
   Log.line("retirement: {Clock.monotonic() - started}")
+}
+
+fn correct(auditor: web.Client, engagement: Str, campaign: Str) {
+  body = json.object()
+    .put("name", "🔒".repeat(200))
+    .put("build", "v1")
+    .put("stop_at_one_in", longest_odds)
+    .finish()
+  started = Clock.monotonic()
+  _ = auditor.request("/engagements/{engagement}/campaigns/{campaign}", web.Request {
+    method: "PATCH",
+    body: :bytes("application/json", copy body.bytes),
+  })
+
+  Log.line("correction: {Clock.monotonic() - started}")
 }
 
 fn widest_batch(id: Str, strategy: Int, first_branch: Int) -> Batch {
@@ -147,11 +164,12 @@ fn main() {
 
   saved = fill(worker, engagement, campaign)
   retire(auditor, engagement, campaign)
+  correct(auditor, engagement, campaign)
   names: List<Text> = ["progress", "replay", "curve", "strategies", "branches", "advice"]
   reports = names.map(name => read(auditor, engagement, campaign, name))
-  if json.decode<Progress>(reports[0]).branches != branch_count + branches_per_batch {
-    panic("a branch is lost")
-  }
+  progress = json.decode<Progress>(reports[0])
+  if progress.branches != branch_count + branches_per_batch { panic("a branch is lost") }
+  if progress.more_executions != longest_odds { panic("the forecast ignores the correction") }
 
   check_replay_set(json.decode<ReplaySet>(reports[1]), saved)
 

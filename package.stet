@@ -18,3 +18,5 @@ limits src/main.stet
   only src/replies, src/replay_set may use src/campaigns.Campaigns.coverage
   only src/replay_set may use src/campaigns.Campaigns.saved_inputs
   only src/replay_set may use src/campaigns.Campaigns.count_left_out
+  // The exception is an auditor's correction, which starts from the settings as they are.
+  only src/campaign_routes may use src/campaigns.Campaigns.settings

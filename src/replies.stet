@@ -1,5 +1,5 @@
 // The reply to each GET about campaigns, as a function of the stored data and of who asks.
-// privacy.stet proves what these don't depend on, and package.stet lets no handler read those
+// privacy.stet proves what these don't depend on, and package.stet lets no handler report on those
 // tables in another way. So make a new report a case of `Report`.
 import error
 import json { Json }

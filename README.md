@@ -51,6 +51,7 @@ E stands for `/engagements/ID`, and C for `E/campaigns/ID`. A client may use the
 | `GET E/keys`, `POST E/keys`, `DELETE E/keys/ID` | auditor | Worker keys. A new one takes a `label`, and from ten minutes after login the `password`. It's shown once |
 | `POST E/campaigns` | auditor | Takes `name`, `build` and `stop_at_one_in`, which defaults to 1,000,000 |
 | `GET E/campaigns`, `GET C` | client | Campaigns and their settings |
+| `PATCH C` | auditor | Takes any of `name`, `build` and `stop_at_one_in`, and returns the settings |
 | `POST C/batches` | worker key | Merges a batch |
 | `GET C/progress` | client | Effort, branches, the chance of new coverage, a verdict and a forecast of what's left |
 | `GET C/advice` | auditor | Whether to stop, which strategy to run next, and each strategy's verdict and forecast |
@@ -63,6 +64,14 @@ E stands for `/engagements/ID`, and C for `E/campaigns/ID`. A client may use the
 | `GET /healthz` | anyone | Whether the server is up |
 
 The lists of engagements, campaigns and branches take `limit`, up to 1,000, and `from`, which is the previous page's `next`. An error is `{"error": CODE, "message": …}`.
+
+## Corrections
+
+`PATCH C` corrects a campaign's settings, within the limits that they have when it's made. A field that's left out keeps its value, and a null or an unknown field gets 400. A correction that's refused changes nothing.
+
+Verdicts, forecasts and the advice go by a new `stop_at_one_in` at once, as if the campaign had been made with it. Its results, quiet runs, retirements and `last_active_at` stay as they are.
+
+**The build can only be changed until the first batch is merged.** After that, another build gets 409 `has_coverage`, since its batches would be merged with the old build's coverage. Start a new campaign for it. Batches that were idle or got `wrong_build` don't count, and naming the build that the campaign already has is harmless.
 
 ## Batches
 
@@ -101,6 +110,8 @@ The estimate assumes that testing goes on as before, with the same mix of strate
 
 `C/advice` gives each strategy a verdict and a forecast by the same rules, from its own figures in `C/strategies` and its own last find. One that has made no find has been quiet throughout. `advice` is `stop` when the campaign is exhausted, and so is every strategy that isn't retired, and otherwise `keep_running`. `run_next` is the strategy with the fewest quiet executions, of those that are neither exhausted nor retired. A tie goes to the first listed, and it's null if there is none.
 
+The advice says whether more fuzzing is worthwhile, and not whether the campaign has room for it. A campaign that takes no more batches can stay `keep_running` for good, and the work then goes on in a new campaign.
+
 Retire an abandoned trial so that it doesn't hold up the advice. Its batches, old and new, still count in every report and limit, and a new find of its own puts it back in use.
 
 Releases from before the advice didn't save n at each find. For a find that one of them merged, it's taken to be the smaller of `executions` at that find and n at the upgrade, which can only make the quiet run shorter. Those releases won't open the data once this one has merged a batch or retired a strategy, so take a backup first.
@@ -113,11 +124,12 @@ Releases from before the advice didn't save n at each find. For a find that one 
 
 Proved, for calls that return, and taking the store's tables to work as documented:
 - **The replay set.** A batch that's merged with `inputs_saved` true has its inputs saved with just the branches that it listed, by name. No route changes a saved input, renumbers a branch or gives two branches of a campaign one number. The ids in the replay set are those of saved inputs, which reach every branch that any saved input does, and each reaches one that no other member does. That it's greedy, the reply's counts, and sending it as JSON are only tested. It needn't be the smallest possible set.
-- **Builds stay apart.** Recording a batch of another build fails and changes nothing, recording a batch changes no other campaign's coverage, and no route can change a campaign's build. A campaign's settings, progress, curves, comparison and replay set depend only on its own rows and the caller's role. Each row on a page of branches is that campaign's, and each on a page of campaigns is that engagement's. That following `next` gives every row exactly once is only tested, for those two lists and for engagements.
+- **Builds stay apart.** Recording a batch of another build fails and changes nothing, recording a batch changes no other campaign's coverage, and no route can change the build of a campaign that has any coverage. A campaign's settings, progress, curves, comparison and replay set depend only on its own rows and the caller's role. Each row on a page of branches is that campaign's, and each on a page of campaigns is that engagement's. That following `next` gives every row exactly once is only tested, for those two lists and for engagements.
 - **Idle workers.** A batch with no executions or no hits changes nothing in any campaign. A merged batch adds the same effort to the campaign and to its own strategy, with no more executions than it has hits, and adds none to another strategy. A campaign is called exhausted exactly when the rule above says so, which goes by hits and by where the last find ended, and takes no account of time.
 - **When to stop.** The advice and `run_next` follow the rules above. It's never `stop` until some branch's hits are three times `stop_at_one_in` above the campaign's n at its last find, and the same holds of each strategy that isn't retired, by its own hits. A find sets that mark to the most hits that any branch then has, for the campaign and for its strategy, and no other batch moves a mark that's been saved. Working out the mark for a find from before the upgrade is only tested, as is handing the right rows to the advice.
 - **Forecasts.** `more_executions` is 0 exactly when the verdict beside it is `exhausted`, in progress and in the advice. The forecast's arithmetic gives the fewest executions that would do, and their time rounded up, or else the cap. That each report gives it the right figures and shows its answer is only tested.
 - **Retirement.** No route lets anyone but an auditor retire a strategy. Retiring one, or putting it back, changes nothing else in any campaign. A merged batch puts its own strategy back in use exactly when it's a find, and leaves the others as they were. That only an auditor can put one back by hand is only tested.
+- **Corrections.** No route lets anyone but one of its engagement's auditors change a campaign's settings. Saving a correction sets all three or none, and changes nothing else in any campaign, such as its effort, hits or saved inputs. It fails only if there's no such campaign, or if it would give another build to one that has coverage. Reading the request, which fills in the fields that were left out, is only tested.
 - **The chance of new coverage.** It's the formula above, lies between 0 and 1, and is 0 only if no branch has been seen once. A strategy's comes from its own hits, and from the branches whose only hit is its own. That the routes hand the right rows to these sums, and to the verdict, is only tested.
 - **Equal effort.** The comparison uses any effort that it's given, and a strategy shows null exactly when it has had less. Reading the query, the default effort and the counts of branches are only tested.
 - **A batch counts at most once.** A merged batch's id is kept for good, and a batch with that id changes nothing. Merging adds each of its hit counts, capped at its executions, to that branch, both overall and for its strategy alone. A new batch of the right build that isn't idle is merged, unless one of its inputs was saved with other branches. The quotas on branches, batches and strategies can still refuse it after that.
@@ -130,8 +142,8 @@ Several of those rest on the facts in src/validity.stet, such as that branches h
 
 Checked on every write, and not proved: an engagement keeps an auditor, and the other quotas hold.
 
-Only tested: the curves' points, the rest of the comparison of strategies, issuing and revoking keys, telling a retry from another batch with its id, and that an acknowledged batch survives crashes, disk faults and simultaneous retries.
-- src/model.tests compares the reports with a plain model on generated batches, with any amount of room for their inputs, and with retirements after an upgrade.
+Only tested: the curves' points, the rest of the comparison of strategies, issuing and revoking keys, telling a retry from another batch with its id, and that an acknowledged batch or correction survives crashes, disk faults and simultaneous retries.
+- src/model.tests compares the reports with a plain model on generated batches, with any amount of room for their inputs, and with retirements and corrections after an upgrade.
 - src/idle.tests draws single executions, some of them idle, and checks that the idle ones never lower a chance, lengthen a quiet run or bring on `exhausted` or `stop`.
 - src/secrets.tests runs the server twice, with secrets that differ, and compares all that a client or a stranger is sent by the routes, byte for byte.
 - test/run.stet runs the built server with a campaign at its limits on branches, strategies and inputs.

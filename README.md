@@ -129,7 +129,7 @@ Proved, for calls that return, and taking the store's tables to work as document
 - **When to stop.** The advice and `run_next` follow the rules above. It's never `stop` until some branch's hits are three times `stop_at_one_in` above the campaign's n at its last find, and the same holds of each strategy that isn't retired, by its own hits. A find sets that mark to the most hits that any branch then has, for the campaign and for its strategy, and no other batch moves a mark that's been saved. Working out the mark for a find from before the upgrade is only tested, as is handing the right rows to the advice.
 - **Forecasts.** `more_executions` is 0 exactly when the verdict beside it is `exhausted`, in progress and in the advice. The forecast's arithmetic gives the fewest executions that would do, and their time rounded up, or else the cap. That each report gives it the right figures and shows its answer is only tested.
 - **Retirement.** No route lets anyone but an auditor retire a strategy. Retiring one, or putting it back, changes nothing else in any campaign. A merged batch puts its own strategy back in use exactly when it's a find, and leaves the others as they were. That only an auditor can put one back by hand is only tested.
-- **Corrections.** No route lets anyone but one of its engagement's auditors change a campaign's settings. Saving a correction sets all three or none, and changes nothing else in any campaign, such as its effort, hits or saved inputs. It fails only if there's no such campaign, or if it would give another build to one that has coverage. Reading the request, which fills in the fields that were left out, is only tested.
+- **Corrections.** No route lets anyone but one of its engagement's auditors change a campaign's settings. Applying a correction sets all three or none, and changes nothing else in any campaign, such as its effort, hits or saved inputs. That step fails only if there's no such campaign, or if it would give another build to one that has coverage. Reading the request, which fills in the fields that were left out, is only tested, as is that a full campaign's quotas let a correction through.
 - **The chance of new coverage.** It's the formula above, lies between 0 and 1, and is 0 only if no branch has been seen once. A strategy's comes from its own hits, and from the branches whose only hit is its own. That the routes hand the right rows to these sums, and to the verdict, is only tested.
 - **Equal effort.** The comparison uses any effort that it's given, and a strategy shows null exactly when it has had less. Reading the query, the default effort and the counts of branches are only tested.
 - **A batch counts at most once.** A merged batch's id is kept for good, and a batch with that id changes nothing. Merging adds each of its hit counts, capped at its executions, to that branch, both overall and for its strategy alone. A new batch of the right build that isn't idle is merged, unless one of its inputs was saved with other branches. The quotas on branches, batches and strategies can still refuse it after that.

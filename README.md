@@ -122,23 +122,28 @@ Releases from before the advice didn't save n at each find. For a find that one 
 
 ## What's proved, and what's tested
 
-Proved, for calls that return, and taking the store's tables to work as documented:
-- **The replay set.** A batch that's merged with `inputs_saved` true has its inputs saved with just the branches that it listed, by name. No route changes a saved input, renumbers a branch or gives two branches of a campaign one number. The ids in the replay set are those of saved inputs, which reach every branch that any saved input does, and each reaches one that no other member does. That it's greedy, the reply's counts, and sending it as JSON are only tested. It needn't be the smallest possible set.
-- **Builds stay apart.** Recording a batch of another build fails and changes nothing, recording a batch changes no other campaign's coverage, and no route can change the build of a campaign that has any coverage. A campaign's settings, progress, curves, comparison and replay set depend only on its own rows and the caller's role. Each row on a page of branches is that campaign's, and each on a page of campaigns is that engagement's. That following `next` gives every row exactly once is only tested, for those two lists and for engagements.
-- **Idle workers.** A batch with no executions or no hits changes nothing in any campaign. A merged batch adds the same effort to the campaign and to its own strategy, with no more executions than it has hits, and adds none to another strategy. A campaign is called exhausted exactly when the rule above says so, which goes by hits and by where the last find ended, and takes no account of time.
-- **When to stop.** The advice and `run_next` follow the rules above. It's never `stop` until some branch's hits are three times `stop_at_one_in` above the campaign's n at its last find, and the same holds of each strategy that isn't retired, by its own hits. A find sets that mark to the most hits that any branch then has, for the campaign and for its strategy, and no other batch moves a mark that's been saved. Working out the mark for a find from before the upgrade is only tested, as is handing the right rows to the advice.
-- **Forecasts.** `more_executions` is 0 exactly when the verdict beside it is `exhausted`, in progress and in the advice. The forecast's arithmetic gives the fewest executions that would do, and their time rounded up, or else the cap. That each report gives it the right figures and shows its answer is only tested.
-- **Retirement.** No route lets anyone but an auditor retire a strategy. Retiring one, or putting it back, changes nothing else in any campaign. A merged batch puts its own strategy back in use exactly when it's a find, and leaves the others as they were. That only an auditor can put one back by hand is only tested.
-- **Corrections.** No route lets anyone but one of its engagement's auditors change a campaign's settings. Applying a correction sets all three or none, and changes nothing else in any campaign, such as its effort, hits or saved inputs. That step fails only if there's no such campaign, or if it would give another build to one that has coverage. Reading the request, which fills in the fields that were left out, is only tested, as is that a full campaign's quotas let a correction through.
-- **The chance of new coverage.** It's the formula above, lies between 0 and 1, and is 0 only if no branch has been seen once. A strategy's comes from its own hits, and from the branches whose only hit is its own. That the routes hand the right rows to these sums, and to the verdict, is only tested.
-- **Equal effort.** The comparison uses any effort that it's given, and a strategy shows null exactly when it has had less. Reading the query, the default effort and the counts of branches are only tested.
-- **A batch counts at most once.** A merged batch's id is kept for good, and a batch with that id changes nothing. Merging adds each of its hit counts, capped at its executions, to that branch, both overall and for its strategy alone. A new batch of the right build that isn't idle is merged, unless one of its inputs was saved with other branches. The quotas on branches, batches and strategies can still refuse it after that.
-- **Room for inputs.** No route takes a campaign past its limits on inputs, going by its running total of their branches, so those limits refuse no batch. A merged batch adds the same effort and hits whether or not its inputs are saved. If they're left out, no input is added, and there wasn't room for all that the batch listed. A retry gets the same `inputs_saved`. That the total is right, that a repeated input or branch takes no room, and sending the reply as JSON are only tested.
-- **Joining.** No route signs anyone up without passing the check of the join code, which accepts exactly that code. Reading `JOIN_CODE` and the request's `code` for that check, and keeping the code out of replies, the log and the saved data, are only tested.
-- **Roles.** The right to read an engagement is given exactly to its people, the right to manage it exactly to its auditors, and the right to post exactly to its keys. No route lets anyone but an auditor change an engagement or start a campaign, apart from someone leaving. An auditor gets each of a campaign's reports, and a client gets just its settings, progress and overall curve. That the routes for keys and batches, and the list of people, ask for the proper right is only tested.
-- **What's hidden.** Any well-formed GET under `E/campaigns` gives a signed-in stranger the same 404, whether or not the engagement exists. What a client gets from a GET under `C`, including each refusal, depends only on the campaign's settings, its total effort, its n now and at its last find, when it was last active, and its branches' hits and the efforts at which they were found, in any order. So it doesn't depend on branch names, inputs, batch ids, strategies or which are retired. This takes sign-in to find the right member, and says nothing of how long a reply takes. The other routes, and a client's list of campaigns, are only tested.
+The rules below are proved, with these gaps in common:
+- The proofs cover calls that return, and trust the store's tables to work as documented.
+- A sentence that says "no route" is proved of every route. Any other is proved of the code that works out the answer. Signing the caller in, reading their request, handing that code the right campaign and figures, and sending its answer are only tested.
+- Several rules need the saved data to be consistent, as src/validity.stet sets out. A new store is proved to be, and every route to keep it so, but data that's read from disk isn't checked.
 
-Several of those rest on the facts in src/validity.stet, such as that branches have their own numbers. A new store is proved to have them, and every route to keep them. Nothing checks them of data that's read from disk.
+The rules:
+- **The replay set.** Its members are saved inputs. Together they reach every branch that any saved input does, and each reaches one that no other member does. A batch that's merged with `inputs_saved` true has its inputs saved with just the branches that it listed, and no route changes what a saved input reaches. That the choice is greedy, and the reply's counts, are only tested. It needn't be the smallest possible set.
+- **Builds stay apart.** A batch that names another build is refused and changes nothing. No batch changes another campaign's coverage, and no route changes the build of a campaign that has any. A campaign's reports depend only on its own data and the caller's role.
+- **Lists.** A page of branches has only that campaign's, and a page of campaigns only that engagement's. That following `next` gives every branch, campaign or engagement exactly once is only tested.
+- **A batch counts at most once.** No route forgets a merged batch's id, and a later batch with that id changes nothing. Merging adds each hit count, capped at the batch's executions, to the campaign and to the batch's strategy alone. A new batch of the right build that isn't idle is merged, unless one of its inputs was saved with other branches, or it runs into the limit on branches, batches or strategies.
+- **Idle workers.** A batch with no executions or no hits changes nothing. A merged batch adds the same effort to the campaign and to its own strategy, and none to another. It's credited with no more executions than it has hits.
+- **The chance of new coverage.** It follows the formula in "The estimate", lies between 0 and 1, and is 0 only if no branch has been seen once. A strategy's comes from its own hits, and from the branches whose only hit is its own.
+- **When to stop.** Taking `quiet_executions` to be right, a campaign or a strategy is `exhausted` exactly when "The estimate" says, and the advice and `run_next` follow "Advice". So the advice is never `stop` until the campaign, and each strategy that isn't retired, has `quiet_executions` of at least three times `stop_at_one_in`.
+- **Quiet runs.** A find saves where the next quiet run starts, for the campaign and for its strategy, and no other batch moves a start that's been saved. That `quiet_executions` is counted from that start is only tested, and so is working out the start for a find from before the upgrade.
+- **Forecasts.** `more_executions` is 0 exactly when the verdict beside it is `exhausted`. A forecast is the fewest executions that would do, and their time rounded up, or else the cap.
+- **Retirement.** No route lets anyone but an auditor retire a strategy. Retiring one, or putting it back, changes nothing else. A merged batch puts its own strategy back in use exactly when it's a find, and leaves the others as they were. That only an auditor can put one back by hand is only tested.
+- **Corrections.** No route lets anyone but the engagement's auditors change a campaign's settings. A correction takes effect whole or not at all, and changes nothing else, such as effort, hits or saved inputs. An auditor's valid correction is refused only if there's no such campaign, or if it would change the build of one that has coverage. That a field that's left out keeps its value, and that a full campaign can still be corrected, are only tested.
+- **Equal effort.** `common_effort` is the effort that was asked for, and a strategy shows null exactly when it has had less. The default effort and the counts of branches are only tested.
+- **Room for inputs.** No route takes a campaign past its limits on inputs, and those limits refuse no batch. A merged batch adds the same effort and hits whether or not its inputs are saved. They're left out only if there isn't room for all that it listed, and then none is saved. A retry gets the same `inputs_saved`. That the limits are 100,000 and 5 million, that the saved inputs' branches are counted rightly, and that a repeated input or branch takes no room are only tested.
+- **Joining.** No route signs anyone up without passing the check of the join code, which accepts exactly that code. Reading `JOIN_CODE` and the request's `code` for that check, and keeping the code out of replies, the log and the saved data, are only tested.
+- **Roles.** Exactly an engagement's people may read it, its auditors manage it, and its keys post to it. No route lets anyone but an auditor change its people or start a campaign, though anyone may leave. An auditor gets each of a campaign's reports, and a client gets just its settings, progress and overall curve. That the routes for keys and batches, and the list of people, check the caller's right is only tested.
+- **What's hidden.** A signed-in stranger gets the same 404 from any well-formed GET under `E/campaigns`, whether or not the engagement exists. What a client gets from a GET under `C`, even a refusal, doesn't depend on the branch names, inputs, batch ids, strategies or retirements that are saved. It depends only on the settings, the total effort, n now and at the last find, `last_active_at`, and each branch's hits and the effort at which it was found. The other routes, and a client's list of campaigns, are only tested. Nothing covers how long a reply takes.
 
 Checked on every write, and not proved: an engagement keeps an auditor, and the other quotas hold.
 

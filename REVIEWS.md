@@ -22,3 +22,32 @@ Each was seen, and follows from README.md or NOTES.md, but could hurt a user. Th
 9. **A build can't be corrected once a batch is merged,** even if the workers had the same typo. That's the open question in NOTES.md. Refusing it is what keeps builds apart, as SPEC.md asks.
 
 Also noticed, and in neither file: a `from` that's been cut short gives the first page again, with 200, and a misspelled query such as `?execution=5` is ignored.
+
+## 2027-01-08, of d908ed4
+**One bug found.** This review looked where the one above didn't.
+
+### Bug: a member whose name is an email address can't be added to any engagement
+Input, with or without `JOIN_CODE`:
+1. `POST /join` with `{"name": "carol@client.example", "password": "a long password"}` gives 200 and a token. She can log in too.
+2. An auditor sends `POST E/people` with `{"name": "carol@client.example", "role": "client"}`.
+
+**The right answer** is 200, after which she can read `C/progress`. README.md says that this route "gives the member `name` the `role`", NOTES.md says that an auditor adds a member by name and that names aren't verified, and SPEC.md has clients read their progress. Neither joining nor any of those files rules out such a name.
+
+**The program** gives 400 `unknown_member`, "No member has that name.", and she gets 404 from `C/progress`. It's the same for the role "auditor" and after a restart. Her id isn't accepted in place of her name, and joining again gets 409 `taken`, so her only way in is a second account under another name.
+
+`bob@firm` and `eve+audit@firm.co.uk` fail too, while `@bob`, `dan.smith`, `Dan Smith` and `山田` work. Someone with such a name can still create an engagement. `GET E/people` then lists them, but changing their role gets the same 400.
+
+### Also tried on the built server, with no bug
+- Batches with repeated JSON keys, odd numbers, bad UTF-8, two documents in one body, gzip, a chunked body and one cut short. Two different batches under one `idempotency-key`.
+- The densest batches that fit in 8 MiB, and a replay set of 49,900 members from 100,000 inputs, read by 100 callers at once. The widest batches, retirements and advice at once, on one core.
+- The quotas on people, keys, campaigns and engagements, each passed by callers at once, and paging through the full lists.
+- 300 races in which two auditors demote each other while making keys: one auditor was always left, and only that one's key worked. A key revoked during an upload merged nothing.
+- Writes that fail for lack of room and then recover, a linked data folder, one swapped while in use, copies of it taken under load, a flipped byte, and 300 workers on one key through a kill. No acknowledged batch was lost or counted twice, and the damaged data was refused at startup.
+
+### More for the owner to decide
+The worst is first. `stop_at_one_in` is 100.
+
+1. **The order in which batches arrive can decide the advice.** After a first batch, four batches of 100 executions are posted, and one has a new branch. If that one arrives first, the advice is `stop`, and if last, `keep_running` with a quiet run of 0. So a fleet whose workers report together can be told to stop before any of them has run anything since the find. Should a batch count as quiet only if it began after the find?
+2. **A few workers can take gigabytes of disk for 2 MB of data.** Eight workers, each with its own strategy and posting 5,000 branches once a second, took the data folder to 1 GB. It shrank only after a minute. With no pause between batches it reached 6 GB, and a restart after a kill took 18 s, or 32 s with 300 workers. One worker with no pause stayed at 11 MB. Nothing was lost, but README.md doesn't say how much disk to allow.
+3. **One faulty input refuses its whole batch.** An input that lists no branches, or one that the batch didn't hit, gets 400 with no word of which input it was. README.md's advice to send a batch again without its inputs doesn't name this case, so a find can be dropped as in the first gap of the review above.
+4. **A password can't be changed or reset.** There's no route for it, so a client's leaked password works until an auditor removes them. If a sole auditor forgets theirs and their session ends, nobody can read the replay set or revoke the keys.

@@ -1,0 +1,59 @@
+// Batches with inputs that list no branches, list one that wasn't hit, or reuse a saved input's id.
+import server/scenarios { Reply, kill, start }
+import ./main
+import ./scenes { Run, start_audit }
+
+with scenarios
+
+fn with_run(scene: fn(Run)) {
+  scenarios.run(main.main, () => {
+    audit = start_audit("ann")
+    scene(Run { audit, worker: audit.add_worker(), path: audit.add_campaign("v1", 100) })
+  })
+}
+
+fn post_faulty_find(run: Run) -> Reply {
+  inputs = `{"stray":["a","z"],"i":["a","c"],"good":["a","c"],"empty":[]}`
+  run.post("find", 100, `{"a":100,"c":5}`, inputs: inputs)
+}
+
+fn reports(run: Run) -> List<Text> {
+  ["/progress", "/advice", "/branches", "/replay"].map(report => run.get(report).body)
+}
+
+test "a find counts even if some of its inputs are faulty" {
+  with_run(run => {
+    _ = run.post("first", 1_000, `{"a":1000,"b":30}`, inputs: `{"i":["a","b"]}`)
+    _ = run.post("second", 200, `{"a":200}`)
+    find = post_faulty_find(run)
+    last = run.post("last", 100, `{"a":100}`)
+    expect run.advice() == `keep_running "random"`
+
+    expect find.status() == 201
+    expect find.body
+      == `{"outcome":"merged","inputs_saved":false,"faulty_inputs":["empty","i","stray"]}`
+    expect last.body == `{"outcome":"merged","inputs_saved":true}`
+
+    progress = run.get("/progress")
+    expect progress.int_at("confirmed_executions") == 1_400 and progress.int_at("branches") == 3
+    expect progress.int_at("quiet_executions") == 100 and progress.int_at("more_executions") == 200
+    expect run.get("/replay").body
+      == `{"build":"v1","saved_inputs":2,"branches":3,"branches_without_input":0,`
+        + `"batches_with_unsaved_inputs":1,`
+        + `"inputs":[{"id":"good","branches":2},{"id":"i","branches":2}]}`
+
+    before = reports(run)
+    kill()
+    start([])
+    retry = post_faulty_find(run)
+    expect retry.status() == 200 and retry.body == `{"outcome":"duplicate","inputs_saved":false}`
+
+    idle = run.post("idle", 100, `{}`, inputs: `{"x":["a"]}`)
+    expect idle.status() == 200 and idle.body == `{"outcome":"idle"}`
+
+    misdirected = run.post("other", 100, `{"a":100}`, inputs: `{"x":[]}`, build: "v2")
+    expect misdirected.status() == 409 and misdirected.text_at("error") == "wrong_build"
+    expect run.post("malformed", 100, `{"a":100}`, inputs: `{"x":5}`).status() == 400
+    expect reports(run) == before
+  })
+}

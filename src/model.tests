@@ -21,6 +21,7 @@ data Sent {
   cpu_ms: Small,
   hits: [Small; 4],
   inputs: [[Bool; 4]?; 4],
+  is_careless: Bool,
 }
 
 fn strategy_name(guided: Bool) -> Text {
@@ -39,16 +40,27 @@ fn Sent.build(self, second_build: Str) -> Text {
 fn Sent.seen(self, branch: Size) -> Int { min(@hits[branch], @executions) }
 fn Sent.effort(self) -> Int { min(@executions, @hits.sum()) }
 
-// Returns its inputs' ids and branches, leaving out the branches that it didn't hit.
+// Returns its inputs' ids and branches. Unless its worker is careless, that leaves out the branches
+// that it didn't hit, and the inputs that then have none.
 fn Sent.listed(self) -> Map<Text, List<Size>> {
   var listed = Map<Text, List<Size>>()
   for id, input in @inputs {
     reaches = input else continue
-    reached = all_branches.filter(branch => reaches[branch] and @seen(branch) > 0)
-    if not reached.is_empty() { listed["input-{id}"] = reached }
+    reached = all_branches.filter(branch => reaches[branch] and (@is_careless or @seen(branch) > 0))
+    if @is_careless or not reached.is_empty() { listed["input-{id}"] = reached }
   }
 
   listed
+}
+
+// Returns the ids of its faulty inputs, in order.
+fn Sent.faulty(self, saved: Map<Text, List<Size>>) -> List<Text> {
+  @listed().filter_map((id, reached) => {
+    is_faulty = reached.is_empty()
+      or reached.any(branch => @seen(branch) == 0)
+      or (saved.get(id) is some(earlier) and earlier != reached)
+    if is_faulty { copy id } else { none }
+  })
 }
 
 const stop_at_one_in = 2
@@ -60,7 +72,9 @@ fn Sent.hits_json(self) -> Text {
 
 fn post(run: Run, sent: Sent, second_build: Str) -> Text {
   var inputs = json.object()
-  for id, reached in sent.listed() { inputs = inputs.put(id, reached.map(branch => "{branch}")) }
+  for input in sent.listed().entry_list().reversed() {
+    inputs = inputs.put(input.key, input.value.map(branch => "{branch}"))
+  }
 
   reply = run.post(
     "{sent.id}",
@@ -74,41 +88,52 @@ fn post(run: Run, sent: Sent, second_build: Str) -> Text {
   if reply.status() == 409 { reply.text_at("error") } else { reply.body }
 }
 
-// Returns whether the last of these batches had its inputs saved.
+fn faulty_in_last(merged: [Sent], room: Room) -> List<Text> {
+  merged[merged.size - 1].faulty(saved_in(merged[..merged.size - 1], room))
+}
+
+// Returns whether the last of these batches had all of its inputs saved.
 fn saved_last(merged: [Sent], room: Room) -> Bool {
   saved = saved_in(merged, room)
-  merged[merged.size - 1].listed().all((id, _) => saved.has(id))
+  faulty_in_last(merged, room).is_empty()
+    and merged[merged.size - 1].listed().all((id, _) => saved.has(id))
 }
 
 // Returns the reply to the last of these batches.
 fn receipt(outcome: Str, merged: [Sent], room: Room) -> Text {
-  json.object().put("outcome", outcome).put("inputs_saved", saved_last(merged, room)).finish()
+  var reply = json.object().put("outcome", outcome).put("inputs_saved", saved_last(merged, room))
+  faulty = faulty_in_last(merged, room)
+  if outcome == "merged" and not faulty.is_empty() { reply = reply.put("faulty_inputs", faulty) }
+  reply.finish()
 }
 
 fn expected_outcome(merged: [Sent], room: Room, sent: Sent) -> Text {
   if sent.is_misdirected() { return "wrong_build" }
   if merged.find_where(earlier => earlier.id == sent.id) is some(at) {
     earlier = merged[at]
-    is_same = Sent { ..earlier, mix_up: sent.mix_up, inputs: sent.inputs } == sent
-      and earlier.listed() == sent.listed()
+    is_same = Sent {
+      ..earlier,
+      mix_up: sent.mix_up,
+      inputs: sent.inputs,
+      is_careless: sent.is_careless,
+    } == sent and earlier.listed() == sent.listed()
+
     return if is_same { receipt("duplicate", merged[..at + 1], room) } else { "batch_conflict" }
   }
 
   if sent.effort() == 0 { return `{"outcome":"idle"}` }
-  saved = saved_in(merged, room)
-  if sent.listed().any((id, reached) => saved.get(id) is some(earlier) and earlier != reached) {
-    return "input_conflict"
-  }
-
   receipt("merged", merged + [sent], room)
 }
 
-// Each batch's inputs are saved if they all fit.
+// Each batch's inputs that aren't faulty are saved if they all fit.
 fn saved_in(merged: [Sent], room: Room) -> Map<Text, List<Size>> {
   var saved = Map<Text, List<Size>>()
   for sent in merged {
     var together = copy saved
-    for id, reached in sent.listed() { together[id] = reached }
+    for id, reached in sent.listed() {
+      if not sent.faulty(saved).has(id) { together[id] = reached }
+    }
+
     if together.values().sum(reached => reached.size) <= room { saved = together }
   }
 
@@ -359,6 +384,7 @@ fn post_work(run: Run, work: Work, edit merged: List<Sent>, build: Str = "v1") {
     cpu_ms,
     hits,
     inputs: [none; 4],
+    is_careless: false,
   }
 
   _ = run.post(

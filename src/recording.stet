@@ -112,17 +112,9 @@ pub fn Campaigns.record(
     }
   }
 
-  // A new batch from a busy worker is merged. Only its inputs can have it refused here.
+  // A new batch from a busy worker is merged, whatever its inputs are.
   claim if is_same_build and not is_idle(batch) and not is_repeat {
-    if succeeds { result is :merged(_) } else { not batch.inputs.is_empty() }
-  }
-
-  // That takes an input that was saved with other branches.
-  claim if (old self).is_valid() and is_same_build and not is_repeat and fails {
-    any input, listed in batch.inputs {
-      (old @inputs).row((worker.engagement, id, input)) is some(reach)
-        and not has_just(reach, old @branches, target, listed)
-    }
+    succeeds and result is :merged(_)
   }
 
   key: CampaignKey = (worker.engagement, id)

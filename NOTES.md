@@ -12,7 +12,7 @@
 6. Nobody sees or changes an engagement that they aren't on, and a client can only read its progress.
 7. No reply to a client depends on branch names, inputs, strategies or which of them are retired, and no reply to a stranger depends on the engagement, even through a count, an order or a refusal.
 8. Following `next` gives each of a member's engagements, and each of an engagement's campaigns, exactly once.
-9. Whether there's room for a batch's inputs never changes a campaign's effort, coverage, chance or verdict.
+9. Inputs that are faulty or don't fit never change a campaign's effort, coverage, chance, verdict or advice.
 10. With a join code set, nobody gets an account without it.
 11. The join code is never in a reply, the log or the saved data.
 12. The advice is never `stop` until the campaign, and each strategy that isn't retired, has had three times `stop_at_one_in` executions that reached code since its last find. Idle workers and retries never bring that nearer.
@@ -20,6 +20,7 @@
 14. Only an engagement's auditors can change its campaigns' settings.
 15. A correction takes effect whole or not at all, and one that was acknowledged is never lost.
 16. A correction never changes any campaign's effort, hits or saved inputs.
+17. A saved input never changes.
 
 ## Other rules
 - Any member may create engagements. An auditor adds a member by name, without their consent, and they may leave unless they're its last auditor. Names aren't verified, so confirm one with its owner before adding it.
@@ -36,6 +37,8 @@
 - The verdict in progress pools all of a campaign's strategies. Each campaign has its own threshold, which by default is one new branch in a million executions.
 - An idle batch's id isn't kept, and may be used again.
 - An input that was left out isn't remembered. A later batch may offer it again, even with other branches, but a retry of its own batch never saves it.
+- An input whose id, or one of whose branches, isn't a text of 1 to 200 bytes is malformed and not just faulty, so its batch gets 400.
+- A branch with a hit count of 0 wasn't hit, so an input that lists it is faulty, even if it's already saved.
 - Equal effort is the executions and the CPU time that the auditor asks for. A half that isn't given is the least that any strategy has had, and a strategy that has had less than was asked for shows null.
 - A branch counts as found at the end of the batch that first hit it, so a strategy that posts very large batches looks slower at equal effort.
 - The replay set prefers the input that adds the most branches, and in a tie the one whose id sorts first.

@@ -60,7 +60,7 @@ E stands for `/engagements/ID`, and C for `E/campaigns/ID`. A client may use the
 | `GET C/branches` | auditor | Each branch's merged hits |
 | `GET C/strategies` | auditor | Each strategy's coverage in all, at equal effort and that no other has, and its chance of finding something new to the campaign |
 | `GET C/strategies/curve?name=NAME` | auditor | One strategy's curve. `C/strategies/NAME/curve` gives it too, unless the name is one that a path can't hold, such as `./fuzz.sh` |
-| `GET C/replay` | auditor | The replay set, how many branches no saved input reaches, and how many batches had their inputs left out |
+| `GET C/replay` | auditor | The replay set, how many branches no saved input reaches, and how many batches had an input left out |
 | `GET /healthz` | anyone | Whether the server is up |
 
 The lists of engagements, campaigns and branches take `limit`, up to 1,000, and `from`, which is the previous page's `next`. An error is `{"error": CODE, "message": …}`.
@@ -77,7 +77,9 @@ Verdicts, forecasts and the advice go by a new `stop_at_one_in` at once, as if t
 
 A batch has what a worker did since its last one, and not running totals. `hits` says how many executions reached each branch, so count a branch once for each execution, however often a loop passes it. Leave out reruns of saved inputs, such as reloading a corpus. The server can't check either of those, and both mistakes make rare branches look well known, which can bring on a false `exhausted`.
 
-`inputs` is optional, and gives all the branches that each saved input reaches, which the batch must have hit. Ids have to be unique across the campaign's workers. If a reply is lost, send the same batch again.
+`inputs` is optional, and gives all the branches that each saved input reaches. Ids have to be unique across the campaign's workers. If a reply is lost, send the same batch again.
+
+An input is *faulty* if it lists no branches, lists one that its batch didn't hit, or has the id of one that was saved with other branches. It's left out and takes no room, and the rest of its batch is handled as usual. A `merged` reply lists the ids of any such inputs, sorted, in `faulty_inputs`.
 
 | Reply | Meaning |
 |-|-|
@@ -86,13 +88,12 @@ A batch has what a worker did since its last one, and not running totals. `hits`
 | 200 `idle` | It had no executions or no hits, so nothing changed |
 | 409 `wrong_build` | The campaign is for another build |
 | 409 `batch_conflict` | A different batch has that id |
-| 409 `input_conflict` | An input with that id was saved with other branches |
 
 A batch that's refused changes nothing. One may have 8 MiB, 25,000 branches, 10,000 inputs, and a billion each of executions and CPU milliseconds. A name or an id has 1 to 200 bytes. A campaign holds 16 strategies and a million batches. Past those, a batch gets 409 `conflict`. The batch that takes a campaign past 50,000 branches is its last, and every new one after it gets that 409 too.
 
-A campaign also holds 100,000 inputs, which list 5 million branches between them. If a batch's new inputs don't all fit, none of them is saved, and its effort and hits are merged as usual. A later batch's are saved if they fit. Each `merged` or `duplicate` reply has `inputs_saved`, which is false only if that batch's inputs were left out. `C/replay` counts those batches in `batches_with_unsaved_inputs`.
+A campaign also holds 100,000 inputs, which list 5 million branches between them. If a batch's new inputs don't all fit, none of them is saved, and its effort and hits are merged as usual. A later batch's are saved if they fit. Each `merged` or `duplicate` reply has `inputs_saved`, which is false if any of that batch's inputs was left out, for any reason. `C/replay` counts those batches in `batches_with_unsaved_inputs`.
 
-If a batch gets `input_conflict`, or its inputs make it too large, send it again without them. Those are the batches that found something, so dropping them makes the campaign look exhausted.
+If a batch's inputs make it malformed or too large, send it again without them. Those are the batches that found something, so dropping them makes the campaign look exhausted.
 
 ## The estimate
 

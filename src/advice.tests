@@ -95,8 +95,12 @@ test "only a new find of its own puts a retired strategy back in use" {
 
     _ = run.post("8", 1, `{"d":1}`, "random", `{"x":["d"]}`)
     _ = run.post("9", 1, `{"d":1}`, "guided")
-    expect run.post("10", 1, `{"e":1}`, "trial", `{"x":["e"]}`).status() == 409
+    expect run.post("9", 1, `{"e":1}`, "trial").status() == 409
     expect run.prospects().map(prospect => prospect.contains("retired")) == [true, false, true]
+
+    // A find counts though its input is faulty.
+    expect run.post("10", 1, `{"e":1}`, "trial", `{"x":["e"]}`).status() == 201
+    expect run.prospects().map(prospect => prospect.contains("retired")) == [true, false, false]
   })
 }
 

@@ -23,7 +23,8 @@ pub type Hits = Map<Label, Count> where it.size <= 25_000, "may have at most 25,
 pub type Inputs = Map<Label, List<Label>> where it.size <= 10_000, "may have at most 10,000 inputs"
 
 // All that a worker has done since its last batch. `hits` has a count for each branch, and
-// `inputs` has all the branches that each saved input reaches.
+// `inputs` has all the branches that each saved input reaches. An input may be faulty, which is no
+// reason to refuse its batch.
 pub data Batch {
   id: Label,
   build: Label,
@@ -32,16 +33,6 @@ pub data Batch {
   cpu_ms: BatchCount,
   hits: Hits,
   inputs: Inputs = Map(),
-}
-  where inputs_were_run(executions, hits, inputs),
-    "each input must reach at least one branch, and only those that the batch hit"
-
-fn inputs_were_run(executions: Int, hits: Hits, inputs: Inputs) -> Bool {
-  inputs.all((_, reached) => {
-    executions > 0
-      and not reached.is_empty()
-      and reached.all(branch => hits.get(branch) is some(count) and count > 0)
-  })
 }
 
 pub Batch is Json

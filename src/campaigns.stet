@@ -31,7 +31,7 @@ pub type Campaigns {
   branches: store.Table<RowKey, Branch> = store.Table(),
   batches: store.Table<RowKey, Digest> = store.Table(),  // those that have been merged
   inputs: store.Table<RowKey, Reach> = store.Table(),
-  left_out: store.Table<RowKey, ()> = store.Table(),  // the batches whose inputs didn't fit
+  left_out: store.Table<RowKey, ()> = store.Table(),  // the batches with an unsaved input
 }
 
 pub Campaigns is store.Tables

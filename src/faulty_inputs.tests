@@ -1,4 +1,6 @@
 // Batches with inputs that list no branches, list one that wasn't hit, or reuse a saved input's id.
+import json
+import tasks
 import server/scenarios { Reply, kill, start }
 import ./main
 import ./scenes { Run, start_audit }
@@ -56,4 +58,29 @@ test "a find counts even if some of its inputs are faulty" {
     expect run.post("malformed", 100, `{"a":100}`, inputs: `{"x":5}`).status() == 400
     expect reports(run) == before
   })
+}
+
+test "whatever fails, one of the workers who race for an input's id gets it, and all are merged" {
+  with_run(run => {
+    replies = simulate(() => tasks.map_index(3, worker => post_as_x(run, worker)))
+    told = List.filled_by(3, worker => post_as_x(run, worker).json_at("inputs_saved"))
+    for worker, reply in replies {
+      if reply.end is :status(200 | 201) { expect reply.json_at("inputs_saved") == told[worker] }
+    }
+
+    replay = run.get("/replay")
+    expect replay.int_at("saved_inputs") == 1 and replay.int_at("batches_with_unsaved_inputs") == 2
+    for worker, saved in told {
+      expect (saved == "true") == (replay.int_at("inputs.0.branches") == worker + 1)
+    }
+
+    expect run.get("/progress").int_at("seen_once") == 6
+  })
+}
+
+// Posts a find of `worker + 1` branches, whose input is always called "x".
+fn post_as_x(run: Run, worker: Size) -> Reply {
+  found = List.filled_by(worker + 1, at => "{worker}-{at}")
+  hits = json.encode(Map.of(found, branch => (copy branch, 1)))
+  run.post("{worker}", 1, hits, inputs: json.object().put("x", found).finish())
 }

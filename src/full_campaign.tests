@@ -67,10 +67,10 @@ test "a campaign doesn't look exhausted because it has no room for inputs" {
     // An input that's already saved needs no room, but still can't be changed.
     again = post_wide(run, "again", json.object().put("0-0", wide).finish())
     expect_merged(again, inputs_saved: true)
-    before = reports(run)
     changed = post_wide(run, "changed", `{"y":["b1"],"0-0":["b0"]}`)
-    expect changed.status() == 409 and changed.text_at("error") == "input_conflict"
-    expect reports(run) == before
+    expect changed.body == `{"outcome":"merged","inputs_saved":false,"faulty_inputs":["0-0"]}`
+    expect run.get("/replay").int_at("saved_inputs") == 2_500
+    expect run.get("/replay").json_at("inputs") == replay.json_at("inputs")
   })
 }
 

@@ -1,8 +1,9 @@
 // Merges a worker's batch into the tables.
 part of campaigns
 
-// `inputs_saved` is false if the batch's inputs were left out, because they didn't all fit.
-pub data Receipt { inputs_saved: Bool }
+// `inputs_saved` is false if any of the batch's inputs was left out. `faulty_inputs` is none unless
+// the batch has just been merged, and had some.
+pub data Receipt { inputs_saved: Bool, faulty_inputs: List<Label>? = none }
 
 pub type Outcome = merged(Receipt) | duplicate(Receipt) | idle
 pub Outcome is Json { tag = :member("outcome") }
@@ -84,25 +85,37 @@ pub fn Campaigns.record(
     receipt.inputs_saved == (@left_out.row((worker.engagement, id, batch.id)) is none)
   }
 
-  // If they were, none of them is saved, and there wasn't room for all that the batch listed.
-  claim if succeeds and result is :merged(receipt) and not receipt.inputs_saved {
-    identical(@inputs, old @inputs)
-      and old @campaigns.row(target) is some(before)
-      and not has_room_for_all(@inputs.count_in(:under(target)), before.saved_reach, batch)
-  }
-
-  // Otherwise each is saved with just the branches that it listed. Any other input reaches what it
-  // did before.
-  claim if (old self).is_valid()
-      and succeeds
-      and result is :merged(receipt)
-      and receipt.inputs_saved {
-    every input, listed in batch.inputs {
-      @inputs.row((worker.engagement, id, input)) is some(reach)
-        and has_just(reach, @branches, target, listed)
+  // Just the faulty inputs are reported, and `inputs_saved` is true only if all are saved.
+  claim if (old self).is_valid() and succeeds and result is :merged(receipt) {
+    every input: Label {
+      receipt.reports(input) == is_faulty(input, batch, old self, target)
     }
   }
 
+  claim if (old self).is_valid() and succeeds and result is :merged(receipt) {
+    receipt.inputs_saved == every input, _ in batch.inputs {
+      not receipt.reports(input) and @inputs.row((worker.engagement, id, input)) is not none
+    }
+  }
+
+  // A faulty input is left out. Any other is saved with just the branches that it listed, unless
+  // there wasn't room for all that the batch listed.
+  claim if (old self).is_valid() and succeeds and result is :merged(receipt) {
+    every input, listed in batch.inputs {
+      input_key: RowKey = (worker.engagement, id, input)
+      if receipt.reports(input) {
+        identical(@inputs.row(input_key), (old @inputs).row(input_key))
+      } else if @inputs.row(input_key) is some(reach) {
+        has_just(reach, @branches, target, listed)
+      } else {
+        identical(@inputs, old @inputs)
+          and old @campaigns.row(target) is some(before)
+          and not has_room_for_all(@inputs.count_in(:under(target)), before.saved_reach, batch)
+      }
+    }
+  }
+
+  // An input that the batch doesn't list reaches what it did before.
   claim if (old self).is_valid() and succeeds {
     every input: Label {
       every branch: Text {
@@ -146,10 +159,10 @@ pub fn Campaigns.record(
   }
 
   // The batches that have new inputs are those that found something. So they're merged even if
-  // there's no room for their inputs, or the rest would make the campaign look exhausted.
-  inputs_saved = save_inputs(edit @inputs, edit row.saved_reach, key, batch, numbers)
+  // their inputs are faulty or don't fit, or the rest would make the campaign look exhausted.
+  receipt = save_inputs(edit @inputs, edit row.saved_reach, key, batch, numbers)
   prove if (old self).is_valid() { are_readable(@inputs, @branches) }
-  if not inputs_saved { @left_out.insert(batch_key, ()) }
+  if not receipt.inputs_saved { @left_out.insert(batch_key, ()) }
   prove if (old self).is_valid() { has_true_tallies(row, @branches, key) }
   @campaigns.put(key, row)
   proof {
@@ -159,7 +172,21 @@ pub fn Campaigns.record(
   }
 
   @batches.insert(batch_key, digest)
-  :merged(Receipt { inputs_saved })
+  :merged(receipt)
+}
+
+spec fn Receipt.reports(self, input: Label) -> Bool {
+  @faulty_inputs is some(faulty) and faulty.has(input)
+}
+
+// Whether the batch has this input, and it lists no branches, lists one that the batch didn't hit,
+// or has the id of one that was saved with other branches.
+spec fn is_faulty(input: Label, batch: Batch, before: Campaigns, key: CampaignKey) -> Bool {
+  listed = batch.inputs.get(input) else return false
+  listed.is_empty()
+    or (any name in listed { (batch.hits.get(name) else 0) == 0 })
+    or (before.inputs.row((key.0, key.1, input)) is some(reach)
+      and not has_just(reach, before.branches, key, listed))
 }
 
 spec fn differs_only_under<V: Copy + Owned>(
@@ -404,40 +431,23 @@ fn merge_hits(
   merged
 }
 
-// Saves all of the batch's new inputs, or if they don't all fit, saves none and returns false.
+// Saves the batch's new inputs that aren't faulty, if they all fit.
 fn save_inputs(
   edit inputs: store.Table<RowKey, Reach>,
   edit saved_reach: Count,
   key: CampaignKey,
   batch: Batch,
   numbers: Map<Text, BranchNumber>,
-) -> Bool {
+) -> Receipt fails nothing {
   claim differs_only_under(inputs, old inputs, key)
-  claim every id: Text {
-    identical(inputs.row((key.0, key.1, id)), (old inputs).row((key.0, key.1, id)))
-      or any listed, _ in batch.inputs { listed == id }
-  }
+  claim (identical(inputs, old inputs) and saved_reach == old saved_reach)
+    or (inputs.count_in(:under(key)) <= max_inputs and saved_reach <= max_saved_reach)
 
-  claim if succeeds and result {
-    every id, names in batch.inputs {
-      inputs.row((key.0, key.1, id)) is some(reach) and stands_for(reach, names, numbers)
-    }
-  } else {
-    identical(inputs, old inputs) and saved_reach == old saved_reach
-  }
-
-  claim if fails {
-    has_conflict(old inputs, key, batch, numbers)
-  } else if result {
-    inputs.count_in(:under(key)) <= max_inputs and saved_reach <= max_saved_reach
-  } else {
-    not has_room_for_all((old inputs).count_in(:under(key)), old saved_reach, batch)
-  }
-
-  new = new_inputs(inputs, key, batch, numbers)
+  Offer { new, faulty } = check_inputs(inputs, key, batch, numbers)
+  faulty_inputs: List<Label>? = if faulty.is_empty() { none } else { faulty.sorted() }
   added = new.values().sum(reach => reach.size)
   if inputs.count_under(key) + new.size > max_inputs or saved_reach + added > max_saved_reach {
-    return false
+    return Receipt { inputs_saved: false, faulty_inputs }
   }
 
   for id, reach in new {
@@ -450,63 +460,33 @@ fn save_inputs(
   }
 
   saved_reach += added
-  true
+  Receipt { inputs_saved: faulty.is_empty(), faulty_inputs }
 }
 
-// Returns those of the batch's inputs that the campaign hasn't saved.
-fn new_inputs(
+// A batch's inputs, apart from those that the campaign has already saved just as they are.
+data Offer { new: Map<Label, Reach> = Map(), faulty: List<Label> = [] }
+
+fn check_inputs(
   inputs: store.Table<RowKey, Reach>,
   key: CampaignKey,
   batch: Batch,
   numbers: Map<Text, BranchNumber>,
-) -> Map<Label, Reach> {
-  claim if succeeds {
-    (every id, _ in result {
-      batch.inputs.has(id) and inputs.row((key.0, key.1, id)) is none
-    })
-      and every id, names in batch.inputs {
-        (result.get(id) is some(reach) and stands_for(reach, names, numbers))
-          or (inputs.row((key.0, key.1, id)) is some(saved) and stands_for(saved, names, numbers))
-      }
-  } else {
-    has_conflict(inputs, key, batch, numbers)
-  }
+) -> Offer {
+  claim result.new.size <= batch.inputs.size
+  claim result.new.values().sum(reach => reach.size)
+    <= batch.inputs.values().sum(names => names.size)
 
-  claim if succeeds {
-    result.size <= batch.inputs.size
-      and result.values().sum(reach => reach.size) <= batch.inputs.values().sum(names => names.size)
-  }
-
-  var new = Map<Label, Reach>()
+  var offer = Offer {}
   for id, names in batch.inputs {
-    reach = reach_of(names, numbers)
-
-    // Two inputs that share an id would be taken for one, and replaying it would miss branches.
-    if inputs.get((key.0, key.1, id)) is some(earlier) {
-      if earlier == reach { continue }
-      fail error.conflict(
-        "An input with that id was saved with other branches.",
-        code: "input_conflict",
-      )
+    match (reach_of(names, numbers), inputs.get((key.0, key.1, id))) {
+      (none, _) => offer.faulty.push(id)
+      (some(reach), none) => offer.new[id] = reach
+      // Two inputs that share an id would be taken for one, and replaying it would miss branches.
+      (some(reach), some(saved)) => if saved != reach { offer.faulty.push(id) }
     }
-
-    new[id] = reach
   }
 
-  new
-}
-
-spec fn has_conflict(
-  inputs: store.Table<RowKey, Reach>,
-  key: CampaignKey,
-  batch: Batch,
-  numbers: Map<Text, BranchNumber>,
-) -> Bool {
-  any id, names in batch.inputs {
-    inputs.row((key.0, key.1, id)) is some(reach)
-      and not stands_for(reach, names, numbers)
-      and every name in names { numbers.has(name) }
-  }
+  offer
 }
 
 // Whether `reach` has the numbers of these branches and no others, in order.
@@ -518,14 +498,17 @@ spec fn stands_for(reach: Reach, names: [Label], numbers: Map<Text, BranchNumber
     }
 }
 
-fn reach_of(names: [Label], numbers: Map<Text, BranchNumber>) -> Reach {
-  claim stands_for(result, names, numbers) and result.size <= names.size
-  claim every other: Reach {
-    if stands_for(other, names, numbers) { other == result }
+// Returns none if there are no names, or the batch didn't hit one of them.
+fn reach_of(names: [Label], numbers: Map<Text, BranchNumber>) -> Reach? {
+  claim (result is none) == (names.is_empty() or any name in names { not numbers.has(name) })
+  claim if result is some(reach) {
+    stands_for(reach, names, numbers) and reach.size <= names.size and every other: Reach {
+      if stands_for(other, names, numbers) { other == reach }
+    }
   }
 
-  var reach: Reach =
-    names.map(name => numbers.get(name) else panic("a batch hits all that its inputs reach"))
+  var reach: Reach = names.filter_map(name => numbers.get(name))
+  if names.is_empty() or reach.size < names.size { return none }
   reach.sort()
   reach.dedup()
   prove stands_for(reach, names, numbers)

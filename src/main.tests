@@ -3,7 +3,7 @@ import json
 import tasks
 import server/access_test { Customer }
 import server/request_search
-import server/scenarios { anonymous }
+import server/scenarios { Reply, anonymous, as_user, kill, start }
 import ./scenes { Audit, sign_up, start_audit, start_run }
 
 fn with_server(scene: fn()) { scenarios.run(main, scene) }
@@ -119,4 +119,35 @@ test "a worker's key ends when its maker stops being an auditor" with scenarios 
     keys = audit.auditor.get("{audit.path}/keys")
     expect keys.int_at("items.size") == 1 and keys.text_at("items.0.label") == "ann-worker"
   })
+}
+
+test "a member who is named by an email address can be added, in either role" with scenarios {
+  with_server(() => {
+    run = start_run("ann")
+    for name in ["carol@client.example", "eve+audit@firm.co.uk"] { _ = send_name("/join", name) }
+    kill()
+    start([])
+    _ = send_name("/join", "bob@firm")
+
+    for name in ["carol@client.example", "eve+audit@firm.co.uk", "bob@firm"] {
+      expect run.audit.set_role(name, "client").status() == 200
+      client = as_user(name).with_login(send_name("/login", name))
+      expect client.get("{run.path}/progress").status() == 200
+    }
+
+    carol = as_user("carol").with_login(send_name("/login", "carol@client.example"))
+    expect carol.get("{run.path}/replay").status() == 403
+    promoted = run.audit.set_role("CAROL@client.example", "auditor")
+    expect promoted.status() == 200 and promoted.text_at("name") == "carol@client.example"
+    expect carol.get("{run.path}/replay").status() == 200
+
+    unknown = run.audit.set_role("nobody@client.example", "client")
+    expect unknown.status() == 400 and unknown.text_at("error") == "unknown_member"
+  })
+}
+
+// Joins or logs in under this name.
+fn send_name(path: Str, name: Str) -> Reply {
+  anonymous()
+    .post(path, json.object().put("name", name).put("password", "a long password").finish())
 }

@@ -23,7 +23,7 @@
 17. A saved input never changes.
 
 ## Other rules
-- Any member may create engagements. An auditor adds a member by name, without their consent, and they may leave unless they're its last auditor. Names aren't verified, so confirm one with its owner before adding it.
+- Any member may create engagements. An auditor adds a member by name, without their consent, and they may leave unless they're its last auditor. Any name that can join can be added, in either role, and its case is ignored.
 - A client sees a campaign's settings, progress and overall discovery curve, but not branch names, input IDs or strategies, which may point at a finding that hasn't been reported yet.
 - An engagement can't lose its last auditor.
 - When someone stops being an auditor, the worker keys that they made for that engagement are revoked.

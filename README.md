@@ -63,6 +63,8 @@ E stands for `/engagements/ID`, and C for `E/campaigns/ID`. A client may use the
 | `GET C/replay` | auditor | The replay set, how many branches no saved input reaches, and how many batches had an input left out |
 | `GET /healthz` | anyone | Whether the server is up |
 
+**Names aren't verified, and an email address is no more verified than any other name.** Anyone who can join can take "carol@client.example", so confirm with its owner that an account is theirs before adding it.
+
 The lists of engagements, campaigns and branches take `limit`, up to 1,000, and `from`, which is the previous page's `next`. An error is `{"error": CODE, "message": …}`.
 
 ## Corrections

@@ -64,7 +64,9 @@ data NewPerson is Json { name: Text, role: Role }
 fn set_role(caller: SignedIn<Text>, request: Request, engagement: Str, new: NewPerson) -> Response {
   database.write(request, caller, (state, tx) => {
     auditor = access.auditor(state, tx.user_id, engagement)
-    member = tx.members.by_name(new.name)
+
+    // No name is verified here, so `by_name` would never find one that's an email address.
+    member = tx.members.any_by_name(new.name)
       else fail error.bad_request("No member has that name.", code: "unknown_member")
 
     _ = state.engagements.update(auditor.engagement, row => { row.people[member.id] = new.role })

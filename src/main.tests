@@ -4,6 +4,7 @@ import tasks
 import server/access_test { Customer }
 import server/request_search
 import server/scenarios { Reply, anonymous, as_user, kill, start }
+import ./engagement { Role }
 import ./scenes { Audit, sign_up, start_audit, start_run }
 
 fn with_server(scene: fn()) { scenarios.run(main, scene) }
@@ -150,4 +151,28 @@ test "a member who is named by an email address can be added, in either role" wi
 fn send_name(path: Str, name: Str) -> Reply {
   anonymous()
     .post(path, json.object().put("name", name).put("password", "a long password").finish())
+}
+
+type NameEnd = plain | host | domain
+
+test "whoever can join can be added by the name that they gave" (
+  word: Text,
+  end: NameEnd,
+  role: Role,
+) with scenarios {
+  name = match end {
+    :plain => word
+    :host => "{word}@firm"
+    :domain => "{word}@Client.example"
+  }
+
+  with_server(() => {
+    audit = start_audit("ann")
+    joined = send_name("/join", name)
+    if joined.status() is 400 | 409 { return }
+
+    expect audit.set_role(name, role.name).text_at("id") == joined.text_at("id")
+    expect as_user("new").with_login(joined).get("/engagements").text_at("items.0.role")
+      == role.name
+  })
 }

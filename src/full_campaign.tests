@@ -74,6 +74,45 @@ test "a campaign doesn't look exhausted because it has no room for inputs" {
   })
 }
 
+// Posts one execution that hits all of `reached`, with `count` new inputs that each list them.
+fn post_repeats(run: Run, id: Str, reached: List<Text>, count: Size) -> Reply {
+  inputs = Map.of_pairs(List.filled_by(count, at => ("{id}-{at}", reached)))
+  hits = Map.of(reached, branch => (copy branch, 1))
+  run.post(id, 1, json.encode(hits), inputs: json.encode(inputs))
+}
+
+// Returns the replay set's saved inputs, branches, branches without an input, and batches with
+// unsaved inputs.
+fn replay_counts(run: Run) -> List<Int> {
+  replay = run.get("/replay")
+  ["saved_inputs", "branches", "branches_without_input", "batches_with_unsaved_inputs"].map(
+    field => replay.int_at(field)
+  )
+}
+
+test "a full campaign saves the inputs that reach new branches, until they list 6 million" {
+  set_time_limit(5m)
+  with_run(run => {
+    fill(run, room: 0)
+    find = run.post("find", 1, `{"b0":1,"new":1}`, inputs: `{"x":["b0","new"],"y":["b0"]}`)
+    expect_merged(find, inputs_saved: false)
+    expect run.get("/replay").int_at("branches_without_input") == 0
+
+    newer = run.post("newer", 1, `{"b0":1,"newer":1}`, inputs: `{"z":["b0","newer"]}`)
+    expect_merged(newer, inputs_saved: true)
+    known = run.post("known", 1, `{"b0":1,"new":1}`, inputs: `{"w":["b0","new"]}`)
+    expect_merged(known, inputs_saved: false)
+    expect run.get("/replay").json_at("inputs")
+      == `[{"id":"0-0","branches":2000},{"id":"x","branches":2},{"id":"z","branches":2}]`
+    expect replay_counts(run) == [2_502, 2_002, 0, 2]
+
+    expect_merged(post_repeats(run, "p", wide[..1_999] + ["p"], 250), inputs_saved: true)
+    expect_merged(post_repeats(run, "q", wide[..1_999] + ["q"], 250), inputs_saved: false)
+    expect_merged(run.post_find("r"), inputs_saved: true)
+    expect replay_counts(run) == [2_753, 2_004, 1, 3]
+  })
+}
+
 test "if a batch's inputs don't all fit, none is saved, though a later batch's may be" {
   set_time_limit(5m)
   with_run(run => {

@@ -20,6 +20,10 @@ const max_strategies = 16
 const max_inputs = 100_000
 const max_saved_reach = 5_000_000
 
+// The inputs that reach a branch new to the campaign may take it past those two, as far as these.
+const max_inputs_with_finds = 110_000
+const max_saved_reach_with_finds = 6_000_000
+
 // The engagement's id and the campaign's.
 type CampaignKey = (Text, Text)
 
@@ -338,11 +342,11 @@ pub fn guard_quotas(before: Campaigns, after: Campaigns, edit tx: Tx) {
 
   // This would refuse just the batches that found something, so no route may ever run into it.
   kept_room = tx.keeps_rule(
-    "a campaign has at most 100,000 inputs, which list at most 5,000,000 branches",
+    "a campaign has at most 110,000 inputs, which list at most 6,000,000 branches",
     campaigns.all_changes(before.campaigns, (key, old_row, new_row) => {
       (count, reach) = (inputs.count_under(key), new_row?.saved_reach else 0)
       adds_none = count == before.inputs.count_under(key) and reach == (old_row?.saved_reach else 0)
-      adds_none or (count <= max_inputs and reach <= max_saved_reach)
+      adds_none or (count <= max_inputs_with_finds and reach <= max_saved_reach_with_finds)
     }),
   )
   proved require kept_room

@@ -133,14 +133,15 @@ fn fill(edit tables: Campaigns, inputs: Int, reach: Count) {
   _ = tables.campaigns.update(("e", "c"), row => { row.saved_reach = reach })
 }
 
-test "a campaign has at most 100,000 inputs, which list at most 5,000,000 branches" {
-  expect is_allowed(tables => fill(edit tables, 100_000, 5_000_000))
-  expect not is_allowed(tables => fill(edit tables, 100_001, 100_001))
-  expect not is_allowed(tables => fill(edit tables, 1, 5_000_001))
+test "a campaign has at most 110,000 inputs, which list at most 6,000,000 branches" {
+  expect is_allowed(tables => fill(edit tables, 110_000, 6_000_000))
+  expect not is_allowed(tables => fill(edit tables, 110_001, 110_001))
+  expect not is_allowed(tables => fill(edit tables, 1, 6_000_001))
 }
 
-// Counts every campaign as having room for inputs that list just this many more branches.
-pub fn leave_room(edit tables: Campaigns, room: Count) {
+// Counts every campaign as having room for inputs that list just this many more branches, within
+// the usual limit. If `room` is negative, they're that far past it.
+pub fn leave_room(edit tables: Campaigns, room: Int) {
   for key in tables.campaigns.all().keys() {
     _ = tables.campaigns.update(key, row => { row.saved_reach = max_saved_reach - room })
   }

@@ -8,8 +8,18 @@ import ./scenes { Run, edit_data, leave_room, outlook, start_audit, upgrade }
 type Small = Int where 0 <= it <= 3
 type Id = Int where 0 <= it <= 11
 
-// How many branches a campaign's inputs may list. Its four inputs can't list more than 16.
-type Room = Int where 0 <= it <= 16
+// A campaign's four inputs can't list more than 16 branches.
+type Listed = Int where 0 <= it <= 16
+
+// How many more branches a campaign's inputs may list, until they reach the usual limit of five
+// million, or if they're past that, the limit of six million for finds.
+data Room { left: Listed, is_past_usual: Bool }
+
+fn Room.usual(self) -> Int {
+  if @is_past_usual { @left - 1_000_000 } else { @left }
+}
+
+fn Room.for_finds(self) -> Int { @usual() + 1_000_000 }
 
 // Branches and inputs are named by their positions, and `inputs` says which branches each reaches.
 data Sent {
@@ -125,16 +135,23 @@ fn expected_outcome(merged: [Sent], room: Room, sent: Sent) -> Text {
   receipt("merged", merged + [sent], room)
 }
 
-// Each batch's inputs that aren't faulty are saved if they all fit.
+// Each batch's inputs that aren't faulty are saved if they all fit. Otherwise those that reach a
+// branch that no earlier batch hit are saved, if they all fit in the room for finds.
 fn saved_in(merged: [Sent], room: Room) -> Map<Text, List<Size>> {
   var saved = Map<Text, List<Size>>()
-  for sent in merged {
-    var together = copy saved
+  for at, sent in merged {
+    var with_all = copy saved, with_finds = copy saved
     for id, reached in sent.listed() {
-      if not sent.faulty(saved).has(id) { together[id] = reached }
+      if sent.faulty(saved).has(id) { continue }
+      with_all[id] = reached
+      if reached.any(branch => hits_in(merged[..at], branch) == 0) { with_finds[id] = reached }
     }
 
-    if together.values().sum(reached => reached.size) <= room { saved = together }
+    if with_all.values().sum(reached => reached.size) <= room.usual() {
+      saved = with_all
+    } else if with_finds.values().sum(reached => reached.size) <= room.for_finds() {
+      saved = with_finds
+    }
   }
 
   saved
@@ -347,7 +364,7 @@ test "every report agrees with a plain model" (
       path: audit.add_campaign(build, stop_at_one_in),
     })
 
-    leave_room(room)
+    leave_room(room.usual())
     var merged: [List<Sent>; 2] = [[], []]
 
     // The first two are sent again at the end, as retries.

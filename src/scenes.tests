@@ -120,7 +120,8 @@ pub fn Run.get_strategy_curve(self, name: Str) -> Reply {
 }
 
 // Makes the campaigns nearly full, without sending five million branches. New inputs may then list
-// `room` more in each. The scene has to have `edit_data` as its `other_programs`.
+// `room` more in each, and those of finds a million more than that. The scene has to have
+// `edit_data` as its `other_programs`.
 pub fn leave_room(room: Int) { restart_after("leave-room", "ROOM={room}") }
 
 // Restarts the server on the data as a release that kept no tallies would have left it. This needs
@@ -135,7 +136,7 @@ fn restart_after(program: Str, command: Str) {
 
 pub fn edit_data(program: Str) -> u8 {
   {
-    room = settings.int("ROOM", 0)
+    room = settings.int("ROOM", -1_000_000)
     with saved_state.Store = database.open() {
       database.change(rules.no_caller(), (state, _) => {
         if program == "forget-tallies" { return campaigns.forget_tallies(edit state.campaigns) }

@@ -37,6 +37,7 @@
 - The verdict in progress pools all of a campaign's strategies. Each campaign has its own threshold, which by default is one new branch in a million executions.
 - An idle batch's id isn't kept, and may be used again.
 - An input that was left out isn't remembered. A later batch may offer it again, even with other branches, but a retry of its own batch never saves it.
+- Only the batch that first hits a branch gets the further room for that branch's inputs. If it has no input for it, or that one is left out, a later batch's has only the usual room.
 - An input whose id, or one of whose branches, isn't a text of 1 to 200 bytes is malformed and not just faulty, so its batch gets 400.
 - A branch with a hit count of 0 wasn't hit, so an input that lists it is faulty, even if it's already saved.
 - Equal effort is the executions and the CPU time that the auditor asks for. A half that isn't given is the least that any strategy has had, and a strategy that has had less than was asked for shows null.

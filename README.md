@@ -93,7 +93,9 @@ An input is *faulty* if it lists no branches, lists one that its batch didn't hi
 
 A batch that's refused changes nothing. One may have 8 MiB, 25,000 branches, 10,000 inputs, and a billion each of executions and CPU milliseconds. A name or an id has 1 to 200 bytes. A campaign holds 16 strategies and a million batches. Past those, a batch gets 409 `conflict`. The batch that takes a campaign past 50,000 branches is its last, and every new one after it gets that 409 too.
 
-A campaign also holds 100,000 inputs, which list 5 million branches between them. If a batch's new inputs don't all fit, none of them is saved, and its effort and hits are merged as usual. A later batch's are saved if they fit. Each `merged` or `duplicate` reply has `inputs_saved`, which is false if any of that batch's inputs was left out, for any reason. `C/replay` counts those batches in `batches_with_unsaved_inputs`.
+A campaign also holds 100,000 inputs, which list 5 million branches between them. If a batch's new inputs don't all fit, its effort and hits are merged as usual, and only the inputs that reach a branch which it's the first to hit are saved. Those may take the campaign up to 110,000 inputs and 6 million branches, and if they don't all fit within that, none is saved. The usual limits count every saved input, and a later batch's are saved if they fit.
+
+Each `merged` or `duplicate` reply has `inputs_saved`, which is false if any of that batch's inputs was left out, for any reason. `C/replay` counts those batches in `batches_with_unsaved_inputs`.
 
 If a batch's inputs make it malformed or too large, send it again without them. Those are the batches that found something, so dropping them makes the campaign look exhausted.
 

@@ -36,8 +36,9 @@ fn fill(run: Run, room: Size) {
   }
 }
 
+// Posts a find whose input doesn't reach the new branch, and so gets no further room.
 fn post_rare(run: Run) -> Reply {
-  run.post("find", 1_000, `{"b0":1000,"new":1}`, inputs: `{"x":["b0","new"]}`)
+  run.post("find", 1_000, `{"b0":1000,"new":1}`, inputs: `{"x":["b0"]}`)
 }
 
 fn reports(run: Run) -> (Text, Text) { (run.get("/progress").body, run.get("/replay").body) }
@@ -113,7 +114,7 @@ test "a full campaign saves the inputs that reach new branches, until they list 
   })
 }
 
-test "if a batch's inputs don't all fit, none is saved, though a later batch's may be" {
+test "if the inputs of known branches don't all fit, none is saved, though a later batch's may be" {
   set_time_limit(5m)
   with_run(run => {
     fill(run, room: 3)
@@ -127,7 +128,7 @@ test "if a batch's inputs don't all fit, none is saved, though a later batch's m
   })
 }
 
-test "a campaign has room for just 100,000 inputs, however few branches they list" {
+test "a campaign has room for just 100,000 inputs, or 110,000 with finds, however few they list" {
   set_time_limit(5m)
   with_run(run => {
     for first in 1..100_000 by 10_000 {
@@ -140,6 +141,13 @@ test "a campaign has room for just 100,000 inputs, however few branches they lis
     expect_merged(post_wide(run, "last", `{"1":["b0"],"x":["b1"]}`), inputs_saved: true)
     expect_merged(post_wide(run, "late", `{"y":["b0"]}`), inputs_saved: false)
 
+    expect_merged(post_repeats(run, "most", ["most"], 9_999), inputs_saved: true)
+    expect_merged(post_repeats(run, "pair", ["pair"], 2), inputs_saved: false)
+    expect_merged(post_repeats(run, "final", ["final"], 1), inputs_saved: true)
+    expect_merged(run.post_find("over"), inputs_saved: false)
+    expect_merged(post_wide(run, "saved", `{"1":["b0"]}`), inputs_saved: true)
+    expect run.get("/replay").int_at("saved_inputs") == 110_000
+
     other = Run { ..run, path: run.audit.add_campaign("v1") }
     expect_merged(post_wide(other, "late", `{"y":["b0"]}`), inputs_saved: true)
     expect other.get("/replay").int_at("batches_with_unsaved_inputs") == 0
@@ -148,7 +156,7 @@ test "a campaign has room for just 100,000 inputs, however few branches they lis
 
 test "whatever fails, one of the workers who race for the last room gets it, and all are merged" {
   with_run(run => {
-    leave_room(1)
+    leave_room(1 - 1_000_000)  // There's room for one find's input.
     replies = simulate(() => tasks.map_index(3, worker => run.post_find("{worker}")))
     told = List.filled_by(3, worker => run.post_find("{worker}").json_at("inputs_saved"))
     for worker, reply in replies {
@@ -162,5 +170,17 @@ test "whatever fails, one of the workers who race for the last room gets it, and
     }
 
     expect run.get("/progress").int_at("seen_once") == 3
+  })
+}
+
+test "of the workers who race to one new branch in a full campaign, just one has its input saved" {
+  with_run(run => {
+    leave_room(0)
+    _ = simulate(() => tasks.map_index(3, worker => post_repeats(run, "{worker}", ["new"], 1)))
+    for worker in 0..3 {
+      expect post_repeats(run, "{worker}", ["new"], 1).status() is 200 | 201
+    }
+
+    expect replay_counts(run) == [1, 1, 0, 2]
   })
 }

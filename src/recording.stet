@@ -98,21 +98,44 @@ pub fn Campaigns.record(
     }
   }
 
-  // A faulty input is left out. Any other is saved with just the branches that it listed, unless
-  // there wasn't room for all that the batch listed.
+  // A faulty input is left out. Any other that's saved has just the branches that it listed.
   claim if (old self).is_valid() and succeeds and result is :merged(receipt) {
     every input, listed in batch.inputs {
       input_key: RowKey = (worker.engagement, id, input)
       if receipt.reports(input) {
         identical(@inputs.row(input_key), (old @inputs).row(input_key))
-      } else if @inputs.row(input_key) is some(reach) {
-        has_just(reach, @branches, target, listed)
       } else {
-        identical(@inputs, old @inputs)
-          and old @campaigns.row(target) is some(before)
-          and not has_room_for_all(@inputs.count_in(:under(target)), before.saved_reach, batch)
+        if @inputs.row(input_key) is some(reach) { has_just(reach, @branches, target, listed) }
       }
     }
+  }
+
+  // One that isn't faulty is left out only if there wasn't room for all that the batch listed, and
+  // then only the inputs of its finds are saved. Those have more room, and are all saved or none.
+  claim if (old self).is_valid() and succeeds and result is :merged(receipt) {
+    every input, listed in batch.inputs {
+      if not receipt.reports(input) and @inputs.row((worker.engagement, id, input)) is none {
+        not has_room_for_all(old self, target, batch, max_inputs, max_saved_reach)
+          and has_saved_only_finds(self, old self, target, batch)
+          and if has_new_branch(listed, old @branches, target) {
+            identical(@inputs, old @inputs)
+              and not has_room_for_all(
+                old self,
+                target,
+                batch,
+                max_inputs_with_finds,
+                max_saved_reach_with_finds,
+              )
+          }
+      }
+    }
+  }
+
+  // No other input takes a campaign past the usual limits.
+  claim if (old self).is_valid() and succeeds {
+    has_saved_only_finds(self, old self, target, batch)
+      or (@inputs.count_in(:under(target)) <= max_inputs
+        and reach_at(self, target) <= max_saved_reach)
   }
 
   // An input that the batch doesn't list reaches what it did before.
@@ -150,6 +173,7 @@ pub fn Campaigns.record(
   effort = batch.counted_effort() else return :idle
   spent = row.add_effort(batch.strategy, effort, now)
   prove if (old self).is_valid() { has_true_tallies(row, @branches, key) }
+  first_new = @branches.count_under(key)  // Branches are numbered in the order that they're found.
   numbers = merge_and_tally(edit @branches, edit row, key, batch, spent)
   proof {
     if (old self).is_valid() {
@@ -160,7 +184,7 @@ pub fn Campaigns.record(
 
   // The batches that have new inputs are those that found something. So they're merged even if
   // their inputs are faulty or don't fit, or the rest would make the campaign look exhausted.
-  receipt = save_inputs(edit @inputs, edit row.saved_reach, key, batch, numbers)
+  receipt = save_inputs(edit @inputs, edit row.saved_reach, key, batch, numbers, first_new)
   prove if (old self).is_valid() { are_readable(@inputs, @branches) }
   if not receipt.inputs_saved { @left_out.insert(batch_key, ()) }
   prove if (old self).is_valid() { has_true_tallies(row, @branches, key) }
@@ -203,10 +227,42 @@ spec fn executions_of(tables: Campaigns, key: CampaignKey) -> Int {
   tables.campaigns.row(key)?.effort.executions else 0
 }
 
-// This counts an input that's already saved, and a branch that's listed twice, which take no room.
-spec fn has_room_for_all(saved_inputs: Int, saved_reach: Int, batch: Batch) -> Bool {
-  listed = batch.inputs.values().sum(names => names.size)
-  saved_inputs + batch.inputs.size <= max_inputs and saved_reach + listed <= max_saved_reach
+spec fn reach_at(tables: Campaigns, key: CampaignKey) -> Int {
+  tables.campaigns.row(key)?.saved_reach else 0
+}
+
+// This counts an input that's faulty or already saved, and a branch that's listed twice, which take
+// no room.
+spec fn has_room_for_all(
+  tables: Campaigns,
+  key: CampaignKey,
+  batch: Batch,
+  max_count: Int,
+  max_reach: Int,
+) -> Bool {
+  tables.inputs.count_in(:under(key)) + batch.inputs.size <= max_count
+    and reach_at(tables, key) + batch.inputs.values().sum(names => names.size) <= max_reach
+}
+
+spec fn has_new_branch(
+  listed: [Label],
+  branches: store.Table<RowKey, Branch>,
+  key: CampaignKey,
+) -> Bool {
+  any name in listed { branches.row((key.0, key.1, name)) is none }
+}
+
+// Whether each of the batch's inputs that it has added reaches a branch that was new.
+spec fn has_saved_only_finds(
+  after: Campaigns,
+  before: Campaigns,
+  key: CampaignKey,
+  batch: Batch,
+) -> Bool {
+  every input, listed in batch.inputs {
+    identical(after.inputs.row((key.0, key.1, input)), before.inputs.row((key.0, key.1, input)))
+      or has_new_branch(listed, before.branches, key)
+  }
 }
 
 spec fn hits_of(branches: store.Table<RowKey, Branch>, key: RowKey) -> Int {
@@ -431,37 +487,61 @@ fn merge_hits(
   merged
 }
 
-// Saves the batch's new inputs that aren't faulty, if they all fit.
+// Saves those of the batch's new inputs that aren't faulty, and that there's room for. The branches
+// that it found are numbered from `first_new`.
 fn save_inputs(
   edit inputs: store.Table<RowKey, Reach>,
   edit saved_reach: Count,
   key: CampaignKey,
   batch: Batch,
   numbers: Map<Text, BranchNumber>,
+  first_new: Int,
 ) -> Receipt fails nothing {
   claim differs_only_under(inputs, old inputs, key)
   claim (identical(inputs, old inputs) and saved_reach == old saved_reach)
-    or (inputs.count_in(:under(key)) <= max_inputs and saved_reach <= max_saved_reach)
+    or (inputs.count_in(:under(key)) <= max_inputs_with_finds
+      and saved_reach <= max_saved_reach_with_finds)
 
   Offer { new, faulty } = check_inputs(inputs, key, batch, numbers)
-  faulty_inputs: List<Label>? = if faulty.is_empty() { none } else { faulty.sorted() }
-  added = new.values().sum(reach => reach.size)
-  if inputs.count_under(key) + new.size > max_inputs or saved_reach + added > max_saved_reach {
-    return Receipt { inputs_saved: false, faulty_inputs }
-  }
-
-  for id, reach in new {
+  kept = those_with_room(new, inputs.count_under(key), saved_reach, first_new)
+  for id, reach in kept {
     invariant every other: Label {
-      new.has(other)
+      kept.has(other)
         or identical(inputs.row((key.0, key.1, other)), (old inputs).row((key.0, key.1, other)))
     }
 
     inputs.insert((key.0, key.1, id), reach)
   }
 
-  saved_reach += added
-  Receipt { inputs_saved: faulty.is_empty(), faulty_inputs }
+  saved_reach += total_reach(kept)
+  Receipt {
+    inputs_saved: faulty.is_empty() and new.all((id, _) => kept.has(id)),
+    faulty_inputs: if faulty.is_empty() { none } else { faulty.sorted() },
+  }
 }
+
+// Returns all of the new inputs if they fit. Otherwise it returns those that reach a branch that
+// their batch found, if all of those fit in the further room that they have.
+fn those_with_room(
+  take new: Map<Label, Reach>,
+  saved_inputs: Int,
+  saved_reach: Int,
+  first_new: Int,
+) -> Map<Label, Reach> {
+  if fit(new, max_inputs - saved_inputs, max_saved_reach - saved_reach) { return new }
+  new.retain((_, reach) => reach.any(number => number >= first_new))
+  if fit(new, max_inputs_with_finds - saved_inputs, max_saved_reach_with_finds - saved_reach) {
+    return new
+  }
+
+  Map()
+}
+
+fn fit(inputs: Map<Label, Reach>, max_count: Int, max_reach: Int) -> Bool {
+  inputs.size <= max_count and total_reach(inputs) <= max_reach
+}
+
+fn total_reach(inputs: Map<Label, Reach>) -> Int { inputs.values().sum(reach => reach.size) }
 
 // A batch's inputs, apart from those that the campaign has already saved just as they are.
 data Offer { new: Map<Label, Reach> = Map(), faulty: List<Label> = [] }

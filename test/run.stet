@@ -36,6 +36,7 @@ const branch_count = 50_000
 const strategy_count = 16
 const input_count = 100_000
 const branches_per_input = 50
+const branches_per_find = 100
 const inputs_per_batch = 10_000
 const branches_per_batch = 25_000
 
@@ -94,7 +95,7 @@ fn widest_batch(id: Str, strategy: Int, first_branch: Int) -> Batch {
   batch
 }
 
-// Returns the branches of each input that it posts.
+// Returns the branches of each input that should have been saved.
 fn fill(worker: web.Client, engagement: Str, campaign: Str) -> Map<Text, List<Text>> {
   for strategy in 0..strategy_count {
     for first in 0..branch_count by branches_per_batch {
@@ -119,12 +120,26 @@ fn fill(worker: web.Client, engagement: Str, campaign: Str) -> Map<Text, List<Te
     post(worker, engagement, campaign, batch)
   }
 
-  // The batch that takes a campaign past its limit on branches is merged, though its inputs don't
-  // fit.
-  var last = widest_batch("last", 0, branch_count)
+  // The campaign is now full, so these inputs are left out.
+  var repeats = widest_batch("repeats", 0, 0)
   for input in 0..inputs_per_batch {
-    last.inputs["late-{input}"] =
-      List.filled_by(branches_per_input, at => "{branch_count + input + at}")
+    repeats.inputs["repeat-{input}"] = List.filled_by(branches_per_input, at => "{input + at}")
+  }
+
+  post(worker, engagement, campaign, repeats)
+
+  // The batch that takes a campaign past its limit on branches is merged, and its inputs take all
+  // the room that's kept for finds. Short names keep it under 8 MiB.
+  found = List.filled_by(branches_per_batch, at => "x{at.to_radix(36, 1)}")
+  var last = Batch {
+    id: "last",
+    strategy: "strategy-0",
+    hits: Map.of(found, name => (copy name, 1_000_000_000)),
+  }
+
+  for input in 0..inputs_per_batch {
+    last.inputs["find-{input}"] = found[input..input + branches_per_find]
+    saved["find-{input}"] = found[input..input + branches_per_find]
   }
 
   post(worker, engagement, campaign, last)
@@ -137,8 +152,8 @@ fn check_replay_set(set: ReplaySet, saved: Map<Text, List<Text>>) {
     for branch in saved[member.id] { members_reaching.increment(branch) }
   }
 
-  if set.saved_inputs != input_count { panic("an input is lost") }
-  if set.batches_with_unsaved_inputs != 1 { panic("the last batch's inputs weren't left out") }
+  if set.saved_inputs != input_count + inputs_per_batch { panic("an input is lost") }
+  if set.batches_with_unsaved_inputs != 1 { panic("the repeated inputs weren't left out") }
   if not saved.all((_, reached) => reached.all(branch => members_reaching.has(branch))) {
     panic("the replay set misses a branch")
   }

@@ -133,10 +133,10 @@ The rules below are proved, with these gaps in common:
 - Several rules need the saved data to be consistent, as src/validity.stet sets out. A new store is proved to be, and every route to keep it so, but data that's read from disk isn't checked.
 
 The rules:
-- **The replay set.** Its members are saved inputs. Together they reach every branch that any saved input does, and each reaches one that no other member does. A batch that's merged with `inputs_saved` true has its inputs saved with just the branches that it listed, and no route changes what a saved input reaches. That the choice is greedy, and the reply's counts, are only tested. It needn't be the smallest possible set.
+- **The replay set.** Its members are saved inputs. Together they reach every branch that any saved input does, and each reaches one that no other member does. An input is saved with just the branches that it listed, and no route changes what a saved input reaches. That the choice is greedy, and the reply's counts, are only tested. It needn't be the smallest possible set.
 - **Builds stay apart.** A batch that names another build is refused and changes nothing. No batch changes another campaign's coverage, and no route changes the build of a campaign that has any. A campaign's reports depend only on its own data and the caller's role.
 - **Lists.** A page of branches has only that campaign's, and a page of campaigns only that engagement's. That following `next` gives every branch, campaign or engagement exactly once is only tested.
-- **A batch counts at most once.** No route forgets a merged batch's id, and a later batch with that id changes nothing. Merging adds each hit count, capped at the batch's executions, to the campaign and to the batch's strategy alone. A new batch of the right build that isn't idle is merged, unless one of its inputs was saved with other branches, or it runs into the limit on branches, batches or strategies.
+- **A batch counts at most once.** No route forgets a merged batch's id, and a later batch with that id changes nothing. Merging adds each hit count, capped at the batch's executions, to the campaign and to the batch's strategy alone. A new batch of the right build that isn't idle is merged, whatever inputs it has, unless it runs into the limit on branches, batches or strategies.
 - **Idle workers.** A batch with no executions or no hits changes nothing. A merged batch adds the same effort to the campaign and to its own strategy, and none to another. It's credited with no more executions than it has hits.
 - **The chance of new coverage.** It follows the formula in "The estimate", lies between 0 and 1, and is 0 only if no branch has been seen once. A strategy's comes from its own hits, and from the branches whose only hit is its own.
 - **When to stop.** Taking `quiet_executions` to be right, a campaign or a strategy is `exhausted` exactly when "The estimate" says, and the advice and `run_next` follow "Advice". So the advice is never `stop` until the campaign, and each strategy that isn't retired, has `quiet_executions` of at least three times `stop_at_one_in`.
@@ -145,7 +145,8 @@ The rules:
 - **Retirement.** No route lets anyone but an auditor retire a strategy. Retiring one, or putting it back, changes nothing else. A merged batch puts its own strategy back in use exactly when it's a find, and leaves the others as they were. That only an auditor can put one back by hand is only tested.
 - **Corrections.** No route lets anyone but the engagement's auditors change a campaign's settings. A correction takes effect whole or not at all, and changes nothing else, such as effort, hits or saved inputs. An auditor's valid correction is refused only if there's no such campaign, or if it would change the build of one that has coverage. That a field that's left out keeps its value, and that a full campaign can still be corrected, are only tested.
 - **Equal effort.** `common_effort` is the effort that was asked for, and a strategy shows null exactly when it has had less. The default effort and the counts of branches are only tested.
-- **Room for inputs.** No route takes a campaign past its limits on inputs, and those limits refuse no batch. A merged batch adds the same effort and hits whether or not its inputs are saved. They're left out only if there isn't room for all that it listed, and then none is saved. A retry gets the same `inputs_saved`. That the limits are 100,000 and 5 million, that the saved inputs' branches are counted rightly, and that a repeated input or branch takes no room are only tested.
+- **Faulty inputs.** A `merged` reply's `faulty_inputs` has exactly the batch's faulty inputs, and none of those is saved. `inputs_saved` is true exactly when the batch has none and all of its inputs are saved, and a retry gets the same. A merged batch adds the same effort and hits, and is a find or not, whatever becomes of its inputs. That the list is sorted, that it's absent when there are none, and that a faulty input takes no room are only tested.
+- **Room for inputs.** No route takes a campaign past the higher limits on inputs, and no limit on inputs refuses a batch. Only an input that reaches a branch new to the campaign is saved past the usual limits. An input that isn't faulty is left out only if there isn't room for all that its batch listed, and the batch then saves only inputs that reach a new branch. One of those is left out only if the higher limits haven't room for all that the batch listed, and then none is saved. That those are saved when just they would fit, that the limits are the four numbers in "Batches", that the saved inputs' branches are counted rightly, and that a repeated input or branch takes no room are only tested.
 - **Joining.** No route signs anyone up without passing the check of the join code, which accepts exactly that code. Reading `JOIN_CODE` and the request's `code` for that check, and keeping the code out of replies, the log and the saved data, are only tested.
 - **Roles.** Exactly an engagement's people may read it, its auditors manage it, and its keys post to it. No route lets anyone but an auditor change its people or start a campaign, though anyone may leave. An auditor gets each of a campaign's reports, and a client gets just its settings, progress and overall curve. That the routes for keys and batches, and the list of people, check the caller's right is only tested.
 - **What's hidden.** A signed-in stranger gets the same 404 from any well-formed GET under `E/campaigns`, whether or not the engagement exists. What a client gets from a GET under `C`, even a refusal, doesn't depend on the branch names, inputs, batch ids, strategies or retirements that are saved. It depends only on the settings, the total effort, n now and at the last find, `last_active_at`, and each branch's hits and the effort at which it was found. The other routes, and a client's list of campaigns, are only tested. Nothing covers how long a reply takes.
@@ -153,7 +154,7 @@ The rules:
 Checked on every write, and not proved: an engagement keeps an auditor, and the other quotas hold.
 
 Only tested: the curves' points, the rest of the comparison of strategies, issuing and revoking keys, telling a retry from another batch with its id, and that an acknowledged batch or correction survives crashes, disk faults and simultaneous retries.
-- src/model.tests compares the reports with a plain model on generated batches, with any amount of room for their inputs, and with retirements and corrections after an upgrade.
+- src/model.tests compares the reports with a plain model on generated batches, with faulty inputs and any amount of room for the others, and with retirements and corrections after an upgrade.
 - src/idle.tests draws single executions, some of them idle, and checks that the idle ones never lower a chance, lengthen a quiet run or bring on `exhausted` or `stop`.
 - src/secrets.tests runs the server twice, with secrets that differ, and compares all that a client or a stranger is sent by the routes, byte for byte.
 - test/run.stet runs the built server with a campaign at its limits on branches, strategies and inputs.

@@ -18,6 +18,26 @@ proof fn keep_their_meaning(
   }
 }
 
+spec fn are_hit(numbers: Map<Text, BranchNumber>, batch: Batch) -> Bool {
+  every name: Label { numbers.has(name) == ((batch.hits.get(name) else 0) > 0) }
+}
+
+// Whether just the branches that weren't known before have numbers from `first_new` on.
+spec fn are_new_from(
+  first_new: Int,
+  numbers: Map<Text, BranchNumber>,
+  before: store.Table<RowKey, Branch>,
+  key: CampaignKey,
+) -> Bool {
+  every name, number in numbers {
+    (number >= first_new) == (before.row((key.0, key.1, name)) is none)
+  }
+}
+
+spec fn has_number_from(first: Int, names: [Label], numbers: Map<Text, BranchNumber>) -> Bool {
+  any name in names { numbers.get(name) is some(number) and number >= first }
+}
+
 // To have some branches' numbers is to reach just the branches with those names.
 spec fn mean_their_names(
   numbers: Map<Text, BranchNumber>,

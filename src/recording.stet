@@ -113,18 +113,17 @@ pub fn Campaigns.record(
   // One that isn't faulty is left out only if there wasn't room for all that the batch listed, and
   // then only the inputs of its finds are saved. Those have more room, and are all saved or none.
   claim if (old self).is_valid() and succeeds and result is :merged(receipt) {
+    (count, listed_so_far) = ((old @inputs).count_in(:under(target)), reach_at(old self, target))
     every input, listed in batch.inputs {
       if not receipt.reports(input) and @inputs.row((worker.engagement, id, input)) is none {
-        not has_room_for_all(old self, target, batch, max_inputs, max_saved_reach)
+        not would_fit(batch, max_inputs - count, max_saved_reach - listed_so_far)
           and has_saved_only_finds(self, old self, target, batch)
           and if has_new_branch(listed, old @branches, target) {
             identical(@inputs, old @inputs)
-              and not has_room_for_all(
-                old self,
-                target,
+              and not would_fit(
                 batch,
-                max_inputs_with_finds,
-                max_saved_reach_with_finds,
+                max_inputs_with_finds - count,
+                max_saved_reach_with_finds - listed_so_far,
               )
           }
       }
@@ -233,15 +232,8 @@ spec fn reach_at(tables: Campaigns, key: CampaignKey) -> Int {
 
 // This counts an input that's faulty or already saved, and a branch that's listed twice, which take
 // no room.
-spec fn has_room_for_all(
-  tables: Campaigns,
-  key: CampaignKey,
-  batch: Batch,
-  max_count: Int,
-  max_reach: Int,
-) -> Bool {
-  tables.inputs.count_in(:under(key)) + batch.inputs.size <= max_count
-    and reach_at(tables, key) + batch.inputs.values().sum(names => names.size) <= max_reach
+spec fn would_fit(batch: Batch, max_count: Int, max_reach: Int) -> Bool {
+  batch.inputs.size <= max_count and batch.inputs.values().sum(names => names.size) <= max_reach
 }
 
 spec fn has_new_branch(
@@ -314,6 +306,11 @@ fn merge_and_tally(
   claim if are_valid(old branches) { are_valid(branches) }
   claim have_kept_numbers(branches, old branches)
   claim every name, number in result { number_of(branches, (key.0, key.1, name)) == number }
+  claim are_hit(result, batch)
+  claim if are_valid(old branches) {
+    are_new_from((old branches).count_in(:under(key)), result, old branches, key)
+  }
+
   claim if are_valid(old branches) {
     has_tallied(row, old row, spent.strategy, is_find(batch, old branches, key))
   }
@@ -389,6 +386,11 @@ fn merge_hits(
   claim if are_valid(old branches) { are_valid(branches) }
   claim have_kept_numbers(branches, old branches)
   claim every name, number in result.numbers { number_of(branches, (key.0, key.1, name)) == number }
+  claim are_hit(result.numbers, batch)
+  claim if are_valid(old branches) {
+    are_new_from((old branches).count_in(:under(key)), result.numbers, old branches, key)
+  }
+
   claim if are_valid(old branches) { result.is_find == is_find(batch, old branches, key) }
   claim every most: Count {
     if is_most_hits(most, old branches, key) {
@@ -455,6 +457,15 @@ fn merge_hits(
       merged.numbers.has(label) == (hits > 0 and not _rest.has(label))
     }
 
+    invariant every hit, _ in merged.numbers {
+      any label, _ in batch.hits { label == hit }
+    }
+
+    invariant if are_valid(old branches) {
+      known >= (old branches).count_in(:under(key))
+        and are_new_from((old branches).count_in(:under(key)), merged.numbers, old branches, key)
+    }
+
     invariant if are_valid(old branches) and not merged.is_find {
       every hit, _ in merged.numbers { (old branches).row((key.0, key.1, hit)) is not none }
     }
@@ -502,17 +513,47 @@ fn save_inputs(
     or (inputs.count_in(:under(key)) <= max_inputs_with_finds
       and saved_reach <= max_saved_reach_with_finds)
 
-  Offer { new, faulty } = check_inputs(inputs, key, batch, numbers)
-  kept = those_with_room(new, inputs.count_under(key), saved_reach, first_new)
-  for id, reach in kept {
-    invariant every other: Label {
-      kept.has(other)
-        or identical(inputs.row((key.0, key.1, other)), (old inputs).row((key.0, key.1, other)))
-    }
-
-    inputs.insert((key.0, key.1, id), reach)
+  claim every id: Label {
+    result.reports(id) == is_faulty_by(numbers, id, batch, old inputs, key)
   }
 
+  claim result.inputs_saved == every id, _ in batch.inputs {
+    not result.reports(id) and inputs.row((key.0, key.1, id)) is not none
+  }
+
+  claim every id: Text {
+    identical(inputs.row((key.0, key.1, id)), (old inputs).row((key.0, key.1, id)))
+      or ((old inputs).row((key.0, key.1, id)) is none
+        and any listed, _ in batch.inputs { listed == id and not result.reports(listed) })
+  }
+
+  claim every id, names in batch.inputs {
+    if not result.reports(id) and inputs.row((key.0, key.1, id)) is some(reach) {
+      stands_for(reach, names, numbers)
+    }
+  }
+
+  spec count = (old inputs).count_in(:under(key))
+  claim adds_only_from(first_new, inputs, old inputs, key, batch, numbers)
+    or (inputs.count_in(:under(key)) <= max_inputs and saved_reach <= max_saved_reach)
+  claim every id, names in batch.inputs {
+    if not result.reports(id) and inputs.row((key.0, key.1, id)) is none {
+      not would_fit(batch, max_inputs - count, max_saved_reach - old saved_reach)
+        and adds_only_from(first_new, inputs, old inputs, key, batch, numbers)
+        and if has_number_from(first_new, names, numbers) {
+          identical(inputs, old inputs)
+            and not would_fit(
+              batch,
+              max_inputs_with_finds - count,
+              max_saved_reach_with_finds - old saved_reach,
+            )
+        }
+    }
+  }
+
+  Offer { new, faulty } = check_inputs(inputs, key, batch, numbers)
+  kept = those_with_room(new, inputs.count_under(key), saved_reach, first_new)
+  insert_inputs(edit inputs, key, kept)
   saved_reach += total_reach(kept)
   Receipt {
     inputs_saved: faulty.is_empty() and new.all((id, _) => kept.has(id)),
@@ -520,14 +561,62 @@ fn save_inputs(
   }
 }
 
+fn insert_inputs(
+  edit inputs: store.Table<RowKey, Reach>,
+  key: CampaignKey,
+  new: Map<Label, Reach>,
+) {
+  claim differs_only_under(inputs, old inputs, key)
+  claim if new.is_empty() { identical(inputs, old inputs) }
+  claim inputs.count_in(:under(key)) == (old inputs).count_in(:under(key)) + new.size
+  claim every id, reach in new { inputs.row((key.0, key.1, id)) == some(reach) }
+  claim every id: Text {
+    identical(inputs.row((key.0, key.1, id)), (old inputs).row((key.0, key.1, id)))
+      or any added, _ in new { added == id }
+  }
+
+  for id, reach in new { inputs.insert((key.0, key.1, id), reach) }
+}
+
+// This is `has_saved_only_finds`, in terms of the numbers of the branches that the batch hit.
+spec fn adds_only_from(
+  first_new: Int,
+  after: store.Table<RowKey, Reach>,
+  before: store.Table<RowKey, Reach>,
+  key: CampaignKey,
+  batch: Batch,
+  numbers: Map<Text, BranchNumber>,
+) -> Bool {
+  every id, names in batch.inputs {
+    identical(after.row((key.0, key.1, id)), before.row((key.0, key.1, id)))
+      or has_number_from(first_new, names, numbers)
+  }
+}
+
 // Returns all of the new inputs if they fit. Otherwise it returns those that reach a branch that
 // their batch found, if all of those fit in the further room that they have.
 fn those_with_room(
   take new: Map<Label, Reach>,
-  saved_inputs: Int,
-  saved_reach: Int,
+  saved_inputs: Count,
+  saved_reach: Count,
   first_new: Int,
 ) -> Map<Label, Reach> {
+  spec all_fit = fit(old new, max_inputs - saved_inputs, max_saved_reach - saved_reach)
+  claim if all_fit { identical(result, old new) }
+  claim result.is_empty()
+    or fit(result, max_inputs_with_finds - saved_inputs, max_saved_reach_with_finds - saved_reach)
+  claim every id, reach in result {
+    (old new).get(id) == some(reach) and (all_fit or reach.any(number => number >= first_new))
+  }
+
+  claim every id, reach in old new {
+    if reach.any(number => number >= first_new) and not result.has(id) {
+      result.is_empty()
+        and (saved_inputs + (old new).size > max_inputs_with_finds
+          or saved_reach + (old new).values().sum(each => each.size) > max_saved_reach_with_finds)
+    }
+  }
+
   if fit(new, max_inputs - saved_inputs, max_saved_reach - saved_reach) { return new }
   new.retain((_, reach) => reach.any(number => number >= first_new))
   if fit(new, max_inputs_with_finds - saved_inputs, max_saved_reach_with_finds - saved_reach) {
@@ -552,12 +641,38 @@ fn check_inputs(
   batch: Batch,
   numbers: Map<Text, BranchNumber>,
 ) -> Offer {
+  claim every id: Label {
+    result.faulty.has(id) == is_faulty_by(numbers, id, batch, inputs, key)
+  }
+
+  claim every id, _ in result.new {
+    batch.inputs.has(id) and not result.faulty.has(id) and inputs.row((key.0, key.1, id)) is none
+  }
+
+  claim every id, names in batch.inputs {
+    result.faulty.has(id)
+      or inputs.row((key.0, key.1, id)) is not none
+      or (result.new.get(id) is some(reach) and stands_for(reach, names, numbers))
+  }
+
   claim result.new.size <= batch.inputs.size
   claim result.new.values().sum(reach => reach.size)
     <= batch.inputs.values().sum(names => names.size)
 
   var offer = Offer {}
   for id, names in batch.inputs {
+    invariant every other: Label {
+      offer.faulty.has(other)
+        == (not _rest.has(other) and is_faulty_by(numbers, other, batch, inputs, key))
+    }
+
+    invariant every other, _ in offer.new {
+      batch.inputs.has(other)
+        and not _rest.has(other)
+        and not offer.faulty.has(other)
+        and inputs.row((key.0, key.1, other)) is none
+    }
+
     match (reach_of(names, numbers), inputs.get((key.0, key.1, id))) {
       (none, _) => offer.faulty.push(id)
       (some(reach), none) => offer.new[id] = reach
@@ -567,6 +682,20 @@ fn check_inputs(
   }
 
   offer
+}
+
+// This is `is_faulty`, in terms of the numbers of the branches that the batch hit.
+spec fn is_faulty_by(
+  numbers: Map<Text, BranchNumber>,
+  id: Label,
+  batch: Batch,
+  inputs: store.Table<RowKey, Reach>,
+  key: CampaignKey,
+) -> Bool {
+  names = batch.inputs.get(id) else return false
+  names.is_empty()
+    or (any name in names { not numbers.has(name) })
+    or (inputs.row((key.0, key.1, id)) is some(reach) and not stands_for(reach, names, numbers))
 }
 
 // Whether `reach` has the numbers of these branches and no others, in order.

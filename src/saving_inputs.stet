@@ -1,0 +1,234 @@
+// Decides which of a merged batch's inputs are saved, and saves them.
+part of campaigns
+
+// Saves those of the batch's new inputs that aren't faulty, and that there's room for. The branches
+// that it found are numbered from `first_new`.
+fn save_inputs(
+  edit inputs: store.Table<RowKey, Reach>,
+  edit saved_reach: Count,
+  key: CampaignKey,
+  batch: Batch,
+  numbers: Map<Text, BranchNumber>,
+  first_new: Int,
+) -> Receipt fails nothing {
+  claim differs_only_under(inputs, old inputs, key)
+  claim (identical(inputs, old inputs) and saved_reach == old saved_reach)
+    or (inputs.count_in(:under(key)) <= max_inputs_with_finds
+      and saved_reach <= max_saved_reach_with_finds)
+
+  claim every id: Label {
+    result.reports(id) == is_faulty_by(numbers, id, batch, old inputs, key)
+  }
+
+  claim result.inputs_saved == every id, _ in batch.inputs {
+    not result.reports(id) and inputs.row((key.0, key.1, id)) is not none
+  }
+
+  claim every id: Text {
+    identical(inputs.row((key.0, key.1, id)), (old inputs).row((key.0, key.1, id)))
+      or ((old inputs).row((key.0, key.1, id)) is none
+        and any listed, _ in batch.inputs { listed == id and not result.reports(listed) })
+  }
+
+  claim every id, names in batch.inputs {
+    if not result.reports(id) and inputs.row((key.0, key.1, id)) is some(reach) {
+      stands_for(reach, names, numbers)
+    }
+  }
+
+  spec count = (old inputs).count_in(:under(key))
+  claim adds_only_from(first_new, inputs, old inputs, key, batch, numbers)
+    or (inputs.count_in(:under(key)) <= max_inputs and saved_reach <= max_saved_reach)
+  claim every id, names in batch.inputs {
+    if not result.reports(id) and inputs.row((key.0, key.1, id)) is none {
+      not would_fit(batch, max_inputs - count, max_saved_reach - old saved_reach)
+        and adds_only_from(first_new, inputs, old inputs, key, batch, numbers)
+        and if has_number_from(first_new, names, numbers) {
+          identical(inputs, old inputs)
+            and not would_fit(
+              batch,
+              max_inputs_with_finds - count,
+              max_saved_reach_with_finds - old saved_reach,
+            )
+        }
+    }
+  }
+
+  Offer { new, faulty } = check_inputs(inputs, key, batch, numbers)
+  kept = those_with_room(new, inputs.count_under(key), saved_reach, first_new)
+  insert_inputs(edit inputs, key, kept)
+  saved_reach += total_reach(kept)
+  Receipt {
+    inputs_saved: faulty.is_empty() and new.all((id, _) => kept.has(id)),
+    faulty_inputs: if faulty.is_empty() { none } else { faulty.sorted() },
+  }
+}
+
+fn insert_inputs(
+  edit inputs: store.Table<RowKey, Reach>,
+  key: CampaignKey,
+  new: Map<Label, Reach>,
+) {
+  claim differs_only_under(inputs, old inputs, key)
+  claim if new.is_empty() { identical(inputs, old inputs) }
+  claim inputs.count_in(:under(key)) == (old inputs).count_in(:under(key)) + new.size
+  claim every id, reach in new { inputs.row((key.0, key.1, id)) == some(reach) }
+  claim every id: Text {
+    identical(inputs.row((key.0, key.1, id)), (old inputs).row((key.0, key.1, id)))
+      or any added, _ in new { added == id }
+  }
+
+  for id, reach in new { inputs.insert((key.0, key.1, id), reach) }
+}
+
+// This is `has_saved_only_finds`, in terms of the numbers of the branches that the batch hit.
+spec fn adds_only_from(
+  first_new: Int,
+  after: store.Table<RowKey, Reach>,
+  before: store.Table<RowKey, Reach>,
+  key: CampaignKey,
+  batch: Batch,
+  numbers: Map<Text, BranchNumber>,
+) -> Bool {
+  every id, names in batch.inputs {
+    identical(after.row((key.0, key.1, id)), before.row((key.0, key.1, id)))
+      or has_number_from(first_new, names, numbers)
+  }
+}
+
+// Returns all of the new inputs if they fit. Otherwise it returns those that reach a branch that
+// their batch found, if all of those fit in the further room that they have.
+fn those_with_room(
+  take new: Map<Label, Reach>,
+  saved_inputs: Count,
+  saved_reach: Count,
+  first_new: Int,
+) -> Map<Label, Reach> {
+  spec all_fit = fit(old new, max_inputs - saved_inputs, max_saved_reach - saved_reach)
+  claim if all_fit { identical(result, old new) }
+  claim result.is_empty()
+    or fit(result, max_inputs_with_finds - saved_inputs, max_saved_reach_with_finds - saved_reach)
+  claim every id, reach in result {
+    (old new).get(id) == some(reach) and (all_fit or reach.any(number => number >= first_new))
+  }
+
+  claim every id, reach in old new {
+    if reach.any(number => number >= first_new) and not result.has(id) {
+      result.is_empty()
+        and (saved_inputs + (old new).size > max_inputs_with_finds
+          or saved_reach + (old new).values().sum(each => each.size) > max_saved_reach_with_finds)
+    }
+  }
+
+  if fit(new, max_inputs - saved_inputs, max_saved_reach - saved_reach) { return new }
+  new.retain((_, reach) => reach.any(number => number >= first_new))
+  if fit(new, max_inputs_with_finds - saved_inputs, max_saved_reach_with_finds - saved_reach) {
+    return new
+  }
+
+  Map()
+}
+
+fn fit(inputs: Map<Label, Reach>, max_count: Int, max_reach: Int) -> Bool {
+  inputs.size <= max_count and total_reach(inputs) <= max_reach
+}
+
+fn total_reach(inputs: Map<Label, Reach>) -> Int { inputs.values().sum(reach => reach.size) }
+
+// A batch's inputs, apart from those that the campaign has already saved just as they are.
+data Offer { new: Map<Label, Reach> = Map(), faulty: List<Label> = [] }
+
+fn check_inputs(
+  inputs: store.Table<RowKey, Reach>,
+  key: CampaignKey,
+  batch: Batch,
+  numbers: Map<Text, BranchNumber>,
+) -> Offer {
+  claim every id: Label {
+    result.faulty.has(id) == is_faulty_by(numbers, id, batch, inputs, key)
+  }
+
+  claim every id, _ in result.new {
+    batch.inputs.has(id) and not result.faulty.has(id) and inputs.row((key.0, key.1, id)) is none
+  }
+
+  claim every id, names in batch.inputs {
+    result.faulty.has(id)
+      or inputs.row((key.0, key.1, id)) is not none
+      or (result.new.get(id) is some(reach) and stands_for(reach, names, numbers))
+  }
+
+  claim result.new.size <= batch.inputs.size
+  claim result.new.values().sum(reach => reach.size)
+    <= batch.inputs.values().sum(names => names.size)
+
+  var offer = Offer {}
+  for id, names in batch.inputs {
+    invariant every other: Label {
+      offer.faulty.has(other)
+        == (not _rest.has(other) and is_faulty_by(numbers, other, batch, inputs, key))
+    }
+
+    invariant every other, _ in offer.new {
+      batch.inputs.has(other)
+        and not _rest.has(other)
+        and not offer.faulty.has(other)
+        and inputs.row((key.0, key.1, other)) is none
+    }
+
+    match (reach_of(names, numbers), inputs.get((key.0, key.1, id))) {
+      (none, _) => offer.faulty.push(id)
+      (some(reach), none) => offer.new[id] = reach
+      // Two inputs that share an id would be taken for one, and replaying it would miss branches.
+      (some(reach), some(saved)) => if saved != reach { offer.faulty.push(id) }
+    }
+  }
+
+  offer
+}
+
+// This is `is_faulty`, in terms of the numbers of the branches that the batch hit.
+spec fn is_faulty_by(
+  numbers: Map<Text, BranchNumber>,
+  id: Label,
+  batch: Batch,
+  inputs: store.Table<RowKey, Reach>,
+  key: CampaignKey,
+) -> Bool {
+  names = batch.inputs.get(id) else return false
+  names.is_empty()
+    or (any name in names { not numbers.has(name) })
+    or (inputs.row((key.0, key.1, id)) is some(reach) and not stands_for(reach, names, numbers))
+}
+
+// Whether `reach` has the numbers of these branches and no others, in order.
+spec fn stands_for(reach: Reach, names: [Label], numbers: Map<Text, BranchNumber>) -> Bool {
+  is_increasing(reach)
+    and (every name in names { numbers.get(name) is some(number) and reach.has(number) })
+    and every number in reach {
+      any name in names { numbers.get(name) == number }
+    }
+}
+
+// Returns none if there are no names, or the batch didn't hit one of them.
+fn reach_of(names: [Label], numbers: Map<Text, BranchNumber>) -> Reach? {
+  claim (result is none) == (names.is_empty() or any name in names { not numbers.has(name) })
+  claim if result is some(reach) {
+    stands_for(reach, names, numbers) and reach.size <= names.size and every other: Reach {
+      if stands_for(other, names, numbers) { other == reach }
+    }
+  }
+
+  var reach: Reach = names.filter_map(name => numbers.get(name))
+  if names.is_empty() or reach.size < names.size { return none }
+  reach.sort()
+  reach.dedup()
+  prove stands_for(reach, names, numbers)
+  prove every other: Reach {
+    if stands_for(other, names, numbers) { other == reach }
+  } by {
+    same_members_sorted(other, reach, (a, b) => a < b)
+  }
+
+  reach
+}

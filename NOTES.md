@@ -1,7 +1,7 @@
 # Notes
 
 ## Open questions
-- **Should a campaign's build be correctable once it has merged a batch?** The ticket on corrections makes no exception, but the next batch would then be merged with another build's coverage, against rule 3, and dropping the old coverage would break rules 5 and 16. So that correction is refused whole, with 409 `has_coverage`. A mistyped build can still be corrected, unless the workers mistyped it too and were merged. The server can't tell that from a new build, so it takes a new campaign.
+None.
 
 ## Rules that must always hold
 1. Replaying the replay set reaches every branch that any saved input reaches.
@@ -21,6 +21,7 @@
 15. A correction takes effect whole or not at all, and one that was acknowledged is never lost.
 16. A correction never changes any campaign's effort, hits or saved inputs.
 17. A saved input never changes.
+18. A campaign's build can't be corrected once it has merged a batch.
 
 ## Other rules
 - Any member may create engagements. An auditor adds a member by name, without their consent, and they may leave unless they're its last auditor. Any name that can join can be added, in either role, and its case is ignored.
@@ -44,6 +45,7 @@
 - A branch counts as found at the end of the batch that first hit it, so a strategy that posts very large batches looks slower at equal effort.
 - The replay set prefers the input that adds the most branches, and in a tie the one whose id sorts first.
 - An exhausted campaign still takes batches, and goes back to discovering with any find.
+- Quiet runs go by the order in which batches arrive. A batch that arrives after a find counts as quiet, even if it ran before it.
 - A branch that's new to a strategy, but that another has already hit, isn't a find. It doesn't end that strategy's quiet run or its retirement.
 - Strategies can be retired and put back, and the name and threshold corrected, even in a campaign that takes no more batches.
 - A client or a stranger who sends a retirement or a correction gets their 403 or 404 even if its fields are wrong. So does an auditor who corrects a campaign that their engagement doesn't have.

@@ -107,6 +107,8 @@ n is `confirmed_executions`, the hits of the most-hit branch, since any executio
 
 A *find* is a merged batch that hits a branch new to the campaign, and `quiet_executions` is how much n has grown since the end of the last one. The `verdict` is `not_started` while n is 0. It's `exhausted` when (f + 1) / n is at most 1 / `stop_at_one_in` and `quiet_executions` is at least three times `stop_at_one_in`, and otherwise `discovering`.
 
+Quiet runs go by the order in which batches arrive, so work that was done alongside a find counts as quiet if it's posted after it. **Keep one round of the whole fleet's batches well below `stop_at_one_in` executions,** or the advice can be `stop` before the workers have run much since the find.
+
 `more_executions` is the fewest further confirmed executions that would make it exhausted, and `more_cpu_ms` is how long that many would take at the pace so far. **A forecast assumes no more finds,** and no change in f. Each is capped at 10^15, and is null until a batch has been merged.
 
 The estimate assumes that testing goes on as before, with the same mix of strategies. A little-used strategy may still be finding things in an exhausted campaign, so look at `C/advice` before stopping. It says nothing about code that these strategies can't reach.

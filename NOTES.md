@@ -1,7 +1,7 @@
 # Notes
 
 ## Open questions
-None.
+- **Should `POST /password` refuse a `new_password` that's the current one?** The ticket gives it only the limits that it has on joining, so it's accepted, and ends the earlier sessions. The password hasn't changed then, so it still works, and rule 19 doesn't protect someone who re-enters one that has leaked.
 
 ## Rules that must always hold
 1. Replaying the replay set reaches every branch that any saved input reaches.
@@ -22,6 +22,7 @@ None.
 16. A correction never changes any campaign's effort, hits or saved inputs.
 17. A saved input never changes.
 18. A campaign's build can't be corrected once it has merged a batch.
+19. Once a change of password is acknowledged, neither the old password nor any earlier session works.
 
 ## Other rules
 - Any member may create engagements. An auditor adds a member by name, without their consent, and they may leave unless they're its last auditor. Any name that can join can be added, in either role, and its case is ignored.

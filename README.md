@@ -44,6 +44,7 @@ E stands for `/engagements/ID`, and C for `E/campaigns/ID`. A client may use the
 |-|-|-|
 | `POST /join`, `POST /login` | anyone | Takes `name` and `password`, and returns a `token`. Joining also takes the `code`, if one is set |
 | `POST /logout` | member | Ends the session |
+| `POST /password` | member | Takes the current `password` and a `new_password`, ends all of the caller's sessions, and returns a new `token` |
 | `POST /engagements` | member | Takes `name`. The caller becomes its auditor |
 | `GET /engagements` | member | The caller's engagements and roles |
 | `GET E/people`, `POST E/people` | auditor | Lists people, or gives the member `name` the `role` "auditor" or "client" |
@@ -66,6 +67,12 @@ E stands for `/engagements/ID`, and C for `E/campaigns/ID`. A client may use the
 **Names aren't verified, and an email address is no more verified than any other name.** Anyone who can join can take "carol@client.example", so confirm with its owner that an account is theirs before adding it.
 
 The lists of engagements, campaigns and branches take `limit`, up to 1,000, and `from`, which is the previous page's `next`. An error is `{"error": CODE, "message": …}`.
+
+## Passwords
+
+`POST /password` gives 403 for a wrong `password`, and 400 for a `new_password` that joining wouldn't accept. Neither changes anything. A change keeps the member's roles and the worker keys that they made, so after a leak, look at `E/keys` and `E/people` for any that someone else added.
+
+**A forgotten password can't be reset, so give each engagement two auditors.** The other can then add a new account for whoever is locked out.
 
 ## Corrections
 
@@ -155,7 +162,7 @@ The rules:
 
 Checked on every write, and not proved: an engagement keeps an auditor, and the other quotas hold.
 
-Only tested: the curves' points, the rest of the comparison of strategies, issuing and revoking keys, telling a retry from another batch with its id, and that an acknowledged batch or correction survives crashes, disk faults and simultaneous retries.
+Only tested: the curves' points, the rest of the comparison of strategies, issuing and revoking keys, adding a member by name, changing a password, telling a retry from another batch with its id, and that an acknowledged batch or correction survives crashes, disk faults and simultaneous retries.
 - src/model.tests compares the reports with a plain model on generated batches, with faulty inputs and any amount of room for the others, and with retirements and corrections after an upgrade.
 - src/idle.tests draws single executions, some of them idle, and checks that the idle ones never lower a chance, lengthen a quiet run or bring on `exhausted` or `stop`.
 - src/secrets.tests runs the server twice, with secrets that differ, and compares all that a client or a stranger is sent by the routes, byte for byte.

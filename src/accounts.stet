@@ -1,4 +1,4 @@
-// Signing up, logging in and logging out.
+// Signing up, logging in and out, and changing a password.
 import error
 import settings
 import system
@@ -28,6 +28,7 @@ pub fn add_routes(edit router: http.Router<Text>) {
   router.with(members.slow, group => {
     group.write("POST /join", join)
     group.write("POST /login", log_in)
+    group.write("POST /password", change_password)
   })
 }
 
@@ -47,4 +48,11 @@ fn log_in(_: Anyone<NoLimit>, request: Request) -> Response {
 
 fn log_out(caller: SignedIn<Text>, request: Request) -> Response {
   members.log_out(request, caller, database)
+}
+
+// This ends all of the member's sessions, and the library adds a new one's token to the reply.
+fn change_password(caller: SignedIn<Text>, request: Request) -> Response {
+  current = account.password_in(request)
+  new = account.password_in(request, "new_password")
+  members.new_password(request, caller, current, new, database, (_, member) => member.to_response())
 }

@@ -5,7 +5,7 @@ import server/access_test { Customer }
 import server/request_search
 import server/scenarios { Reply, anonymous, as_user, kill, start }
 import ./engagement { Role }
-import ./scenes { Audit, sign_up, start_audit, start_run }
+import ./scenes { Audit, renew_password, sign_up, start_audit, start_run }
 
 fn with_server(scene: fn()) { scenarios.run(main, scene) }
 
@@ -13,7 +13,7 @@ fn with_server(scene: fn()) { scenarios.run(main, scene) }
 fn set_up_customer(name: Str) -> Customer {
   run = start_run(name)
   audit = run.audit
-  (client, _) = audit.add_person("{name}-client", "client")
+  client = renew_password(audit.add_person("{name}-client", "client").0)
   (spare, spare_path) = audit.add_person("{name}-spare", "auditor")
   _ = run.correct(json.object().put("name", "{name}'s corrected campaign").finish())
   branches = ["{name}-branch", "{name}-other-branch"]

@@ -11,6 +11,13 @@ pub fn sign_up(name: Str) -> TestClient {
   as_user(name).with_login(anonymous().post("/join", "name={name}&password={name}+password", :form))
 }
 
+// Sets the password that `sign_up` gave them again, and returns their new session.
+pub fn renew_password(person: TestClient) -> TestClient {
+  password = "{person.name} password"
+  body = json.object().put("password", password).put("new_password", password)
+  as_user(person.name).with_login(person.post("/password", body.finish()))
+}
+
 // An engagement and the auditor who created it. `path` is the engagement's.
 pub data Audit { auditor: TestClient, path: Text }
 

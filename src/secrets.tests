@@ -5,7 +5,7 @@
 import server/scenarios { anonymous, as_user }
 import server/two_worlds
 import ./main
-import ./scenes { Audit, Run, edit_data, leave_room, sign_up, start_audit }
+import ./scenes { Audit, Run, edit_data, leave_room, renew_password, sign_up, start_audit }
 
 with scenarios
 
@@ -16,7 +16,7 @@ test "a client can't tell branch names, inputs, strategies or which are retired"
   two_worlds.run(with_server, worlds => {
     audit = start_audit("ann")
     run = Run { audit, worker: audit.add_worker(), path: audit.add_campaign("v1", 2) }
-    (cy, _) = run.audit.add_person("cy", "client")
+    cy = renew_password(run.audit.add_person("cy", "client").0)
     leave_room(2)
 
     // The effort and the hit counts agree. The branches' names sort in another order, and there are
@@ -45,7 +45,7 @@ test "a stranger can't tell that an engagement exists, or what it holds" {
   set_time_limit(10m)
   two_worlds.run(with_server, worlds => {
     joined = anonymous().post("/join", `{"name":"ann","password":"ann password"}`)
-    (ann, bo) = (as_user("ann").with_login(joined), sign_up("bo"))
+    (ann, bo) = (as_user("ann").with_login(joined), renew_password(sign_up("bo")))
     secret = worlds.secretly(owner: ann, outsiders: [bo], () => {
       created = ann.post("/engagements", `{"name":"a"}`)
       audit = Audit { auditor: ann, path: "/engagements/{created.text_at("id")}" }

@@ -19,7 +19,8 @@ fn set_up_customer(name: Str) -> Customer {
   branches = ["{name}-branch", "{name}-other-branch"]
   hits = json.object().put(branches[0], 1).put(branches[1], 2).finish()
   inputs = json.object().put("{name}-input", branches).put("{name}-other-input", branches).finish()
-  _ = run.post("{name}-batch", 3, hits, "{name}-strategy", inputs)
+  cpu_ms = 100_000_000 + name.bytes.sum(byte => Int(byte))  // A curve has no text to tell it by.
+  _ = run.post("{name}-batch", 3, hits, "{name}-strategy", inputs, cpu_ms: cpu_ms)
   _ = run.get_strategy_curve("{name}-strategy")
   _ = run.set_retired("{name}-strategy", true)
   Customer {

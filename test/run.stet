@@ -4,13 +4,10 @@
 import exec
 import json { Json }
 import random
-import settings
 import unix
 import web
+import ./built_server { Batch, Run, start, start_run }
 
-data Joined is Json { token: Text }
-data Created is Json { id: Text }
-data Issued is Json { key: Text }
 data Progress is Json { branches: Int, more_executions: Int }
 data Member is Json { id: Text }
 
@@ -21,16 +18,6 @@ data ReplaySet is Json {
   inputs: List<Member>,
 }
 
-data Batch is Json {
-  id: Text,
-  build: Text = "v1",
-  strategy: Text,
-  executions: Int = 1_000_000_000,
-  cpu_ms: Int = 1_000_000_000,
-  hits: Map<Text, Int> = Map(),
-  inputs: Map<Text, List<Text>> = Map(),
-}
-
 const longest_odds = 1_000_000_000_000_000
 const branch_count = 50_000
 const strategy_count = 16
@@ -39,15 +26,6 @@ const branches_per_input = 50
 const branches_per_find = 100
 const inputs_per_batch = 10_000
 const branches_per_batch = 25_000
-
-// Starts the server, and waits until it says that it's ready.
-fn start() -> exec.Child {
-  program = settings.program("PROGRAM") else panic("PROGRAM isn't set")
-  options = exec.Start { output: :pipe, error: :inherit, overrides: exec.any_environment() }
-  :started(server) = exec.start(program, options) else panic("the server didn't start")
-  if Exec.stream(server, :output)?.next() is none { panic("the server didn't start") }
-  server
-}
 
 fn post(worker: web.Client, engagement: Str, campaign: Str, batch: Batch) {
   (body, started) = (json.encode(batch), Clock.monotonic())
@@ -164,19 +142,8 @@ fn check_replay_set(set: ReplaySet, saved: Map<Text, List<Text>>) {
 }
 
 fn main() {
-  url = settings.url("URL") else panic("URL isn't set")
-  var auditor = web.Client { site: web.site(url) }, worker = web.Client { site: web.site(url) }
   var server = start()
-  token = auditor.post_json<Joined>("/join", `{"name":"ann","password":"a long password"}`).token
-  auditor.auth = web.bearer_from_secret(copy token, url)
-  engagement = auditor.post_json<Created>("/engagements", `{"name":"Vault audit"}`).id
-  key = auditor.post_json<Issued>("/engagements/{engagement}/keys", `{"label":"fleet"}`).key
-  worker.auth = web.bearer_from_secret(copy key, url)
-  campaign = auditor.post_json<Created>(
-    "/engagements/{engagement}/campaigns",
-    `{"name":"Vault","build":"v1"}`,
-  ).id
-
+  Run { auditor, worker, engagement, campaign } = start_run()
   saved = fill(worker, engagement, campaign)
   retire(auditor, engagement, campaign)
   correct(auditor, engagement, campaign)

@@ -1,5 +1,6 @@
 // Helpers for the scripts that run the built server.
 import exec
+import io
 import json { Json }
 import settings
 import web
@@ -20,10 +21,20 @@ pub data Batch {
 
 pub Batch is Json
 
+// A script may remove this, so it isn't where a real server keeps its data.
+pub const data_folder: Path = "tmp/script-data"
+
 // Starts the server, and waits until it says that it's ready.
 pub fn start() -> exec.Child {
+  io.make_folders(data_folder)
   program = settings.program("PROGRAM") else panic("PROGRAM isn't set")
-  options = exec.Start { output: :pipe, error: :inherit, overrides: exec.any_environment() }
+  options = exec.Start {
+    output: :pipe,
+    error: :inherit,
+    settings: [exec.EnvVar { name: "DATA", value: "tmp/script-data" }],
+    overrides: exec.any_environment(),
+  }
+
   :started(server) = exec.start(program, options) else panic("the server didn't start")
   if Exec.stream(server, :output)?.next() is none { panic("the server didn't start") }
   server

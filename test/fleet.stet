@@ -6,7 +6,13 @@ import tasks
 import ./built_server { Batch, Run, data_folder, start, start_run }
 
 // Each worker posts one batch in each round, which hits all of the branches.
-pub data Fleet { workers: Size, strategies: Size, branches: Size, rounds: Size, pace: Duration }
+pub data Fleet {
+  workers: Size,
+  strategies: Size,
+  branches: Size,
+  rounds: Size,
+  pace: Duration = 0s,
+}
 
 data Progress is Json { executions: Int, confirmed_executions: Int }
 

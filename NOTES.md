@@ -54,4 +54,5 @@
 - A batch that is itself too large is refused, however much room its campaign has, and its worker sends it again without its inputs.
 - The batch that takes a campaign past 50,000 branches is merged, and is its last.
 - A member may create 1,000 engagements. Each may have 200 people, 100 keys and 1,000 campaigns.
+- Eight workers who have a strategy each, and post the same 5,000 branches once a second, keep a new server's data folder under 200 MB.
 - Accounts, engagements, campaigns and results can't be deleted.

@@ -13,6 +13,8 @@ It listens on 127.0.0.1:8080 and saves its data in data/. `HOST`, `PORT` and `DA
 
 **Set `JOIN_CODE` wherever strangers can reach the server.** Without it anyone may join, and any member can fill the server's memory, which stops every audit. With it, `POST /join` needs exactly that text in its field `code`, and otherwise gets 403 `wrong_code`. The server doesn't start if it's set and has fewer than 16 bytes. Guesses aren't limited, so make it random, as with `openssl rand -hex 16`. Setting or changing it leaves existing accounts, sessions and keys working.
 
+**Give the data folder 500 MB of disk, or twelve times the size of the data if that's more.** A batch saves each branch that it hit again, with every strategy's count. The server drops the stale copies once the folder passes 32 MB and four times its size after it last did so. Eight workers that had a strategy each, and posted 5,000 branches once a second, kept it under 60 MB, though they wrote over 10 MB a second. With 25,000 branches, 16 strategies and no pause, it reached 330 MB. To write less, post less often.
+
 To try a server that has no join code, run this in another shell:
 
 ```sh
@@ -167,3 +169,4 @@ Only tested: the curves' points, the rest of the comparison of strategies, issui
 - src/idle.tests draws single executions, some of them idle, and checks that the idle ones never lower a chance, lengthen a quiet run or bring on `exhausted` or `stop`.
 - src/secrets.tests runs the server twice, with secrets that differ, and compares all that a client or a stranger is sent by the routes, byte for byte.
 - test/run.stet runs the built server with a campaign at its limits on branches, strategies and inputs.
+- test/disk.stet checks that the data folder stays under 200 MB for several fleets. slow/two_minutes.stet does so for eight workers at their real pace, and is run by hand.

@@ -20,3 +20,5 @@ limits src/main.stet
   only src/replay_set may use src/campaigns.Campaigns.count_left_out
   // The exception is an auditor's correction, which starts from the settings as they are.
   only src/campaign_routes may use src/campaigns.Campaigns.settings
+  // This counts across engagements, so it mustn't reach a reply.
+  only src/compaction may use src/campaigns.Campaigns.count_batches

@@ -269,6 +269,9 @@ pub fn Campaigns.list_branches<T: Owned>(
   Page(rows.page(wanted.from, wanted.limit, ((_, _, name), row) => some(view(name, row))))
 }
 
+// Returns how many batches have been merged, in all campaigns.
+pub fn Campaigns.count_batches(self) -> Size { @batches.size() }
+
 // The rest of this file is for `State.rules`.
 
 // Returns whether `allows` is true of the engagement of each campaign that's new since `before`.

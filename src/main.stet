@@ -14,6 +14,7 @@ import ./access
 import ./accounts
 import ./batch_routes
 import ./campaign_routes
+import ./compaction
 import ./engagement_routes
 import ./key_routes
 import ./privacy
@@ -32,6 +33,7 @@ fn add_routes(edit router: http.Router<Text>) {
   campaign_routes.add_routes(edit router)
   batch_routes.add_routes(edit router)
   report_routes.add_routes(edit router)
+  router.background(() => compaction.run())
   router.health("/healthz", () => true)
 }
 

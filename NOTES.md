@@ -30,6 +30,7 @@
 - An engagement can't lose its last auditor.
 - When someone stops being an auditor, the worker keys that they made for that engagement are revoked.
 - When someone is made a client of any engagement, or is removed from one, a repeat of any of their earlier writes under its `idempotency-key` gets 409 `already_done` and not the first reply. The write isn't done again.
+- A batch whose `faulty_inputs` run to megabytes gets 409 `already_done` if it's repeated under its `idempotency-key`. Without that header it gets `duplicate`.
 - A worker key can post to any campaign of its engagement, and can read nothing. A person's session can't post batches.
 - Builds, strategies, branches and ids are compared exactly, so "V1" and "v1" are different builds.
 - Effort counts only if it produced coverage. A batch with no hits is idle, whatever time or executions it reports, and a batch is credited with no more executions than it has hits. A worker that is busy but stuck on the same few branches isn't idle.

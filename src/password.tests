@@ -52,8 +52,8 @@ test "a new password has the limits that it has on joining" {
     "8 chars!",
     "password",
     "é".repeat(7),
+    "ab ".repeat(1_365) + "a",
     "ab ".repeat(1_365) + "é",
-    "ab ".repeat(1_365) + "éé",
     "with a \0 in it",
   )
   with_run(run => {

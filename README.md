@@ -157,7 +157,7 @@ The rules:
 - **Corrections.** No route lets anyone but the engagement's auditors change a campaign's settings. A correction takes effect whole or not at all, and changes nothing else, such as effort, hits or saved inputs. An auditor's valid correction is refused only if there's no such campaign, or if it would change the build of one that has coverage. That a field that's left out keeps its value, and that a full campaign can still be corrected, are only tested.
 - **Equal effort.** `common_effort` is the effort that was asked for, and a strategy shows null exactly when it has had less. The default effort and the counts of branches are only tested.
 - **Faulty inputs.** A `merged` reply's `faulty_inputs` has exactly the batch's faulty inputs, and none of those is saved. `inputs_saved` is true exactly when the batch has none and all of its inputs are saved, and a retry gets the same. A merged batch adds the same effort and hits, and is a find or not, whatever becomes of its inputs. That the list is sorted, that it's absent when there are none, and that a faulty input takes no room are only tested.
-- **Room for inputs.** No route takes a campaign past the higher limits on inputs, and no limit on inputs refuses a batch. Only an input that reaches a branch new to the campaign is saved past the usual limits. An input that isn't faulty is left out only if there isn't room for all that its batch listed, and the batch then saves only inputs that reach a new branch. One of those is left out only if the higher limits haven't room for all that the batch listed, and then none is saved. That those are saved when just they would fit, that the limits are the four numbers in "Batches", that the saved inputs' branches are counted rightly, and that a repeated input or branch takes no room are only tested.
+- **Room for inputs.** No route takes a campaign past the higher limits on inputs, and a campaign's limits on inputs refuse no batch. Only an input that reaches a branch new to the campaign is saved past the usual limits. An input that isn't faulty is left out only if there isn't room for all that its batch listed, and the batch then saves only inputs that reach a new branch. One of those is left out only if the higher limits haven't room for all that the batch listed, and then none is saved. That those are saved when just they would fit, that the limits are the four numbers in "Batches", that the saved inputs' branches are counted rightly, and that a repeated input or branch takes no room are only tested.
 - **Joining.** No route signs anyone up without passing the check of the join code, which accepts exactly that code. Reading `JOIN_CODE` and the request's `code` for that check, and keeping the code out of replies, the log and the saved data, are only tested.
 - **Roles.** Exactly an engagement's people may read it, its auditors manage it, and its keys post to it. No route lets anyone but an auditor change its people or start a campaign, though anyone may leave. An auditor gets each of a campaign's reports, and a client gets just its settings, progress and overall curve. That the routes for keys and batches, and the list of people, check the caller's right is only tested.
 - **What's hidden.** A signed-in stranger gets the same 404 from any well-formed GET under `E/campaigns`, whether or not the engagement exists. What a client gets from a GET under `C`, even a refusal, doesn't depend on the branch names, inputs, batch ids, strategies or retirements that are saved. It depends only on the settings, the total effort, n now and at the last find, `last_active_at`, and each branch's hits and the effort at which it was found. The other routes, and a client's list of campaigns, are only tested. Nothing covers how long a reply takes.

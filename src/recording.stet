@@ -324,6 +324,7 @@ fn merge_and_tally(
   edit strategy = row.strategies[spent.strategy]
   own = strategy.tally else infer_tally_by(branches, key, spent.strategy)
 
+  // Saved or inferred, both tallies are right before the merge.
   spec was_true = are_valid(branches) and has_true_tallies(old row, branches, key)
   prove if was_true {
     is_most_hits(overall.confirmed, branches, key)
@@ -334,6 +335,8 @@ fn merge_and_tally(
   row.tally = overall.after_batch(merged.most_hits, merged.is_find)
   strategy.tally = own.after_batch(merged.most_own_hits, merged.is_find)
   if merged.is_find { strategy.is_retired = false }
+
+  // The other strategies gained no hits, so their tallies are still right too.
   prove if was_true {
     every at: Size {
       if tally_of(row, at) is some(kept) { is_most_hits_by(kept.confirmed, branches, key, at) }

@@ -74,6 +74,8 @@ The lists of engagements, campaigns and branches take `limit`, up to 1,000, and 
 
 `POST /password` gives 403 for a wrong `password`, and 400 for a `new_password` that joining wouldn't accept. Neither changes anything. A change keeps the member's roles and the worker keys that they made, so after a leak, look at `E/keys` and `E/people` for any that someone else added.
 
+A `new_password` that's the current one is accepted. It ends the earlier sessions, but that password still logs in, so choose a different one after a leak.
+
 **A forgotten password can't be reset, so give each engagement two auditors.** The other can then add a new account for whoever is locked out.
 
 ## Corrections

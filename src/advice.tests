@@ -1,15 +1,12 @@
 import tasks
 import server/scenarios { kill, start }
-import ./main
-import ./scenes { Run, edit_data, start_audit, upgrade }
+import ./scenes { Run, start_audit, upgrade, with_run }
 
 with scenarios
 
 // The campaign is exhausted, but only because "random" is cheap to run.
 fn with_three_strategies(scene: fn(Run)) {
-  scenarios.run(main.main, other_programs: edit_data, () => {
-    audit = start_audit("ann")
-    run = Run { audit, worker: audit.add_worker(), path: audit.add_campaign("v1", 100) }
+  with_run(stop_at_one_in: 100, run => {
     _ = run.post("1", 1_000, `{"a":1000,"b":30}`, "guided", cpu_ms: 500)
     _ = run.post("2", 50_000, `{"a":50000}`, "random", cpu_ms: 100)
     _ = run.post("3", 10, `{"a":10}`, "trial", cpu_ms: 5)

@@ -1,12 +1,9 @@
 import json
 import tasks
 import server/scenarios { day, kill, start, wait }
-import ./main
-import ./scenes { Run, start_run }
+import ./scenes { Run, start_run, with_run }
 
 with scenarios
-
-fn with_run(scene: fn(Run)) { scenarios.run(main.main, () => scene(start_run("ann"))) }
 
 test "hit counts add up across batches and strategies" {
   with_run(run => {
@@ -19,7 +16,7 @@ test "hit counts add up across batches and strategies" {
 
 test "a batch of another build is refused, and each campaign keeps its own coverage" {
   with_run(run => {
-    other = Run { ..run, path: run.audit.add_campaign(each("v2", "V1", "v1 ")) }
+    other = run.start_another(build: each("v2", "V1", "v1 "))
     expect run.post("1", 10, `{"a":10}`).status() == 201
     expect other.post("1", 10, `{"a":10}`).text_at("error") == "wrong_build"
     expect other.get("/branches").int_at("items.size") == 0

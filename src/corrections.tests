@@ -2,17 +2,9 @@
 import json
 import tasks
 import server/scenarios { Reply, kill, start, wait }
-import ./main
-import ./scenes { Run, edit_data, start_audit, upgrade }
+import ./scenes { Run, start_audit, upgrade, with_run }
 
 with scenarios
-
-fn with_run(scene: fn(Run)) {
-  scenarios.run(main.main, other_programs: edit_data, () => {
-    audit = start_audit("ann")
-    scene(Run { audit, worker: audit.add_worker(), path: audit.add_campaign("v1", 100) })
-  })
-}
 
 fn post_first(run: Run) -> Reply {
   run.post("1", 1_000, `{"a":1000,"b":30}`, "guided", `{"x":["a","b"]}`, cpu_ms: 500)
@@ -43,7 +35,7 @@ fn is_conflict(reply: Reply, code: Str) -> Bool {
 }
 
 test "a mistyped build is corrected, and batches are then checked against the new one" {
-  with_run(other => {
+  with_run(stop_at_one_in: 100, other => {
     campaigns = "{other.audit.path}/campaigns"
     id = other.audit.auditor.post(
       campaigns,
@@ -70,7 +62,7 @@ test "a mistyped build is corrected, and batches are then checked against the ne
 }
 
 test "once a batch has been merged, a correction to another build is refused whole" {
-  with_run(run => {
+  with_run(stop_at_one_in: 100, run => {
     _ = run.post("1", 1, `{"a":1}`)
     if each(false, true) { upgrade() }
     before = (run.get().body, results(run))
@@ -83,7 +75,7 @@ test "once a batch has been merged, a correction to another build is refused who
 }
 
 test "verdicts, forecasts and the advice go by a corrected threshold, and the results stay" {
-  with_run(run => {
+  with_run(stop_at_one_in: 100, run => {
     exhaust(run)
     if each(false, true) { upgrade() }
     expect run.outlook() == "exhausted (300, 0, 0)" and run.advice() == "stop null"
@@ -103,7 +95,7 @@ test "verdicts, forecasts and the advice go by a corrected threshold, and the re
 }
 
 test "a corrected campaign keeps its retirements, its batches and its place, after a kill too" {
-  with_run(run => {
+  with_run(stop_at_one_in: 100, run => {
     for _ in 0..2 { _ = run.audit.add_campaign("v1") }
     (cy, _) = run.audit.add_person("cy", "client")
     campaigns = "{run.audit.path}/campaigns"
@@ -127,7 +119,7 @@ test "a corrected campaign keeps its retirements, its batches and its place, aft
 }
 
 test "a correction that changes nothing is harmless, and one with a bad field is refused whole" {
-  with_run(run => {
+  with_run(stop_at_one_in: 100, run => {
     exhaust(run)
     before = run.get().body
     for body in [`{}`, `{"build":"v1"}`, `{"name":"ann's campaign","stop_at_one_in":100}`] {
@@ -165,7 +157,7 @@ test "a correction that changes nothing is harmless, and one with a bad field is
 }
 
 test "a corrected name has at most 200 characters, and a build at most 200 bytes" {
-  with_run(run => {
+  with_run(stop_at_one_in: 100, run => {
     (field, longest) = each(("name", "é".repeat(200)), ("build", "é".repeat(100)))
     expect run.correct(json.object().put(field, longest).finish()).text_at(field) == longest
     expect run.correct(json.object().put(field, "{longest}a").finish()).status() == 400
@@ -173,7 +165,7 @@ test "a corrected name has at most 200 characters, and a build at most 200 bytes
 }
 
 test "anyone but the campaign's auditors is refused as for a retirement, whatever they send" {
-  with_run(run => {
+  with_run(stop_at_one_in: 100, run => {
     (cy, _) = run.audit.add_person("cy", "client")
     (elsewhere, before) = (start_audit("bo"), run.get().body)
     for (caller, path, status) in [
@@ -195,7 +187,7 @@ test "anyone but the campaign's auditors is refused as for a retirement, whateve
 }
 
 test "whatever fails, when a first batch races a correction of the build, just one of them wins" {
-  with_run(run => {
+  with_run(stop_at_one_in: 100, run => {
     replies = simulate(() => tasks.map_index(2, i => {
       if i == 0 { return run.post("old", 1, `{"old":1}`) }
       run.correct(`{"name":"Other","build":"v2"}`)
@@ -215,7 +207,7 @@ test "whatever fails, when a first batch races a correction of the build, just o
 }
 
 test "whatever fails, simultaneous corrections and a batch don't undo each other" {
-  with_run(run => {
+  with_run(stop_at_one_in: 100, run => {
     _ = post_first(run)
     replies = simulate(() => tasks.map_index(3, i => match i {
       0 => run.correct(`{"name":"Other"}`)

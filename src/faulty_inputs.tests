@@ -2,17 +2,9 @@
 import json
 import tasks
 import server/scenarios { Reply, kill, start }
-import ./main
-import ./scenes { Run, start_audit }
+import ./scenes { Run, with_run }
 
 with scenarios
-
-fn with_run(scene: fn(Run)) {
-  scenarios.run(main.main, () => {
-    audit = start_audit("ann")
-    scene(Run { audit, worker: audit.add_worker(), path: audit.add_campaign("v1", 100) })
-  })
-}
 
 fn post_faulty_find(run: Run) -> Reply {
   inputs = `{"stray":["a","z"],"i":["a","c"],"good":["a","c"],"empty":[]}`
@@ -24,7 +16,7 @@ fn reports(run: Run) -> List<Text> {
 }
 
 test "a find counts even if some of its inputs are faulty" {
-  with_run(run => {
+  with_run(stop_at_one_in: 100, run => {
     _ = run.post("first", 1_000, `{"a":1000,"b":30}`, inputs: `{"i":["a","b"]}`)
     _ = run.post("second", 200, `{"a":200}`)
     find = post_faulty_find(run)
@@ -61,7 +53,7 @@ test "a find counts even if some of its inputs are faulty" {
 }
 
 test "whatever fails, one of the workers who race for an input's id gets it, and all are merged" {
-  with_run(run => {
+  with_run(stop_at_one_in: 100, run => {
     replies = simulate(() => tasks.map_index(3, worker => post_as_x(run, worker)))
     told = List.filled_by(3, worker => post_as_x(run, worker).json_at("inputs_saved"))
     for worker, reply in replies {

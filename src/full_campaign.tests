@@ -2,17 +2,9 @@
 import json
 import tasks
 import server/scenarios { Reply, kill, start }
-import ./main
-import ./scenes { Run, edit_data, leave_room, start_audit }
+import ./scenes { Run, leave_room, with_run }
 
 with scenarios
-
-fn with_run(scene: fn(Run)) {
-  scenarios.run(main.main, other_programs: edit_data, () => {
-    audit = start_audit("ann")
-    scene(Run { audit, worker: audit.add_worker(), path: audit.add_campaign("v1", 1_000_000) })
-  })
-}
 
 fn expect_merged(reply: Reply, inputs_saved: Bool) {
   expect reply.status() == 201
@@ -45,7 +37,7 @@ fn reports(run: Run) -> (Text, Text) { (run.get("/progress").body, run.get("/rep
 
 test "a campaign doesn't look exhausted because it has no room for inputs" {
   set_time_limit(5m)
-  with_run(run => {
+  with_run(stop_at_one_in: 1_000_000, run => {
     fill(run, room: 0)
     expect_merged(post_rare(run), inputs_saved: false)
     expect_merged(run.post("dull", 1_000_000, `{"b0":1000000}`), inputs_saved: true)
@@ -93,7 +85,7 @@ fn replay_counts(run: Run) -> List<Int> {
 
 test "a full campaign saves the inputs that reach new branches, until they list 6 million" {
   set_time_limit(5m)
-  with_run(run => {
+  with_run(stop_at_one_in: 1_000_000, run => {
     fill(run, room: 0)
     find = run.post("find", 1, `{"b0":1,"new":1}`, inputs: `{"x":["b0","new"],"y":["b0"]}`)
     expect_merged(find, inputs_saved: false)
@@ -116,7 +108,7 @@ test "a full campaign saves the inputs that reach new branches, until they list 
 
 test "if the inputs of known branches don't all fit, none is saved, though a later batch's may be" {
   set_time_limit(5m)
-  with_run(run => {
+  with_run(stop_at_one_in: 1_000_000, run => {
     fill(run, room: 3)
     expect_merged(post_wide(run, "two", `{"x":["b0","b1"],"y":["b2","b3"]}`), inputs_saved: false)
     expect run.get("/replay").int_at("saved_inputs") == 2_500
@@ -130,7 +122,7 @@ test "if the inputs of known branches don't all fit, none is saved, though a lat
 
 test "a campaign has room for just 100,000 inputs, or 110,000 with finds, however few they list" {
   set_time_limit(5m)
-  with_run(run => {
+  with_run(stop_at_one_in: 1_000_000, run => {
     for first in 1..100_000 by 10_000 {
       var inputs = json.object()
       for id in first..min(first + 10_000, 100_000) { inputs = inputs.put("{id}", wide[..1]) }
@@ -148,14 +140,14 @@ test "a campaign has room for just 100,000 inputs, or 110,000 with finds, howeve
     expect_merged(post_wide(run, "saved", `{"1":["b0"]}`), inputs_saved: true)
     expect run.get("/replay").int_at("saved_inputs") == 110_000
 
-    other = Run { ..run, path: run.audit.add_campaign("v1") }
+    other = run.start_another()
     expect_merged(post_wide(other, "late", `{"y":["b0"]}`), inputs_saved: true)
     expect other.get("/replay").int_at("batches_with_unsaved_inputs") == 0
   })
 }
 
 test "whatever fails, one of the workers who race for the last room gets it, and all are merged" {
-  with_run(run => {
+  with_run(stop_at_one_in: 1_000_000, run => {
     leave_room(1 - 1_000_000)  // There's room for one find's input.
     replies = simulate(() => tasks.map_index(3, worker => run.post_find("{worker}")))
     told = List.filled_by(3, worker => run.post_find("{worker}").json_at("inputs_saved"))
@@ -174,7 +166,7 @@ test "whatever fails, one of the workers who race for the last room gets it, and
 }
 
 test "of the workers who race to one new branch in a full campaign, just one has its input saved" {
-  with_run(run => {
+  with_run(stop_at_one_in: 1_000_000, run => {
     leave_room(0)
     _ = simulate(() => tasks.map_index(3, worker => post_repeats(run, "{worker}", ["new"], 1)))
     for worker in 0..3 {

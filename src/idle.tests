@@ -2,8 +2,7 @@
 // estimate by the executions, which the server never sees.
 import json
 import server/scenarios
-import ./main
-import ./scenes { Run, start_audit }
+import ./scenes { with_run }
 
 // Which branches one execution reached.
 type Execution = [Bool; 4]
@@ -55,9 +54,7 @@ fn expect_chance(sent: Str, seen_once: Int, busy: [Execution]) {
 
 test "executions that reach nothing never make more running look less promising" (works: List<Work>)
     with scenarios {
-  scenarios.run(main.main, () => {
-    audit = start_audit("ann")
-    run = Run { audit, worker: audit.add_worker(), path: audit.add_campaign("v1", stop_at_one_in) }
+  with_run(stop_at_one_in, run => {
     for at, work in works {
       var hits = json.object()
       for branch in all_branches { hits = hits.put("{branch}", hits_in(work.ran, branch)) }

@@ -5,9 +5,7 @@ import server/access_test { Customer }
 import server/request_search
 import server/scenarios { Reply, anonymous, as_user, kill, start }
 import ./engagement { Role }
-import ./scenes { Audit, renew_password, sign_up, start_audit, start_run }
-
-fn with_server(scene: fn()) { scenarios.run(main, scene) }
+import ./scenes { Audit, renew_password, sign_up, start_audit, start_run, with_run, with_server }
 
 // Creates one customer for the tests that find every route by themselves.
 fn set_up_customer(name: Str) -> Customer {
@@ -124,8 +122,7 @@ test "a worker's key ends when its maker stops being an auditor" with scenarios 
 }
 
 test "a member who is named by an email address can be added, in either role" with scenarios {
-  with_server(() => {
-    run = start_run("ann")
+  with_run(run => {
     for name in ["carol@client.example", "eve+audit@firm.co.uk"] { _ = send_name("/join", name) }
     kill()
     start([])

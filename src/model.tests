@@ -2,8 +2,7 @@
 // the batches and works everything out again. The model uses none of the server's code.
 import json
 import server/scenarios
-import ./main
-import ./scenes { Run, edit_data, leave_room, outlook, start_audit, upgrade }
+import ./scenes { Run, leave_room, outlook, upgrade, with_run }
 
 type Small = Int where 0 <= it <= 3
 type Id = Int where 0 <= it <= 11
@@ -355,15 +354,8 @@ test "every report agrees with a plain model" (
   asked: Asked,
 ) with scenarios {
   second_build = if share_a_build { "v1" } else { "v2" }
-  scenarios.run(main.main, other_programs: edit_data, () => {
-    audit = start_audit("ann")
-    worker = audit.add_worker()
-    runs = ["v1", second_build].map(build => Run {
-      audit,
-      worker,
-      path: audit.add_campaign(build, stop_at_one_in),
-    })
-
+  with_run(stop_at_one_in, first => {
+    runs = [first, first.start_another(second_build, stop_at_one_in)]
     leave_room(room.usual())
     var merged: [List<Sent>; 2] = [[], []]
 
@@ -428,9 +420,7 @@ test "quiet runs, retirements and corrections agree with the model at each step 
   earlier: [Work?; 3],
   later: List<Step>,
 ) with scenarios {
-  scenarios.run(main.main, other_programs: edit_data, () => {
-    audit = start_audit("ann")
-    run = Run { audit, worker: audit.add_worker(), path: audit.add_campaign("v1", stop_at_one_in) }
+  with_run(stop_at_one_in, run => {
     var merged = List<Sent>()
     for work in earlier { post_work(run, work else continue, edit merged) }
 

@@ -1,15 +1,12 @@
 import json
 import tasks
 import server/scenarios { Reply, TestClient, anonymous, as_user, kill, start }
-import ./main
-import ./scenes { Run, start_run }
+import ./scenes { Run, with_run }
 
 with scenarios
 
 const old_password = "ann password"
 const new_password = "another long password"
-
-fn with_run(scene: fn(Run)) { scenarios.run(main.main, () => scene(start_run("ann"))) }
 
 fn log_in(password: Str) -> Reply {
   anonymous().post("/login", json.object().put("name", "ann").put("password", password).finish())

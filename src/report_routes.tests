@@ -1,12 +1,9 @@
 import json
 import server/scenarios { day, wait }
 import ./batch { Label }
-import ./main
-import ./scenes { Run, start_run }
+import ./scenes { Run, start_run, with_run }
 
 with scenarios
-
-fn with_run(scene: fn(Run)) { scenarios.run(main.main, () => scene(start_run("ann"))) }
 
 test "a campaign is exhausted as its rare branches are seen again, until it finds more" {
   with_run(run => {
@@ -124,7 +121,7 @@ test "whatever a batch may name can be read back by that name" (name: Label) {
 test "a name can be read back even if it means something in a URL" {
   with_run(run => {
     for name in [".", "a/../b", "a\n", "\0", " a ", "a+b", "%2F", "?a=b&c#", "a\\b", "curve"] {
-      expect_to_read_back(Run { ..run, path: run.audit.add_campaign("v1") }, name)
+      expect_to_read_back(run.start_another(), name)
     }
   })
 }

@@ -5,7 +5,17 @@ import server/rules
 import server/saved_state
 import server/scenarios { Reply, TestClient, anonymous, as_user, kill, run_command, start }
 import ./campaigns
+import ./main
 import ./state { database }
+
+const default_odds = 1_000
+
+pub fn with_server(scene: fn()) { scenarios.run(main.main, other_programs: edit_data, scene) }
+
+// Plays a scene on a new server, where Ann has started one campaign.
+pub fn with_run(stop_at_one_in: Int = default_odds, scene: fn(Run)) {
+  with_server(() => scene(start_audit("ann").add_run(stop_at_one_in)))
+}
 
 pub fn sign_up(name: Str) -> TestClient {
   as_user(name).with_login(anonymous().post("/join", "name={name}&password={name}+password", :form))
@@ -38,7 +48,7 @@ pub fn Audit.add_person(self, name: Str, role: Str) -> (TestClient, Text) {
 }
 
 // Returns the new campaign's path.
-pub fn Audit.add_campaign(self, build: Str, stop_at_one_in: Int = 1_000) -> Text {
+pub fn Audit.add_campaign(self, build: Str, stop_at_one_in: Int = default_odds) -> Text {
   body = json.object()
     .put("name", "{@auditor.name}'s campaign")
     .put("build", build)
@@ -53,12 +63,18 @@ pub fn Audit.add_worker(self) -> TestClient {
   as_user(name).with_header("authorization", "Bearer {created.text_at("key")}")
 }
 
-// A campaign of build "v1", and a worker for it. `path` is the campaign's.
+// A campaign, and a worker for it. `path` is the campaign's.
 pub data Run { audit: Audit, worker: TestClient, path: Text }
 
-pub fn start_run(name: Str) -> Run {
-  audit = start_audit(name)
-  Run { audit, worker: audit.add_worker(), path: audit.add_campaign("v1") }
+pub fn Audit.add_run(self, stop_at_one_in: Int = default_odds) -> Run {
+  Run { audit: self, worker: @add_worker(), path: @add_campaign("v1", stop_at_one_in) }
+}
+
+pub fn start_run(name: Str) -> Run { start_audit(name).add_run() }
+
+// Starts another campaign in the same engagement, with the same worker.
+pub fn Run.start_another(self, build: Str = "v1", stop_at_one_in: Int = default_odds) -> Run {
+  Run { ..self, path: @audit.add_campaign(build, stop_at_one_in) }
 }
 
 // Posts a batch, which by default took 2 ms for each execution. `hits` and `inputs` are JSON.

@@ -4,18 +4,14 @@
 // those few. Each number in a reply is a word too, so choose figures that repeat.
 import server/scenarios { anonymous, as_user }
 import server/two_worlds
-import ./main
-import ./scenes { Audit, Run, edit_data, leave_room, renew_password, sign_up, start_audit }
+import ./scenes { Audit, leave_room, renew_password, sign_up, start_audit, with_server }
 
 with scenarios
-
-fn with_server(scene: fn()) { scenarios.run(main.main, other_programs: edit_data, scene) }
 
 test "a client can't tell branch names, inputs, strategies or which are retired" {
   set_time_limit(10m)
   two_worlds.run(with_server, worlds => {
-    audit = start_audit("ann")
-    run = Run { audit, worker: audit.add_worker(), path: audit.add_campaign("v1", 2) }
+    run = start_audit("ann").add_run(stop_at_one_in: 2)
     cy = renew_password(run.audit.add_person("cy", "client").0)
     leave_room(2)
 
@@ -49,7 +45,7 @@ test "a stranger can't tell that an engagement exists, or what it holds" {
     secret = worlds.secretly(owner: ann, outsiders: [bo], () => {
       created = ann.post("/engagements", `{"name":"a"}`)
       audit = Audit { auditor: ann, path: "/engagements/{created.text_at("id")}" }
-      run = Run { audit, worker: audit.add_worker(), path: audit.add_campaign("v1") }
+      run = audit.add_run()
       expect run.post("a", 1, `{"a":1}`, "a", `{"a":["a"]}`).status() == 201
       created
     })

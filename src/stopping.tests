@@ -1,17 +1,9 @@
 // When a campaign may stop, and how much it has left to run.
 import json
 import server/scenarios
-import ./main
-import ./scenes { Run, edit_data, start_audit, upgrade }
+import ./scenes { Run, upgrade, with_run }
 
 with scenarios
-
-fn with_run(scene: fn(Run)) {
-  scenarios.run(main.main, other_programs: edit_data, () => {
-    audit = start_audit("ann")
-    scene(Run { audit, worker: audit.add_worker(), path: audit.add_campaign("v1", 100) })
-  })
-}
 
 fn quiet(run: Run) -> Int { run.get("/progress").int_at("quiet_executions") }
 
@@ -23,7 +15,7 @@ fn with_rare(common: [(Text, Int)], rare: Size) -> Text {
 }
 
 test "the forecast counts down to exhausted, and idle batches and retries don't move it" {
-  with_run(run => {
+  with_run(stop_at_one_in: 100, run => {
     expect run.outlook() == "not_started (0, null, null)"
     expect run.get("/advice").body == `{"advice":"keep_running","run_next":null,"strategies":[]}`
 
@@ -45,7 +37,7 @@ test "the forecast counts down to exhausted, and idle batches and retries don't 
 }
 
 test "the forecast allows for the branches seen once, and goes by confirmed executions" {
-  with_run(run => {
+  with_run(stop_at_one_in: 100, run => {
     _ = run.post("1", 150, with_rare([("a", 150), ("b", 2)], 9), cpu_ms: 70)
     expect run.outlook() == "discovering (0, 850, 397)"
 
@@ -57,20 +49,20 @@ test "the forecast allows for the branches seen once, and goes by confirmed exec
 }
 
 test "each forecast is capped at 10^15" {
-  with_run(run => {
+  with_run(stop_at_one_in: 100, run => {
     cap = 1_000_000_000_000_000
-    wide = Run { ..run, path: run.audit.add_campaign("v1", cap) }
+    wide = run.start_another(stop_at_one_in: cap)
     _ = wide.post("1", 1_000_000, with_rare([("a", 1_000_000)], 20_000), cpu_ms: 30_000)
     expect wide.outlook() == "discovering (0, {cap}, 30000000000000)"
 
-    slow = Run { ..run, path: run.audit.add_campaign("v1", cap) }
+    slow = run.start_another(stop_at_one_in: cap)
     _ = slow.post("1", 1, `{"a":1}`, cpu_ms: 1_000_000_000)
     expect slow.outlook() == "discovering (0, {cap}, {cap})"
   })
 }
 
 test "a guided fuzzer that finds 25 branches in every batch isn't exhausted" {
-  with_run(run => {
+  with_run(stop_at_one_in: 100, run => {
     for batch in 0..5 {
       var hits = json.object().put("entry", 1_000)
       for at in 0..25 { hits = hits.put("{batch}-{at}", 30) }
@@ -81,7 +73,7 @@ test "a guided fuzzer that finds 25 branches in every batch isn't exhausted" {
 }
 
 test "a find ends the quiet run, even if it doesn't hit the most-hit branch" {
-  with_run(run => {
+  with_run(stop_at_one_in: 100, run => {
     expect quiet(run) == 0
     _ = run.post("1", 1_000, `{"a":1000}`)
     _ = run.post("2", 500, `{"a":500,"never":0}`)
@@ -96,8 +88,8 @@ test "a find ends the quiet run, even if it doesn't hit the most-hit branch" {
 }
 
 test "a campaign from before the upgrade is quiet only for as long as its data shows" {
-  with_run(first => {
-    second = Run { ..first, path: first.audit.add_campaign("v1", 100) }
+  with_run(stop_at_one_in: 100, first => {
+    second = first.start_another(stop_at_one_in: 100)
     for run in [first, second] { _ = run.post("1", 1_000, `{"a":600,"b":600}`) }
     _ = first.post("2", 700, `{"a":700}`)
 

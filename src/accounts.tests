@@ -1,9 +1,6 @@
-import json
-import server/scenarios {
-  Reply, anonymous, checkpoint, count_writes_containing, run_command, start,
-}
+import server/scenarios { anonymous, checkpoint, count_writes_containing, run_command, start }
 import ./main
-import ./scenes { start_run }
+import ./scenes { credentials, post_join, post_login, start_run }
 
 with scenarios
 
@@ -13,15 +10,8 @@ fn with_code(scene: fn()) {
   scenarios.run(main.main, settings: ["JOIN_CODE={code}"], scene)
 }
 
-// Posts a name and its password, and any code.
-fn post(path: Str, name: Str, sent: Str? = none) -> Reply {
-  var body = json.object().put("name", name).put("password", "{name} password")
-  if sent is some(text) { body = body.put("code", text) }
-  anonymous().post(path, body.finish())
-}
-
 test "with a join code set, a stranger can't sign up" {
-  with_code(() => { expect post("/join", "bob").status() == 403 })
+  with_code(() => { expect post_join("bob").status() == 403 })
 }
 
 // Some of the code, with other text around it.
@@ -31,7 +21,7 @@ data Guess { before: Text, kept: Kept, after: Text }
 test "a guess at the join code makes an account only if it's exact" (guess: Guess) {
   sent = guess.before + code[..guess.kept] + guess.after
   with_code(() => {
-    statuses = (post("/join", "bob", sent).status(), post("/login", "bob", sent).status())
+    statuses = (post_join("bob", code: sent).status(), post_login("bob", code: sent).status())
     expect statuses == if sent == code { (200, 200) } else { (403, 401) }
   })
 }
@@ -39,13 +29,14 @@ test "a guess at the join code makes an account only if it's exact" (guess: Gues
 test "setting a join code keeps out only those who have no account and no code" {
   scenarios.run(main.main, () => {
     run = start_run("ann")
-    expect post("/join", "cy", "any code").status() == 200
+    expect post_join("cy", code: "any code").status() == 200
+    expect anonymous().post("/join", "name=flo&password=flo+password", :form).status() == 200
 
     start(["JOIN_CODE={code}"])
-    expect post("/login", "ann").status() == 200
+    expect post_login("ann").status() == 200
     expect run.get("/progress").status() == 200 and run.post_find("a").status() == 201
 
-    refusal = post("/join", "bob")
+    refusal = post_join("bob")
     expect refusal.status() == 403
     for name in ["ann", "bob"] {
       guesses: List<Text?> = [
@@ -57,14 +48,14 @@ test "setting a join code keeps out only those who have no account and no code" 
         "{code}\0",
       ]
       for guess in guesses {
-        reply = post("/join", name, guess)
+        reply = post_join(name, code: guess)
         expect reply.status() == 403 and reply.body == refusal.body
       }
     }
 
-    expect post("/login", "bob").status() == 401
-    expect anonymous().with_login(post("/join", "bob", code)).get("/engagements").status() == 200
-    expect post("/join", "ann", code).status() == 409
+    expect post_login("bob").status() == 401
+    expect anonymous().with_login(post_join("bob", code: code)).get("/engagements").status() == 200
+    expect post_join("ann", code: code).status() == 409
     expect anonymous().post("/join", "name=di&password=di+password&code={code}", :form).status()
       == 200
     expect anonymous().post("/join", `{"name":"ed"}`).status() == 400
@@ -80,10 +71,10 @@ test "the join code is never in a reply, the log or the saved data" {
     replies = [
       retrying.post("/join", form, :form),
       retrying.post("/join", form, :form),
-      post("/join", "roberta", code),
-      post("/join", "", code),
-      post("/join", "bob", "{code}!"),
-      post("/join?code={code}", "bob"),
+      post_join("roberta", code: code),
+      post_join("", code: code),
+      post_join("bob", code: "{code}!"),
+      anonymous().post("/join?code={code}", credentials("bob")),
       anonymous().post("/join", "\{\"code\":\"{code}\","),
     ]
 
@@ -108,6 +99,6 @@ test "the server doesn't start with a join code of under 16 bytes" {
 
 test "a join code's length is counted in bytes" {
   scenarios.run(main.main, settings: ["JOIN_CODE=éééééééé"], () => {
-    expect post("/join", "bob", "éééééééé").status() == 200
+    expect post_join("bob", code: "éééééééé").status() == 200
   })
 }

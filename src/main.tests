@@ -3,9 +3,12 @@ import json
 import tasks
 import server/access_test { Customer }
 import server/request_search
-import server/scenarios { Reply, anonymous, as_user, kill, start }
+import server/scenarios { anonymous, as_user, kill, start }
 import ./engagement { Role }
-import ./scenes { Audit, renew_password, sign_up, start_audit, start_run, with_run, with_server }
+import ./scenes {
+  Audit, post_join, post_login, renew_password, sign_up, start_audit, start_run, with_run,
+  with_server,
+}
 
 // Creates one customer for the tests that find every route by themselves.
 fn set_up_customer(name: Str) -> Customer {
@@ -123,18 +126,18 @@ test "a worker's key ends when its maker stops being an auditor" with scenarios 
 
 test "a member who is named by an email address can be added, in either role" with scenarios {
   with_run(run => {
-    for name in ["carol@client.example", "eve+audit@firm.co.uk"] { _ = send_name("/join", name) }
+    for name in ["carol@client.example", "eve+audit@firm.co.uk"] { _ = post_join(name) }
     kill()
     start([])
-    _ = send_name("/join", "bob@firm")
+    _ = post_join("bob@firm")
 
     for name in ["carol@client.example", "eve+audit@firm.co.uk", "bob@firm"] {
       expect run.audit.set_role(name, "client").status() == 200
-      client = as_user(name).with_login(send_name("/login", name))
+      client = as_user(name).with_login(post_login(name))
       expect client.get("{run.path}/progress").status() == 200
     }
 
-    carol = as_user("carol").with_login(send_name("/login", "carol@client.example"))
+    carol = as_user("carol").with_login(post_login("carol@client.example"))
     expect carol.get("{run.path}/replay").status() == 403
     promoted = run.audit.set_role("CAROL@client.example", "auditor")
     expect promoted.status() == 200 and promoted.text_at("name") == "carol@client.example"
@@ -143,12 +146,6 @@ test "a member who is named by an email address can be added, in either role" wi
     unknown = run.audit.set_role("nobody@client.example", "client")
     expect unknown.status() == 400 and unknown.text_at("error") == "unknown_member"
   })
-}
-
-// Joins or logs in under this name.
-fn send_name(path: Str, name: Str) -> Reply {
-  anonymous()
-    .post(path, json.object().put("name", name).put("password", "a long password").finish())
 }
 
 type NameEnd = plain | host | domain
@@ -166,7 +163,7 @@ test "whoever can join can be added by the name that they gave" (
 
   with_server(() => {
     audit = start_audit("ann")
-    joined = send_name("/join", name)
+    joined = post_join(name, password: "a long password")  // so that only the name can be refused
     if joined.status() is 400 | 409 { return }
 
     expect audit.set_role(name, role.name).text_at("id") == joined.text_at("id")

@@ -1,16 +1,12 @@
 import json
 import tasks
 import server/scenarios { Reply, TestClient, anonymous, as_user, kill, start }
-import ./scenes { Run, with_run }
+import ./scenes { Run, credentials, post_join, post_login, password_of, with_run }
 
 with scenarios
 
-const old_password = "ann password"
+const old_password = password_of("ann")
 const new_password = "another long password"
-
-fn log_in(password: Str) -> Reply {
-  anonymous().post("/login", json.object().put("name", "ann").put("password", password).finish())
-}
 
 fn session(reply: Reply) -> TestClient { as_user("ann").with_login(reply) }
 
@@ -22,19 +18,20 @@ fn replay_status(run: Run, caller: TestClient) -> Int { caller.get("{run.path}/r
 
 test "a new password ends the old one and every session, but no role or worker key" {
   with_run(run => {
-    earlier = [run.audit.auditor, session(log_in(old_password))]
+    earlier = [run.audit.auditor, session(post_login("ann", old_password))]
     expect change(earlier[0], current: "a wrong password").status() == 403
     expect change(earlier[0], new: "short").status() == 400
     expect change(run.worker).status() == 401 and change(anonymous()).status() == 401
     expect earlier.all(caller => replay_status(run, caller) == 200)
-    expect log_in(new_password).status() == 401
+    expect post_login("ann", new_password).status() == 401
 
     changed = change(earlier[0])
     expect changed.status() == 200
     for round in 0..2 {
       expect earlier.all(caller => replay_status(run, caller) == 401)
       expect replay_status(run, session(changed)) == 200
-      expect log_in(old_password).status() == 401 and log_in(new_password).status() == 200
+      expect post_login("ann", old_password).status() == 401
+        and post_login("ann", new_password).status() == 200
       expect run.post_find("{round}").status() == 201
       kill()
       start([])
@@ -54,10 +51,9 @@ test "a new password has the limits that it has on joining" {
     "with a \0 in it",
   )
   with_run(run => {
-    joined =
-      anonymous().post("/join", json.object().put("name", "bo").put("password", new).finish())
+    joined = post_join("bo", password: new)
     expect change(run.audit.auditor, new: new).status() == joined.status()
-    expect (log_in(old_password).status() == 200) == (joined.status() == 400)
+    expect (post_login("ann", old_password).status() == 200) == (joined.status() == 400)
   })
 }
 
@@ -79,11 +75,13 @@ test "giving the same password again still ends every session" {
 
 test "a repeat of an earlier login or change gets no session" {
   with_run(run => {
-    body = `{"name":"ann","password":"ann password"}`
+    body = credentials("ann")
     thief = anonymous().with_header("idempotency-key", "login")
     stolen = session(thief.post("/login", body)).with_header("idempotency-key", "change")
     expect change(stolen, new: "the thief's password").status() == 200
-    expect change(session(log_in("the thief's password")), "the thief's password").status() == 200
+    expect change(session(post_login("ann", "the thief's password")), "the thief's password")
+        .status()
+      == 200
 
     expect thief.post("/login", body).status() == 401
     expect change(stolen, new: "the thief's password").status() == 401
@@ -93,15 +91,15 @@ test "a repeat of an earlier login or change gets no session" {
 
 test "whatever fails, a thief who races an acknowledged change is left with no way in" {
   with_run(run => {
-    stolen = session(log_in(old_password))
+    stolen = session(post_login("ann", old_password))
     replies = simulate(() => tasks.map_index(3, i => match i {
       0 => change(run.audit.auditor)
       1 => change(stolen, new: "the thief's password")
-      else => log_in(old_password)
+      else => post_login("ann", old_password)
     }))
 
     working = [new_password, "the thief's password", old_password].map(
-      password => log_in(password).status() == 200
+      password => post_login("ann", password).status() == 200
     )
     expect working.count(works => works) == 1
     for i in 0..2 {

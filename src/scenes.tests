@@ -17,13 +17,29 @@ pub fn with_run(stop_at_one_in: Int = default_odds, scene: fn(Run)) {
   with_server(() => scene(start_audit("ann").add_run(stop_at_one_in)))
 }
 
-pub fn sign_up(name: Str) -> TestClient {
-  as_user(name).with_login(anonymous().post("/join", "name={name}&password={name}+password", :form))
+pub fn password_of(name: Str) -> Text { "{name} password" }
+
+// Returns the body that joins or logs in. The password is `password_of(name)` unless one is given.
+pub fn credentials(name: Str, password: Str? = none, code: Str? = none) -> Text {
+  var body = json.object().put("name", name).put("password", password else password_of(name))
+  if code is some(text) { body = body.put("code", text) }
+  body.finish()
 }
 
-// Sets the password that `sign_up` gave them again, and returns their new session.
+pub fn post_join(name: Str, password: Str? = none, code: Str? = none) -> Reply {
+  anonymous().post("/join", credentials(name, password, code))
+}
+
+pub fn post_login(name: Str, password: Str? = none, code: Str? = none) -> Reply {
+  anonymous().post("/login", credentials(name, password, code))
+}
+
+// Joins, and returns the new member, who is signed in.
+pub fn sign_up(name: Str) -> TestClient { as_user(name).with_login(post_join(name)) }
+
+// Sets the password that they joined with again, and returns their new session.
 pub fn renew_password(person: TestClient) -> TestClient {
-  password = "{person.name} password"
+  password = password_of(person.name)
   body = json.object().put("password", password).put("new_password", password)
   as_user(person.name).with_login(person.post("/password", body.finish()))
 }

@@ -2,9 +2,9 @@
 // anything different. They find every route by themselves, including the writes and the others that
 // privacy.stet leaves out. Each id and word of a scene is tried in each place of each path, so keep
 // those few. Each number in a reply is a word too, so choose figures that repeat.
-import server/scenarios { anonymous, as_user }
+import server/scenarios { as_user }
 import server/two_worlds
-import ./scenes { Audit, leave_room, renew_password, sign_up, start_audit, with_server }
+import ./scenes { Audit, post_join, leave_room, renew_password, sign_up, start_audit, with_server }
 
 with scenarios
 
@@ -40,7 +40,7 @@ test "a client can't tell branch names, inputs, strategies or which are retired"
 test "a stranger can't tell that an engagement exists, or what it holds" {
   set_time_limit(10m)
   two_worlds.run(with_server, worlds => {
-    joined = anonymous().post("/join", `{"name":"ann","password":"ann password"}`)
+    joined = post_join("ann")
     (ann, bo) = (as_user("ann").with_login(joined), renew_password(sign_up("bo")))
     secret = worlds.secretly(owner: ann, outsiders: [bo], () => {
       created = ann.post("/engagements", `{"name":"a"}`)

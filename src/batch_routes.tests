@@ -1,4 +1,3 @@
-import json
 import tasks
 import server/scenarios { day, kill, start, wait }
 import ./scenes { Run, start_run, with_run }
@@ -86,29 +85,6 @@ test "only a live key of the campaign's own engagement can post, and it can't re
   })
 }
 
-test "an input is saved only if it reaches something, and only what its batch hit" {
-  with_run(run => {
-    unsound = each(`{"x":[]}`, `{"x":["a","other"]}`, `{"x":["never"]}`)
-    expect run.post("1", 1, `{"a":1,"never":0}`, inputs: unsound).json_at("faulty_inputs")
-      == `["x"]`
-    expect run.post("2", 0, `{"a":1}`, inputs: `{"x":["a"]}`).text_at("outcome") == "idle"
-    expect run.get("/replay").int_at("saved_inputs") == 0
-  })
-}
-
-test "an input may be reported again, but can't be changed" {
-  with_run(run => {
-    hits = `{"a":1,"b":1}`
-    expect run.post("1", 1, hits, inputs: `{"x":["a","b"]}`).status() == 201
-    expect run.post("2", 1, hits, inputs: `{"x":["b","a","b"]}`).json_at("inputs_saved") == "true"
-    expect run.post("3", 1, hits, inputs: `{"y":["b"],"x":["a"]}`).json_at("faulty_inputs")
-      == `["x"]`
-    expect run.get("/branches").int_at("items.0.hits") == 3
-    expect run.get("/replay").int_at("saved_inputs") == 2
-    expect run.get("/replay").json_at("inputs") == `[{"id":"x","branches":2}]`
-  })
-}
-
 // Returns a JSON object with this many members, which are named by their positions.
 fn numbered(size: Size, value: Str) -> Text {
   "\{" + List.filled_by(size, at => "\"{at}\":{value}").join(",") + "}"
@@ -119,37 +95,5 @@ test "a batch has at most 25,000 branches and 10,000 inputs" {
     expect run.post("1", 1, numbered(25_001, "1")).text_at("field") == "hits"
     expect run.post("1", 1, `{"a":1}`, inputs: numbered(10_001, `["a"]`)).text_at("field")
       == "inputs"
-  })
-}
-
-test "a campaign doesn't look exhausted because it has no room for what's being found" {
-  with_run(run => {
-    for half in 0..2 {
-      var hits = json.object()
-      for at in 0..25_000 { hits = hits.put("{half}-{at}", 2) }
-      expect run.post("fill-{half}", 2, hits.finish()).status() == 201
-    }
-
-    // Every second batch finds a branch, which is five times the odds that it should stop at.
-    for round in 0..40 {
-      _ = run.post("new-{round}", 100, json.object().put("0-0", 100).put("{round}", 1).finish())
-      _ = run.post("old-{round}", 100, `{"0-0":100}`)
-    }
-
-    expect run.get("/progress").text_at("verdict") == "discovering"
-
-    // The batch that passed the limit was the last, though a retry is still recognized.
-    expect run.get("/progress").int_at("branches") == 50_001
-    expect run.post("late", 100, `{"0-0":100}`).status() == 409
-    expect run.post("new-0", 100, `{"0-0":100,"0":1}`).text_at("outcome") == "duplicate"
-
-    // A retirement isn't a batch.
-    for retired in [true, false] { expect run.set_retired("random", retired).status() == 200 }
-
-    // Nor is a correction, and it makes no room for one.
-    expect run.correct(`{"name":"Full","stop_at_one_in":7}`).status() == 200
-    expect run.get().text_at("name") == "Full" and run.get().int_at("stop_at_one_in") == 7
-    refused = run.post("later", 100, `{"0-0":100}`)
-    expect refused.status() == 409 and refused.text_at("error") == "conflict"
   })
 }

@@ -6,6 +6,29 @@ import ./scenes { Run, with_run }
 
 with scenarios
 
+test "an input is saved only if it reaches something, and only what its batch hit" {
+  with_run(run => {
+    unsound = each(`{"x":[]}`, `{"x":["a","other"]}`, `{"x":["never"]}`)
+    expect run.post("1", 1, `{"a":1,"never":0}`, inputs: unsound).json_at("faulty_inputs")
+      == `["x"]`
+    expect run.post("2", 0, `{"a":1}`, inputs: `{"x":["a"]}`).text_at("outcome") == "idle"
+    expect run.get("/replay").int_at("saved_inputs") == 0
+  })
+}
+
+test "an input may be reported again, but can't be changed" {
+  with_run(run => {
+    hits = `{"a":1,"b":1}`
+    expect run.post("1", 1, hits, inputs: `{"x":["a","b"]}`).status() == 201
+    expect run.post("2", 1, hits, inputs: `{"x":["b","a","b"]}`).json_at("inputs_saved") == "true"
+    expect run.post("3", 1, hits, inputs: `{"y":["b"],"x":["a"]}`).json_at("faulty_inputs")
+      == `["x"]`
+    expect run.get("/branches").int_at("items.0.hits") == 3
+    expect run.get("/replay").int_at("saved_inputs") == 2
+    expect run.get("/replay").json_at("inputs") == `[{"id":"x","branches":2}]`
+  })
+}
+
 fn post_faulty_find(run: Run) -> Reply {
   inputs = `{"stray":["a","z"],"i":["a","c"],"good":["a","c"],"empty":[]}`
   run.post("find", 100, `{"a":100,"c":5}`, inputs: inputs)

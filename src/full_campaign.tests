@@ -1,4 +1,4 @@
-// Campaigns that have little or no room left for inputs.
+// Campaigns that have little or no room left for inputs or branches.
 import json
 import tasks
 import server/scenarios { Reply, kill, start }
@@ -174,5 +174,37 @@ test "of the workers who race to one new branch in a full campaign, just one has
     }
 
     expect replay_counts(run) == [1, 1, 0, 2]
+  })
+}
+
+test "a campaign doesn't look exhausted because it has no room for what's being found" {
+  with_run(run => {
+    for half in 0..2 {
+      var hits = json.object()
+      for at in 0..25_000 { hits = hits.put("{half}-{at}", 2) }
+      expect run.post("fill-{half}", 2, hits.finish()).status() == 201
+    }
+
+    // Every second batch finds a branch, which is five times the odds that it should stop at.
+    for round in 0..40 {
+      _ = run.post("new-{round}", 100, json.object().put("0-0", 100).put("{round}", 1).finish())
+      _ = run.post("old-{round}", 100, `{"0-0":100}`)
+    }
+
+    expect run.get("/progress").text_at("verdict") == "discovering"
+
+    // The batch that passed the limit was the last, though a retry is still recognized.
+    expect run.get("/progress").int_at("branches") == 50_001
+    expect run.post("late", 100, `{"0-0":100}`).status() == 409
+    expect run.post("new-0", 100, `{"0-0":100,"0":1}`).text_at("outcome") == "duplicate"
+
+    // A retirement isn't a batch.
+    for retired in [true, false] { expect run.set_retired("random", retired).status() == 200 }
+
+    // Nor is a correction, and it makes no room for one.
+    expect run.correct(`{"name":"Full","stop_at_one_in":7}`).status() == 200
+    expect run.get().text_at("name") == "Full" and run.get().int_at("stop_at_one_in") == 7
+    refused = run.post("later", 100, `{"0-0":100}`)
+    expect refused.status() == 409 and refused.text_at("error") == "conflict"
   })
 }

@@ -1,8 +1,58 @@
-// Draws what each execution really did, sums it into batches as a worker would, and judges the
-// estimate by the executions, which the server never sees.
+// Idle workers never make a campaign look exhausted.
 import json
-import server/scenarios
+import server/scenarios { day, wait }
 import ./scenes { with_run }
+
+with scenarios
+
+test "idle workers and passing time leave the progress as it was" {
+  with_run(run => {
+    _ = run.post("1", 500, `{"a":500,"b":1}`)
+    before = run.get("/progress").body
+    idle = [(0, "\{}"), (0, `{"a":500,"b":1}`), (1_000_000, "\{}"), (1_000_000, `{"a":0}`)]
+    for i, (executions, hits) in idle {
+      expect run.post("idle-{i}", executions, hits).text_at("outcome") == "idle"
+      wait(day)
+    }
+
+    expect run.get("/progress").body == before
+
+    // One real execution doesn't bring a million empty ones with it.
+    _ = run.post("2", 1_000_000, `{"a":1}`)
+    progress = run.get("/progress")
+    expect progress.int_at("executions") == 501 and progress.text_at("verdict") == "discovering"
+  })
+}
+
+test "a worker that goes idle partway through a batch doesn't exhaust the campaign" {
+  with_run(run => {
+    // 500 executions ran the contract, taking four branches. The other 1,500 reached nothing.
+    _ = run.post("1", 2_000, `{"a":500,"b":500,"c":500,"d":499,"rare":1}`)
+    progress = run.get("/progress")
+    expect progress.text_at("verdict") == "discovering"
+    expect progress.json_at("chance_of_new") == "0.002"
+    expect run.get("/strategies").json_at("strategies.0.chance_of_new") == "0.002"
+
+    // Nor does the idle part of a batch that finds nothing lengthen the quiet run.
+    _ = run.post("2", 8_000, `{"a":2000,"b":2000,"c":2000,"d":2000}`)
+    expect run.get("/progress").text_at("verdict") == "discovering"
+  })
+}
+
+test "idle workers don't make a strategy look exhausted" {
+  with_run(run => {
+    _ = run.post("1", 3, `{"a":3,"b":1}`, "guided")
+    before = run.get("/strategies").body
+    _ = run.post("2", 1_000_000, `{"a":0}`, each("guided", "asleep"))
+    expect run.get("/strategies").body == before
+
+    _ = run.post("3", 1_000_000, `{"a":1}`, "guided")
+    expect run.get("/strategies").json_at("strategies.0.chance_of_new") == "0.25"
+  })
+}
+
+// The rest of this file draws what each execution really did, sums it into batches as a worker
+// would, and judges the estimate by the executions, which the server never sees.
 
 // Which branches one execution reached.
 type Execution = [Bool; 4]
@@ -52,8 +102,9 @@ fn expect_chance(sent: Str, seen_once: Int, busy: [Execution]) {
   if share_a_branch(busy) { expect chance == fair }
 }
 
-test "executions that reach nothing never make more running look less promising" (works: List<Work>)
-    with scenarios {
+test "executions that reach nothing never make more running look less promising" (
+  works: List<Work>,
+) {
   with_run(stop_at_one_in, run => {
     for at, work in works {
       var hits = json.object()

@@ -77,18 +77,8 @@ test "a find counts even if some of its inputs are faulty" {
 
 test "whatever fails, one of the workers who race for an input's id gets it, and all are merged" {
   with_run(stop_at_one_in: 100, run => {
-    replies = simulate(() => tasks.map_index(3, worker => post_as_x(run, worker)))
-    told = List.filled_by(3, worker => post_as_x(run, worker).json_at("inputs_saved"))
-    for worker, reply in replies {
-      if reply.end is :status(200 | 201) { expect reply.json_at("inputs_saved") == told[worker] }
-    }
-
-    replay = run.get("/replay")
-    expect replay.int_at("saved_inputs") == 1 and replay.int_at("batches_with_unsaved_inputs") == 2
-    for worker, saved in told {
-      expect (saved == "true") == (replay.int_at("inputs.0.branches") == worker + 1)
-    }
-
+    winner = run.race_to_save_input(worker => post_as_x(run, worker))
+    expect run.get("/replay").int_at("inputs.0.branches") == winner + 1
     expect run.get("/progress").int_at("seen_once") == 6
   })
 }

@@ -149,18 +149,8 @@ test "a campaign has room for just 100,000 inputs, or 110,000 with finds, howeve
 test "whatever fails, one of the workers who race for the last room gets it, and all are merged" {
   with_run(stop_at_one_in: 1_000_000, run => {
     leave_room(1 - 1_000_000)  // There's room for one find's input.
-    replies = simulate(() => tasks.map_index(3, worker => run.post_find("{worker}")))
-    told = List.filled_by(3, worker => run.post_find("{worker}").json_at("inputs_saved"))
-    for worker, reply in replies {
-      if reply.end is :status(200 | 201) { expect reply.json_at("inputs_saved") == told[worker] }
-    }
-
-    replay = run.get("/replay")
-    expect replay.int_at("saved_inputs") == 1 and replay.int_at("batches_with_unsaved_inputs") == 2
-    for worker, saved in told {
-      expect (saved == "true") == (replay.text_at("inputs.0.id") == "{worker}")
-    }
-
+    winner = run.race_to_save_input(worker => run.post_find("{worker}"))
+    expect run.get("/replay").text_at("inputs.0.id") == "{winner}"
     expect run.get("/progress").int_at("seen_once") == 3
   })
 }

@@ -1,6 +1,7 @@
 // Helpers for the tests that run the real server on a simulated network, disk and clock.
 import json
 import settings
+import tasks
 import server/rules
 import server/saved_state
 import server/scenarios { Reply, TestClient, anonymous, as_user, kill, run_command, start }
@@ -116,6 +117,21 @@ pub fn Run.post(
 pub fn Run.post_find(self, name: Str) -> Reply {
   (hits, inputs) = (json.object().put(name, 1), json.object().put(name, [name]))
   @post(name, 1, hits.finish(), inputs: inputs.finish())
+}
+
+// Has three workers `post` a batch at once, while anything may fail, and then retry. Expects that
+// just one has its input saved, and that each is told the same both times. Returns that worker.
+pub fn Run.race_to_save_input(self, post: concurrent fn(Size) -> Reply) -> Size {
+  replies = simulate(() => tasks.map_index(3, worker => post(worker)))
+  told = List.filled_by(3, worker => post(worker).json_at("inputs_saved"))
+  for worker, reply in replies {
+    if reply.end is :status(200 | 201) { expect reply.json_at("inputs_saved") == told[worker] }
+  }
+
+  replay = @get("/replay")
+  expect replay.int_at("saved_inputs") == 1 and replay.int_at("batches_with_unsaved_inputs") == 2
+  expect told.sorted() == ["false", "false", "true"]
+  told.find("true") else panic("one was saved")
 }
 
 pub fn Run.correct(self, body: Str) -> Reply { @audit.auditor.patch(@path, body) }

@@ -1,6 +1,6 @@
 import tasks
 import server/scenarios { day, kill, start, wait }
-import ./scenes { Run, start_run, with_run }
+import ./scenes { Run, is_conflict, start_run, with_run }
 
 with scenarios
 
@@ -32,6 +32,17 @@ test "a retry counts once, even a week and a restart later" {
     expect run.post("1", 10, `{"b":1,"a":10}`).text_at("outcome") == "duplicate"
     expect run.post("1", 10, `{"a":10,"c":1}`).text_at("error") == "batch_conflict"
     expect run.get("/branches").json_at("items") == `[{"name":"a","hits":10},{"name":"b","hits":1}]`
+  })
+}
+
+test "an idle batch's id may be used again" {
+  with_run(stop_at_one_in: 100, run => {
+    idle = run.post("1", 10, `{}`)
+    expect idle.status() == 200 and idle.text_at("outcome") == "idle"
+    busy = run.post("1", 10, `{"a":10}`)
+    expect busy.status() == 201 and busy.text_at("outcome") == "merged"
+    expect is_conflict(run.post("1", 10, `{}`), "batch_conflict")
+    expect run.get("/progress").int_at("executions") == 10
   })
 }
 

@@ -2,7 +2,7 @@
 import json
 import tasks
 import server/scenarios { Reply, kill, start, wait }
-import ./scenes { Run, start_audit, upgrade, with_run }
+import ./scenes { Run, is_conflict, start_audit, upgrade, with_run }
 
 with scenarios
 
@@ -28,10 +28,6 @@ fn settings_in(reply: Reply, prefix: Str = "") -> (Text, Text, Int) {
 fn results(run: Run) -> List<Text> {
   reports: List<Text> = ["/curve", "/branches", "/strategies", "/replay"]
   reports.map(report => run.get(report).body) + [run.get("/progress").json_at("last_active_at")]
-}
-
-fn is_conflict(reply: Reply, code: Str) -> Bool {
-  reply.status() == 409 and reply.text_at("error") == code
 }
 
 test "a mistyped build is corrected, and batches are then checked against the new one" {

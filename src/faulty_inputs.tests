@@ -29,6 +29,30 @@ test "an input may be reported again, but can't be changed" {
   })
 }
 
+test "each batch's inputs are judged afresh, by its own hits, and a malformed one gets 400" {
+  with_run(stop_at_one_in: 100, run => {
+    first = run.post("1", 5, `{"a":5}`, inputs: `{"x":["a","z"]}`)
+    expect first.body == `{"outcome":"merged","inputs_saved":false,"faulty_inputs":["x"]}`
+    expect run.post("2", 5, `{"b":5}`, inputs: `{"x":["b"]}`).body
+      == `{"outcome":"merged","inputs_saved":true}`
+
+    retry = run.post("1", 5, `{"a":5}`, inputs: `{"x":["a","z"]}`)
+    expect retry.status() == 200 and retry.body == `{"outcome":"duplicate","inputs_saved":false}`
+    expect run.get("/replay").json_at("inputs") == `[{"id":"x","branches":1}]`
+    expect run.replay_counts() == [1, 1, 1, 1]
+
+    // This is just what was saved, but its batch didn't hit b.
+    expect run.post("3", 5, `{"a":5,"b":0}`, inputs: `{"x":["b"]}`).body == first.body
+    for malformed in [json.object().put("x".repeat(201), ["a"]).finish(), `{"y":[""]}`] {
+      expect run.post("4", 5, `{"a":5}`, inputs: malformed).status() == 400
+    }
+
+    expect run.get("/replay").json_at("inputs") == `[{"id":"x","branches":1}]`
+    expect run.replay_counts() == [1, 1, 1, 2]
+    expect run.get("/progress").int_at("executions") == 15
+  })
+}
+
 fn post_faulty_find(run: Run) -> Reply {
   inputs = `{"stray":["a","z"],"i":["a","c"],"good":["a","c"],"empty":[]}`
   run.post("find", 100, `{"a":100,"c":5}`, inputs: inputs)

@@ -1,8 +1,8 @@
-// Campaigns that have little or no room left for inputs or branches.
+// Campaigns that have little or no room left for inputs, branches or strategies.
 import json
 import tasks
 import server/scenarios { Reply, kill, start }
-import ./scenes { Run, leave_room, with_run }
+import ./scenes { Run, is_conflict, leave_room, with_run }
 
 with scenarios
 
@@ -74,15 +74,6 @@ fn post_repeats(run: Run, id: Str, reached: List<Text>, count: Size) -> Reply {
   run.post(id, 1, json.encode(hits), inputs: json.encode(inputs))
 }
 
-// Returns the replay set's saved inputs, branches, branches without an input, and batches with
-// unsaved inputs.
-fn replay_counts(run: Run) -> List<Int> {
-  replay = run.get("/replay")
-  ["saved_inputs", "branches", "branches_without_input", "batches_with_unsaved_inputs"].map(
-    field => replay.int_at(field)
-  )
-}
-
 test "a full campaign saves the inputs that reach new branches, until they list 6 million" {
   set_time_limit(5m)
   with_run(stop_at_one_in: 1_000_000, run => {
@@ -97,12 +88,12 @@ test "a full campaign saves the inputs that reach new branches, until they list 
     expect_merged(known, inputs_saved: false)
     expect run.get("/replay").json_at("inputs")
       == `[{"id":"0-0","branches":2000},{"id":"x","branches":2},{"id":"z","branches":2}]`
-    expect replay_counts(run) == [2_502, 2_002, 0, 2]
+    expect run.replay_counts() == [2_502, 2_002, 0, 2]
 
     expect_merged(post_repeats(run, "p", wide[..1_999] + ["p"], 250), inputs_saved: true)
     expect_merged(post_repeats(run, "q", wide[..1_999] + ["q"], 250), inputs_saved: false)
     expect_merged(run.post_find("r"), inputs_saved: true)
-    expect replay_counts(run) == [2_753, 2_004, 1, 3]
+    expect run.replay_counts() == [2_753, 2_004, 1, 3]
   })
 }
 
@@ -163,7 +154,7 @@ test "of the workers who race to one new branch in a full campaign, just one has
       expect post_repeats(run, "{worker}", ["new"], 1).status() is 200 | 201
     }
 
-    expect replay_counts(run) == [1, 1, 0, 2]
+    expect run.replay_counts() == [1, 1, 0, 2]
   })
 }
 
@@ -194,7 +185,19 @@ test "a campaign doesn't look exhausted because it has no room for what's being 
     // Nor is a correction, and it makes no room for one.
     expect run.correct(`{"name":"Full","stop_at_one_in":7}`).status() == 200
     expect run.get().text_at("name") == "Full" and run.get().int_at("stop_at_one_in") == 7
-    refused = run.post("later", 100, `{"0-0":100}`)
-    expect refused.status() == 409 and refused.text_at("error") == "conflict"
+    expect is_conflict(run.post("later", 100, `{"0-0":100}`), "conflict")
+  })
+}
+
+test "retiring one of 16 strategies makes no room for another" {
+  with_run(stop_at_one_in: 100, run => {
+    for at in 0..16 { _ = run.post("{at}", 10, `{"a":10}`, "s{at}") }
+    expect run.set_retired("s0", true).status() == 200
+
+    expect is_conflict(run.post("late", 10, `{"a":10}`, "s16"), "conflict")
+    idle = run.post("late", 10, `{}`, "s16")
+    expect idle.status() == 200 and idle.text_at("outcome") == "idle"
+    expect_merged(run.post("late", 10, `{"a":10}`, "s1"), inputs_saved: true)
+    expect run.get("/progress").int_at("executions") == 170
   })
 }

@@ -65,11 +65,12 @@ test "a change needs both passwords" {
   })
 }
 
-test "giving the same password again still ends every session" {
+test "giving the same password again ends every session, and that password still logs in" {
   with_run(run => {
     changed = change(run.audit.auditor, new: old_password)
-    expect replay_status(run, session(changed)) == 200
+    expect changed.status() == 200 and replay_status(run, session(changed)) == 200
     expect replay_status(run, run.audit.auditor) == 401
+    expect post_login("ann", old_password).status() == 200
   })
 }
 

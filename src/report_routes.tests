@@ -174,3 +174,13 @@ test "the replay set draws on every batch and strategy, and counts what it can't
         + `"inputs":[{"id":"left","branches":3},{"id":"right","branches":3}]}`
   })
 }
+
+test "of inputs that reach the same branches, the replay set has the one whose id sorts first" {
+  with_run(stop_at_one_in: 100, run => {
+    for id in ["a", "B", "9", "10"] {
+      _ = run.post(id, 1, `{"p":1}`, inputs: json.object().put(id, ["p"]).finish())
+      replay = run.get("/replay")
+      expect replay.int_at("inputs.size") == 1 and replay.text_at("inputs.0.id") == id
+    }
+  })
+}

@@ -144,6 +144,10 @@ pub fn Run.set_retired(self, strategy: Str, retired: Bool) -> Reply {
 // Reads the campaign, or one of its reports, as its auditor.
 pub fn Run.get(self, report: Str = "") -> Reply { @audit.auditor.get(@path + report) }
 
+pub fn is_conflict(reply: Reply, code: Str) -> Bool {
+  reply.status() == 409 and reply.text_at("error") == code
+}
+
 // Returns a verdict with its quiet executions and its forecasts, as in "discovering (0, 300, 150)".
 // `prefix` says where they are in the reply.
 pub fn outlook(reply: Reply, prefix: Str = "") -> Text {
@@ -172,6 +176,15 @@ pub fn Run.prospects(self) -> List<Text> {
 
 pub fn Run.get_strategy_curve(self, name: Str) -> Reply {
   @get("/strategies/curve?name={name.percent_encode()}")
+}
+
+// Returns the replay set's saved inputs, branches, branches without an input, and batches with
+// unsaved inputs.
+pub fn Run.replay_counts(self) -> List<Int> {
+  replay = @get("/replay")
+  ["saved_inputs", "branches", "branches_without_input", "batches_with_unsaved_inputs"].map(
+    field => replay.int_at(field)
+  )
 }
 
 // Makes the campaigns nearly full, without sending five million branches. New inputs may then list

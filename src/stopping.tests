@@ -87,6 +87,18 @@ test "a find ends the quiet run, even if it doesn't hit the most-hit branch" {
   })
 }
 
+test "a quiet run goes by the order in which batches arrive" {
+  (find_at, quiet_run, advice) = each((0, 300, "stop"), (3, 0, "keep_running"))
+  with_run(stop_at_one_in: 100, run => {
+    _ = run.post("first", 1_000, `{"a":1000}`)
+    for at in 0..4 {
+      _ = run.post("{at}", 100, if at == find_at { `{"a":100,"c":5}` } else { `{"a":100}` })
+    }
+
+    expect quiet(run) == quiet_run and run.get("/advice").text_at("advice") == advice
+  })
+}
+
 test "a campaign from before the upgrade is quiet only for as long as its data shows" {
   with_run(stop_at_one_in: 100, first => {
     second = first.start_another(stop_at_one_in: 100)

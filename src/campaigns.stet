@@ -1,6 +1,6 @@
 // The tables of campaigns and their results. They're private to this module, whose functions take
 // a right from access.stet and reach only the rows of that right's engagement.
-part numbering, own_rows, recording, saving_inputs, tallying, validity
+part merging, numbering, own_rows, recording, saving_inputs, tallying, validity
 
 import error
 import json { Json }

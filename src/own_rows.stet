@@ -9,6 +9,17 @@ spec fn rows_under<V: Copy + Owned>(
   table.entries().filter(entry => entry.0.0 == key.0 and entry.0.1 == key.1)
 }
 
+// Whether every other campaign's rows are as they were.
+spec fn differs_only_under<V: Copy + Owned>(
+  after: store.Table<RowKey, V>,
+  before: store.Table<RowKey, V>,
+  campaign: CampaignKey,
+) -> Bool {
+  every key: RowKey {
+    (key.0, key.1) == campaign or identical(after.row(key), before.row(key))
+  }
+}
+
 // Whether these are some of the campaign's rows, in order.
 spec fn are_some_under<V: Copy + Owned>(
   rows: [(RowKey, V)],

@@ -1,6 +1,6 @@
 // The tables of campaigns and their results. They're private to this module, whose functions take
 // a right from access.stet and reach only the rows of that right's engagement.
-part merging, numbering, own_rows, recording, saving_inputs, tallying, validity
+part input_terms, merging, numbering, own_rows, recording, saving_inputs, tallying, validity
 
 import error
 import json { Json }
@@ -181,31 +181,6 @@ pub fn Campaigns.coverage(self, reader: Reader, id: Str) -> List<Branch> {
 
 pub spec fn Campaigns.number_at(self, key: (Text, Text), branch: Text) -> BranchNumber? {
   number_of(@branches, (key.0, key.1, branch))
-}
-
-// Whether the campaign has saved an input with this id, which reaches the branch with this name.
-pub spec fn Campaigns.reaches(self, key: (Text, Text), input: Text, branch: Text) -> Bool {
-  @inputs.row((key.0, key.1, input)) is some(reach) and has_branch(reach, @branches, key, branch)
-}
-
-spec fn has_branch(
-  reach: Reach,
-  branches: store.Table<RowKey, Branch>,
-  key: CampaignKey,
-  name: Text,
-) -> Bool {
-  number_of(branches, (key.0, key.1, name)) is some(number) and reach.has(number)
-}
-
-spec fn has_just(
-  reach: Reach,
-  branches: store.Table<RowKey, Branch>,
-  key: CampaignKey,
-  names: [Label],
-) -> Bool {
-  every branch: Text {
-    has_branch(reach, branches, key, branch) == any name in names { name == branch }
-  }
 }
 
 // Returns each saved input's id and branches, in the order of their ids.

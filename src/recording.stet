@@ -5,6 +5,10 @@ part of campaigns
 // the batch has just been merged, and had some.
 pub data Receipt { inputs_saved: Bool, faulty_inputs: List<Label>? = none }
 
+spec fn Receipt.reports(self, input: Label) -> Bool {
+  @faulty_inputs is some(faulty) and faulty.has(input)
+}
+
 pub type Outcome = merged(Receipt) | duplicate(Receipt) | idle
 pub Outcome is Json { tag = :member("outcome") }
 
@@ -198,20 +202,6 @@ pub fn Campaigns.record(
   :merged(receipt)
 }
 
-spec fn Receipt.reports(self, input: Label) -> Bool {
-  @faulty_inputs is some(faulty) and faulty.has(input)
-}
-
-// Whether the batch has this input, and it lists no branches, lists one that the batch didn't hit,
-// or has the id of one that was saved with other branches.
-spec fn is_faulty(input: Label, batch: Batch, before: Campaigns, key: CampaignKey) -> Bool {
-  listed = batch.inputs.get(input) else return false
-  listed.is_empty()
-    or (any name in listed { (batch.hits.get(name) else 0) == 0 })
-    or (before.inputs.row((key.0, key.1, input)) is some(reach)
-      and not has_just(reach, before.branches, key, listed))
-}
-
 spec fn executions_of(tables: Campaigns, key: CampaignKey) -> Int {
   tables.campaigns.row(key)?.effort.executions else 0
 }
@@ -224,25 +214,4 @@ spec fn reach_at(tables: Campaigns, key: CampaignKey) -> Int {
 // no room.
 spec fn would_fit(batch: Batch, max_count: Int, max_reach: Int) -> Bool {
   batch.inputs.size <= max_count and batch.inputs.values().sum(names => names.size) <= max_reach
-}
-
-spec fn has_new_branch(
-  listed: [Label],
-  branches: store.Table<RowKey, Branch>,
-  key: CampaignKey,
-) -> Bool {
-  any name in listed { branches.row((key.0, key.1, name)) is none }
-}
-
-// Whether each of the batch's inputs that it has added reaches a branch that was new.
-spec fn has_saved_only_finds(
-  after: Campaigns,
-  before: Campaigns,
-  key: CampaignKey,
-  batch: Batch,
-) -> Bool {
-  every input, listed in batch.inputs {
-    identical(after.inputs.row((key.0, key.1, input)), before.inputs.row((key.0, key.1, input)))
-      or has_new_branch(listed, before.branches, key)
-  }
 }

@@ -17,7 +17,7 @@ fn save_inputs(
       and saved_reach <= max_saved_reach_with_finds)
 
   claim every id: Label {
-    result.reports(id) == is_faulty_by(numbers, id, batch, old inputs, key)
+    result.reports(id) == is_faulty_in_numbers(numbers, id, batch, old inputs, key)
   }
 
   claim result.inputs_saved == every id, _ in batch.inputs {
@@ -32,18 +32,18 @@ fn save_inputs(
 
   claim every id, names in batch.inputs {
     if not result.reports(id) and inputs.row((key.0, key.1, id)) is some(reach) {
-      stands_for(reach, names, numbers)
+      has_just_in_numbers(reach, names, numbers)
     }
   }
 
   spec count = (old inputs).count_in(:under(key))
-  claim adds_only_from(first_new, inputs, old inputs, key, batch, numbers)
+  claim has_saved_only_finds_in_numbers(first_new, inputs, old inputs, key, batch, numbers)
     or (inputs.count_in(:under(key)) <= max_inputs and saved_reach <= max_saved_reach)
   claim every id, names in batch.inputs {
     if not result.reports(id) and inputs.row((key.0, key.1, id)) is none {
       not would_fit(batch, max_inputs - count, max_saved_reach - old saved_reach)
-        and adds_only_from(first_new, inputs, old inputs, key, batch, numbers)
-        and if has_number_from(first_new, names, numbers) {
+        and has_saved_only_finds_in_numbers(first_new, inputs, old inputs, key, batch, numbers)
+        and if has_new_branch_in_numbers(first_new, names, numbers) {
           identical(inputs, old inputs)
             and not would_fit(
               batch,
@@ -79,21 +79,6 @@ fn insert_inputs(
   }
 
   for id, reach in new { inputs.insert((key.0, key.1, id), reach) }
-}
-
-// This is `has_saved_only_finds`, in terms of the numbers of the branches that the batch hit.
-spec fn adds_only_from(
-  first_new: Int,
-  after: store.Table<RowKey, Reach>,
-  before: store.Table<RowKey, Reach>,
-  key: CampaignKey,
-  batch: Batch,
-  numbers: Map<Text, BranchNumber>,
-) -> Bool {
-  every id, names in batch.inputs {
-    identical(after.row((key.0, key.1, id)), before.row((key.0, key.1, id)))
-      or has_number_from(first_new, names, numbers)
-  }
 }
 
 // Returns all of the new inputs if they fit. Otherwise it returns those that reach a branch that
@@ -145,7 +130,7 @@ fn check_inputs(
   numbers: Map<Text, BranchNumber>,
 ) -> Offer {
   claim every id: Label {
-    result.faulty.has(id) == is_faulty_by(numbers, id, batch, inputs, key)
+    result.faulty.has(id) == is_faulty_in_numbers(numbers, id, batch, inputs, key)
   }
 
   claim every id, _ in result.new {
@@ -155,7 +140,7 @@ fn check_inputs(
   claim every id, names in batch.inputs {
     result.faulty.has(id)
       or inputs.row((key.0, key.1, id)) is not none
-      or (result.new.get(id) is some(reach) and stands_for(reach, names, numbers))
+      or (result.new.get(id) is some(reach) and has_just_in_numbers(reach, names, numbers))
   }
 
   claim result.new.size <= batch.inputs.size
@@ -166,7 +151,7 @@ fn check_inputs(
   for id, names in batch.inputs {
     invariant every other: Label {
       offer.faulty.has(other)
-        == (not _rest.has(other) and is_faulty_by(numbers, other, batch, inputs, key))
+        == (not _rest.has(other) and is_faulty_in_numbers(numbers, other, batch, inputs, key))
     }
 
     invariant every other, _ in offer.new {
@@ -187,35 +172,12 @@ fn check_inputs(
   offer
 }
 
-// This is `is_faulty`, in terms of the numbers of the branches that the batch hit.
-spec fn is_faulty_by(
-  numbers: Map<Text, BranchNumber>,
-  id: Label,
-  batch: Batch,
-  inputs: store.Table<RowKey, Reach>,
-  key: CampaignKey,
-) -> Bool {
-  names = batch.inputs.get(id) else return false
-  names.is_empty()
-    or (any name in names { not numbers.has(name) })
-    or (inputs.row((key.0, key.1, id)) is some(reach) and not stands_for(reach, names, numbers))
-}
-
-// Whether `reach` has the numbers of these branches and no others, in order.
-spec fn stands_for(reach: Reach, names: [Label], numbers: Map<Text, BranchNumber>) -> Bool {
-  is_increasing(reach)
-    and (every name in names { numbers.get(name) is some(number) and reach.has(number) })
-    and every number in reach {
-      any name in names { numbers.get(name) == number }
-    }
-}
-
 // Returns none if there are no names, or the batch didn't hit one of them.
 fn reach_of(names: [Label], numbers: Map<Text, BranchNumber>) -> Reach? {
   claim (result is none) == (names.is_empty() or any name in names { not numbers.has(name) })
   claim if result is some(reach) {
-    stands_for(reach, names, numbers) and reach.size <= names.size and every other: Reach {
-      if stands_for(other, names, numbers) { other == reach }
+    has_just_in_numbers(reach, names, numbers) and reach.size <= names.size and every other: Reach {
+      if has_just_in_numbers(other, names, numbers) { other == reach }
     }
   }
 
@@ -223,9 +185,9 @@ fn reach_of(names: [Label], numbers: Map<Text, BranchNumber>) -> Reach? {
   if names.is_empty() or reach.size < names.size { return none }
   reach.sort()
   reach.dedup()
-  prove stands_for(reach, names, numbers)
+  prove has_just_in_numbers(reach, names, numbers)
   prove every other: Reach {
-    if stands_for(other, names, numbers) { other == reach }
+    if has_just_in_numbers(other, names, numbers) { other == reach }
   } by {
     same_members_sorted(other, reach, (a, b) => a < b)
   }

@@ -12,17 +12,12 @@ import ./branch { Branch, Spent }
 import ./campaign { Campaign, Settings, Strategy }
 import ./paging { Page, Wanted }
 import ./replay { BranchNumber, Reach }
+import ./room { SpecUsage, Usage }
 import ./tally { Tally }
 
 const max_branches = 50_000
 const max_batches = 1_000_000
 const max_strategies = 16
-const max_inputs = 100_000
-const max_saved_reach = 5_000_000
-
-// The inputs that reach a branch new to the campaign may take it past those two, as far as these.
-const max_inputs_with_finds = 110_000
-const max_saved_reach_with_finds = 6_000_000
 
 // The engagement's id and the campaign's.
 type CampaignKey = (Text, Text)
@@ -322,9 +317,9 @@ pub fn guard_quotas(before: Campaigns, after: Campaigns, edit tx: Tx) {
   kept_room = tx.keeps_rule(
     "a campaign has at most 110,000 inputs, which list at most 6,000,000 branches",
     campaigns.all_changes(before.campaigns, (key, old_row, new_row) => {
-      (count, reach) = (inputs.count_under(key), new_row?.saved_reach else 0)
-      adds_none = count == before.inputs.count_under(key) and reach == (old_row?.saved_reach else 0)
-      adds_none or (count <= max_inputs_with_finds and reach <= max_saved_reach_with_finds)
+      was = Usage { inputs: before.inputs.count_under(key), reach: old_row?.saved_reach else 0 }
+      now = Usage { inputs: inputs.count_under(key), reach: new_row?.saved_reach else 0 }
+      now == was or now.is_within(:for_finds)
     }),
   )
   proved require kept_room

@@ -1,6 +1,7 @@
 // These tests break each rule about these tables on purpose.
 import ./batch { Effort }
 import ./engagement { Engagement }
+import ./room { Room }
 import ./state { State }
 
 fn add_campaign(edit tables: Campaigns, id: Str, build: Str) {
@@ -143,7 +144,7 @@ test "a campaign has at most 110,000 inputs, which list at most 6,000,000 branch
 // the usual limit. If `room` is negative, they're that far past it.
 pub fn leave_room(edit tables: Campaigns, room: Int) {
   for key in tables.campaigns.all().keys() {
-    _ = tables.campaigns.update(key, row => { row.saved_reach = max_saved_reach - room })
+    _ = tables.campaigns.update(key, row => { row.saved_reach = Room.usual.max_reach - room })
   }
 }
 

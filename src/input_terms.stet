@@ -58,3 +58,15 @@ spec fn has_saved_only_finds(
       or has_new_branch(listed, before.branches, key)
   }
 }
+
+spec fn usage_in(
+  inputs: store.Table<RowKey, Reach>,
+  saved_reach: Int,
+  key: CampaignKey,
+) -> SpecUsage {
+  SpecUsage { inputs: inputs.count_in(:under(key)), reach: saved_reach }
+}
+
+spec fn Campaigns.usage_at(self, key: CampaignKey) -> SpecUsage {
+  usage_in(@inputs, @campaigns.row(key)?.saved_reach else 0, key)
+}

@@ -117,18 +117,13 @@ pub fn Campaigns.record(
   // One that isn't faulty is left out only if there wasn't room for all that the batch listed, and
   // then only the inputs of its finds are saved. Those have more room, and are all saved or none.
   claim if (old self).is_valid() and succeeds and result is :merged(receipt) {
-    (count, listed_so_far) = ((old @inputs).count_in(:under(target)), reach_at(old self, target))
+    used = (old self).usage_at(target)
     every input, listed in batch.inputs {
       if not receipt.reports(input) and @inputs.row((worker.engagement, id, input)) is none {
-        not would_fit(batch, max_inputs - count, max_saved_reach - listed_so_far)
+        not used.would_fit(batch, :usual)
           and has_saved_only_finds(self, old self, target, batch)
           and if has_new_branch(listed, old @branches, target) {
-            identical(@inputs, old @inputs)
-              and not would_fit(
-                batch,
-                max_inputs_with_finds - count,
-                max_saved_reach_with_finds - listed_so_far,
-              )
+            identical(@inputs, old @inputs) and not used.would_fit(batch, :for_finds)
           }
       }
     }
@@ -136,9 +131,7 @@ pub fn Campaigns.record(
 
   // No other input takes a campaign past the usual limits.
   claim if (old self).is_valid() and succeeds {
-    has_saved_only_finds(self, old self, target, batch)
-      or (@inputs.count_in(:under(target)) <= max_inputs
-        and reach_at(self, target) <= max_saved_reach)
+    has_saved_only_finds(self, old self, target, batch) or @usage_at(target).is_within(:usual)
   }
 
   // An input that the batch doesn't list reaches what it did before.
@@ -204,14 +197,4 @@ pub fn Campaigns.record(
 
 spec fn executions_of(tables: Campaigns, key: CampaignKey) -> Int {
   tables.campaigns.row(key)?.effort.executions else 0
-}
-
-spec fn reach_at(tables: Campaigns, key: CampaignKey) -> Int {
-  tables.campaigns.row(key)?.saved_reach else 0
-}
-
-// This counts an input that's faulty or already saved, and a branch that's listed twice, which take
-// no room.
-spec fn would_fit(batch: Batch, max_count: Int, max_reach: Int) -> Bool {
-  batch.inputs.size <= max_count and batch.inputs.values().sum(names => names.size) <= max_reach
 }

@@ -13,8 +13,7 @@ fn save_inputs(
 ) -> Receipt fails nothing {
   claim differs_only_under(inputs, old inputs, key)
   claim (identical(inputs, old inputs) and saved_reach == old saved_reach)
-    or (inputs.count_in(:under(key)) <= max_inputs_with_finds
-      and saved_reach <= max_saved_reach_with_finds)
+    or usage_in(inputs, saved_reach, key).is_within(:for_finds)
 
   claim every id: Label {
     result.reports(id) == is_faulty_in_numbers(numbers, id, batch, old inputs, key)
@@ -36,28 +35,24 @@ fn save_inputs(
     }
   }
 
-  spec count = (old inputs).count_in(:under(key))
+  spec before = usage_in(old inputs, old saved_reach, key)
   claim has_saved_only_finds_in_numbers(first_new, inputs, old inputs, key, batch, numbers)
-    or (inputs.count_in(:under(key)) <= max_inputs and saved_reach <= max_saved_reach)
+    or usage_in(inputs, saved_reach, key).is_within(:usual)
   claim every id, names in batch.inputs {
     if not result.reports(id) and inputs.row((key.0, key.1, id)) is none {
-      not would_fit(batch, max_inputs - count, max_saved_reach - old saved_reach)
+      not before.would_fit(batch, :usual)
         and has_saved_only_finds_in_numbers(first_new, inputs, old inputs, key, batch, numbers)
         and if has_new_branch_in_numbers(first_new, names, numbers) {
-          identical(inputs, old inputs)
-            and not would_fit(
-              batch,
-              max_inputs_with_finds - count,
-              max_saved_reach_with_finds - old saved_reach,
-            )
+          identical(inputs, old inputs) and not before.would_fit(batch, :for_finds)
         }
     }
   }
 
   Offer { new, faulty } = check_inputs(inputs, key, batch, numbers)
-  kept = those_with_room(new, inputs.count_under(key), saved_reach, first_new)
+  used = Usage { inputs: inputs.count_under(key), reach: saved_reach }
+  kept = those_with_room(new, used, first_new)
   insert_inputs(edit inputs, key, kept)
-  saved_reach += total_reach(kept)
+  saved_reach = used.plus(kept).reach
   Receipt {
     inputs_saved: faulty.is_empty() and new.all((id, _) => kept.has(id)),
     faulty_inputs: if faulty.is_empty() { none } else { faulty.sorted() },
@@ -81,44 +76,28 @@ fn insert_inputs(
   for id, reach in new { inputs.insert((key.0, key.1, id), reach) }
 }
 
-// Returns all of the new inputs if they fit. Otherwise it returns those that reach a branch that
-// their batch found, if all of those fit in the further room that they have.
-fn those_with_room(
-  take new: Map<Label, Reach>,
-  saved_inputs: Count,
-  saved_reach: Count,
-  first_new: Int,
-) -> Map<Label, Reach> {
-  spec all_fit = fit(old new, max_inputs - saved_inputs, max_saved_reach - saved_reach)
+// Returns all of the new inputs if they fit in the usual room. Otherwise it returns those that
+// reach a branch that their batch found, if all of those fit in the room for finds.
+fn those_with_room(take new: Map<Label, Reach>, used: Usage, first_new: Int) -> Map<Label, Reach> {
+  spec before = SpecUsage { inputs: used.inputs, reach: used.reach }
+  spec all_fit = before.plus(old new).is_within(:usual)
   claim if all_fit { identical(result, old new) }
-  claim result.is_empty()
-    or fit(result, max_inputs_with_finds - saved_inputs, max_saved_reach_with_finds - saved_reach)
+  claim result.is_empty() or before.plus(result).is_within(:for_finds)
   claim every id, reach in result {
     (old new).get(id) == some(reach) and (all_fit or reach.any(number => number >= first_new))
   }
 
   claim every id, reach in old new {
     if reach.any(number => number >= first_new) and not result.has(id) {
-      result.is_empty()
-        and (saved_inputs + (old new).size > max_inputs_with_finds
-          or saved_reach + (old new).values().sum(each => each.size) > max_saved_reach_with_finds)
+      result.is_empty() and not used.plus(old new).is_within(:for_finds)
     }
   }
 
-  if fit(new, max_inputs - saved_inputs, max_saved_reach - saved_reach) { return new }
+  if used.plus(new).is_within(:usual) { return new }
   new.retain((_, reach) => reach.any(number => number >= first_new))
-  if fit(new, max_inputs_with_finds - saved_inputs, max_saved_reach_with_finds - saved_reach) {
-    return new
-  }
-
+  if used.plus(new).is_within(:for_finds) { return new }
   Map()
 }
-
-fn fit(inputs: Map<Label, Reach>, max_count: Int, max_reach: Int) -> Bool {
-  inputs.size <= max_count and total_reach(inputs) <= max_reach
-}
-
-fn total_reach(inputs: Map<Label, Reach>) -> Int { inputs.values().sum(reach => reach.size) }
 
 // A batch's inputs, apart from those that the campaign has already saved just as they are.
 data Offer { new: Map<Label, Reach> = Map(), faulty: List<Label> = [] }

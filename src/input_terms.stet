@@ -2,9 +2,13 @@
 // restates them in the branches' numbers. Nothing here runs.
 part of campaigns
 
+spec fn Campaigns.input_at(self, key: CampaignKey, input: Text) -> Reach? {
+  @inputs.row((key.0, key.1, input))
+}
+
 // Whether the campaign has saved an input with this id, which reaches the branch with this name.
 pub spec fn Campaigns.reaches(self, key: (Text, Text), input: Text, branch: Text) -> Bool {
-  @inputs.row((key.0, key.1, input)) is some(reach) and has_branch(reach, @branches, key, branch)
+  @input_at(key, input) is some(reach) and has_branch(reach, @branches, key, branch)
 }
 
 spec fn has_branch(
@@ -34,7 +38,7 @@ spec fn is_faulty(input: Label, batch: Batch, before: Campaigns, key: CampaignKe
   listed = batch.inputs.get(input) else return false
   listed.is_empty()
     or (any name in listed { (batch.hits.get(name) else 0) == 0 })
-    or (before.inputs.row((key.0, key.1, input)) is some(reach)
+    or (before.input_at(key, input) is some(reach)
       and not has_just(reach, before.branches, key, listed))
 }
 
@@ -54,7 +58,7 @@ spec fn has_saved_only_finds(
   batch: Batch,
 ) -> Bool {
   every input, listed in batch.inputs {
-    identical(after.inputs.row((key.0, key.1, input)), before.inputs.row((key.0, key.1, input)))
+    identical(after.input_at(key, input), before.input_at(key, input))
       or has_new_branch(listed, before.branches, key)
   }
 }

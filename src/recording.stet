@@ -23,43 +23,43 @@ pub fn Campaigns.record(
   now: Moment,
 ) -> Outcome {
   spec target = (worker.engagement, id)
+  spec this_batch = (worker.engagement, id, batch.id)
+  spec was_valid = (old self).is_valid()
   spec is_same_build = old @campaigns.row(target) is some(found) and found.build == batch.build
-  spec is_repeat = (old @batches).row((worker.engagement, id, batch.id)) is not none
+  spec is_repeat = (old @batches).row(this_batch) is not none
+  spec is_new_work = is_same_build and not is_idle(batch) and not is_repeat
+  spec credited = min(batch.executions, batch.hits.values().sum())
+
+  claim if was_valid and succeeds { @is_valid() }
+  claim @keeps_numbers(old self)
 
   // Coverage goes only to a campaign of the batch's build, and no other campaign's changes.
   claim if not is_same_build { fails and identical(self, old self) }
   claim @campaigns.differs_only_at(old @campaigns, target)
   claim differs_only_under(@branches, old @branches, target)
   claim differs_only_under(@inputs, old @inputs, target)
-  claim @left_out.differs_only_at(old @left_out, (worker.engagement, id, batch.id))
+  claim @left_out.differs_only_at(old @left_out, this_batch)
 
   // An idle batch changes nothing, and nor does one whose id has been merged.
   claim if is_idle(batch) or is_repeat { identical(self, old self) }
-  claim if succeeds and result is :merged(_) {
-    @batches.row((worker.engagement, id, batch.id)) is not none
-  }
+
+  // Every other batch of the right build is merged, whatever its inputs are, and its id is kept.
+  claim is_new_work == (succeeds and result is :merged(_))
+  claim if is_new_work { @batches.row(this_batch) is not none }
 
   // The campaign gains no more executions than the batch has hits to show for.
-  claim if succeeds and result is :merged(_) {
-    executions_of(self, target)
-      == executions_of(old self, target) + min(batch.executions, batch.hits.values().sum())
+  claim if is_new_work {
+    executions_of(self, target) == executions_of(old self, target) + credited
   }
 
   // Each of its hits is counted once.
-  claim if succeeds and result is :merged(_) {
-    has_added_hits(@branches, old @branches, target, batch)
-  }
+  claim if is_new_work { has_added_hits(@branches, old @branches, target, batch) }
 
   // The batch's strategy gains the same effort and hits, and no other strategy gains any.
-  claim if succeeds and result is :merged(_) {
+  claim if is_new_work {
     old @campaigns.row(target) is some(before)
       and @campaigns.row(target) is some(after)
-      and after.has_gained(
-        before,
-        batch.strategy,
-        min(batch.executions, batch.hits.values().sum()),
-        batch.cpu_ms,
-      )
+      and after.has_gained(before, batch.strategy, credited, batch.cpu_ms)
       and has_added_hits_by(
         @branches,
         old @branches,
@@ -70,7 +70,7 @@ pub fn Campaigns.record(
   }
 
   // Only a find starts their quiet runs again, and puts the strategy back in use.
-  claim if (old self).is_valid() and succeeds and result is :merged(_) {
+  claim if was_valid and is_new_work {
     old @campaigns.row(target) is some(before)
       and @campaigns.row(target) is some(after)
       and has_tallied(
@@ -81,45 +81,41 @@ pub fn Campaigns.record(
       )
   }
 
-  claim if (old self).is_valid() and succeeds { @is_valid() }
-  claim @keeps_numbers(old self)
-
-  // The worker is told whether the batch's inputs were left out, and so is a retry.
-  claim if (old self).is_valid() and succeeds and result is :merged(receipt) | :duplicate(receipt) {
-    receipt.inputs_saved == (@left_out.row((worker.engagement, id, batch.id)) is none)
+  // The worker is told whether any of the batch's inputs was left out, and so is a retry.
+  claim if was_valid and succeeds and result is :merged(receipt) | :duplicate(receipt) {
+    receipt.inputs_saved == (@left_out.row(this_batch) is none)
   }
 
   // Just the faulty inputs are reported, and `inputs_saved` is true only if all are saved.
-  claim if (old self).is_valid() and succeeds and result is :merged(receipt) {
+  claim if was_valid and succeeds and result is :merged(receipt) {
     every input: Label {
       receipt.reports(input) == is_faulty(input, batch, old self, target)
     }
   }
 
-  claim if (old self).is_valid() and succeeds and result is :merged(receipt) {
+  claim if was_valid and succeeds and result is :merged(receipt) {
     receipt.inputs_saved == every input, _ in batch.inputs {
-      not receipt.reports(input) and @inputs.row((worker.engagement, id, input)) is not none
+      not receipt.reports(input) and @input_at(target, input) is not none
     }
   }
 
   // A faulty input is left out. Any other that's saved has just the branches that it listed.
-  claim if (old self).is_valid() and succeeds and result is :merged(receipt) {
+  claim if was_valid and is_new_work {
     every input, listed in batch.inputs {
-      input_key: RowKey = (worker.engagement, id, input)
-      if receipt.reports(input) {
-        identical(@inputs.row(input_key), (old @inputs).row(input_key))
+      if is_faulty(input, batch, old self, target) {
+        identical(@input_at(target, input), (old self).input_at(target, input))
       } else {
-        if @inputs.row(input_key) is some(reach) { has_just(reach, @branches, target, listed) }
+        if @input_at(target, input) is some(reach) { has_just(reach, @branches, target, listed) }
       }
     }
   }
 
   // One that isn't faulty is left out only if there wasn't room for all that the batch listed, and
   // then only the inputs of its finds are saved. Those have more room, and are all saved or none.
-  claim if (old self).is_valid() and succeeds and result is :merged(receipt) {
+  claim if was_valid and is_new_work {
     used = (old self).usage_at(target)
     every input, listed in batch.inputs {
-      if not receipt.reports(input) and @inputs.row((worker.engagement, id, input)) is none {
+      if not is_faulty(input, batch, old self, target) and @input_at(target, input) is none {
         not used.would_fit(batch, :usual)
           and has_saved_only_finds(self, old self, target, batch)
           and if has_new_branch(listed, old @branches, target) {
@@ -130,23 +126,18 @@ pub fn Campaigns.record(
   }
 
   // No other input takes a campaign past the usual limits.
-  claim if (old self).is_valid() and succeeds {
+  claim if was_valid and succeeds {
     has_saved_only_finds(self, old self, target, batch) or @usage_at(target).is_within(:usual)
   }
 
   // An input that the batch doesn't list reaches what it did before.
-  claim if (old self).is_valid() and succeeds {
+  claim if was_valid and succeeds {
     every input: Label {
       every branch: Text {
         batch.inputs.has(input)
           or @reaches(target, input, branch) == (old self).reaches(target, input, branch)
       }
     }
-  }
-
-  // A new batch from a busy worker is merged, whatever its inputs are.
-  claim if is_same_build and not is_idle(batch) and not is_repeat {
-    succeeds and result is :merged(_)
   }
 
   key: CampaignKey = (worker.engagement, id)
@@ -168,11 +159,11 @@ pub fn Campaigns.record(
 
   effort = batch.counted_effort() else return :idle
   spent = row.add_effort(batch.strategy, effort, now)
-  prove if (old self).is_valid() { has_true_tallies(row, @branches, key) }
+  prove if was_valid { has_true_tallies(row, @branches, key) }
   first_new = @branches.count_under(key)  // Branches are numbered in the order that they're found.
   numbers = merge_and_tally(edit @branches, edit row, key, batch, spent)
   proof {
-    if (old self).is_valid() {
+    if was_valid {
       keep_their_meaning(@inputs, @branches, old @branches)
       all_numbers_mean_names(numbers, @branches, key)
     }
@@ -181,12 +172,12 @@ pub fn Campaigns.record(
   // The batches that have new inputs are those that found something. So they're merged even if
   // their inputs are faulty or don't fit, or the rest would make the campaign look exhausted.
   receipt = save_inputs(edit @inputs, edit row.saved_reach, key, batch, numbers, first_new)
-  prove if (old self).is_valid() { are_readable(@inputs, @branches) }
+  prove if was_valid { are_readable(@inputs, @branches) }
   if not receipt.inputs_saved { @left_out.insert(batch_key, ()) }
-  prove if (old self).is_valid() { has_true_tallies(row, @branches, key) }
+  prove if was_valid { has_true_tallies(row, @branches, key) }
   @campaigns.put(key, row)
   proof {
-    if (old self).is_valid() {
+    if was_valid {
       others_stay_tallied(@campaigns, old @campaigns, @branches, old @branches, key)
     }
   }

@@ -1,6 +1,7 @@
 import tasks
 import server/scenarios { kill, start }
-import ./scenes { Run, start_audit, upgrade, with_run }
+import ./campaigns { upgrade }
+import ./scenes { Run, start_audit, with_run }
 
 with scenarios
 

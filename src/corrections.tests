@@ -2,7 +2,8 @@
 import json
 import tasks
 import server/scenarios { Reply, kill, start, wait }
-import ./scenes { Run, is_conflict, start_audit, upgrade, with_run }
+import ./campaigns { upgrade }
+import ./scenes { Run, is_conflict, start_audit, with_run }
 
 with scenarios
 

@@ -2,7 +2,8 @@
 import json
 import tasks
 import server/scenarios { Reply, kill, start }
-import ./scenes { Run, is_conflict, leave_room, with_run }
+import ./campaigns { leave_room }
+import ./scenes { Run, is_conflict, with_run }
 
 with scenarios
 
@@ -139,7 +140,7 @@ test "a campaign has room for just 100,000 inputs, or 110,000 with finds, howeve
 
 test "whatever fails, one of the workers who race for the last room gets it, and all are merged" {
   with_run(stop_at_one_in: 1_000_000, run => {
-    leave_room(1 - 1_000_000)  // There's room for one find's input.
+    leave_room(:for_finds, reach: 1)
     winner = run.race_to_save_input(worker => run.post_find("{worker}"))
     expect run.get("/replay").text_at("inputs.0.id") == "{winner}"
     expect run.get("/progress").int_at("seen_once") == 3
@@ -148,7 +149,7 @@ test "whatever fails, one of the workers who race for the last room gets it, and
 
 test "of the workers who race to one new branch in a full campaign, just one has its input saved" {
   with_run(stop_at_one_in: 1_000_000, run => {
-    leave_room(0)
+    leave_room(:usual, reach: 0)
     _ = simulate(() => tasks.map_index(3, worker => post_repeats(run, "{worker}", ["new"], 1)))
     for worker in 0..3 {
       expect post_repeats(run, "{worker}", ["new"], 1).status() is 200 | 201

@@ -2,7 +2,8 @@
 // the batches and works everything out again. The model uses none of the server's code.
 import json
 import server/scenarios
-import ./scenes { Run, leave_room, outlook, upgrade, with_run }
+import ./campaigns { leave_room, upgrade }
+import ./scenes { Run, outlook, with_run }
 
 type Small = Int where 0 <= it <= 3
 type Id = Int where 0 <= it <= 11
@@ -356,7 +357,7 @@ test "every report agrees with a plain model" (
   second_build = if share_a_build { "v1" } else { "v2" }
   with_run(stop_at_one_in, first => {
     runs = [first, first.start_another(second_build, stop_at_one_in)]
-    leave_room(room.usual())
+    leave_room(if room.is_past_usual { :for_finds } else { :usual }, room.left)
     var merged: [List<Sent>; 2] = [[], []]
 
     // The first two are sent again at the end, as retries.

@@ -1,17 +1,12 @@
 // Helpers for the tests that run the real server on a simulated network, disk and clock.
 import json
-import settings
 import tasks
-import server/rules
-import server/saved_state
-import server/scenarios { Reply, TestClient, anonymous, as_user, kill, run_command, start }
-import ./campaigns
+import server/scenarios { Reply, TestClient, anonymous, as_user }
 import ./main
-import ./state { database }
 
 const default_odds = 1_000
 
-pub fn with_server(scene: fn()) { scenarios.run(main.main, other_programs: edit_data, scene) }
+pub fn with_server(scene: fn()) { scenarios.run(main.main, scene) }
 
 // Plays a scene on a new server, where Ann has started one campaign.
 pub fn with_run(stop_at_one_in: Int = default_odds, scene: fn(Run)) {
@@ -185,35 +180,4 @@ pub fn Run.replay_counts(self) -> List<Int> {
   ["saved_inputs", "branches", "branches_without_input", "batches_with_unsaved_inputs"].map(
     field => replay.int_at(field)
   )
-}
-
-// Makes the campaigns nearly full, without sending five million branches. New inputs may then list
-// `room` more in each, and those of finds a million more than that. The scene has to have
-// `edit_data` as its `other_programs`.
-pub fn leave_room(room: Int) { restart_after("leave-room", "ROOM={room}") }
-
-// Restarts the server on the data as a release that kept no tallies would have left it. This needs
-// `edit_data` too.
-pub fn upgrade() { restart_after("forget-tallies", "") }
-
-fn restart_after(program: Str, command: Str) {
-  kill()
-  expect run_command(command, program: program).exit_code == 0
-  start([])
-}
-
-pub fn edit_data(program: Str) -> u8 {
-  {
-    room = settings.int("ROOM", -1_000_000)
-    with saved_state.Store = database.open() {
-      database.change(rules.no_caller(), (state, _) => {
-        if program == "forget-tallies" { return campaigns.forget_tallies(edit state.campaigns) }
-        campaigns.leave_room(edit state.campaigns, room else panic("ROOM isn't set"))
-      })
-    }
-  } catch e {
-    panic("couldn't edit the data: {e}")
-  }
-
-  0
 }

@@ -4,7 +4,8 @@
 // those few. Each number in a reply is a word too, so choose figures that repeat.
 import server/scenarios { as_user }
 import server/two_worlds
-import ./scenes { Audit, post_join, leave_room, renew_password, sign_up, start_audit, with_server }
+import ./campaigns { leave_room }
+import ./scenes { Audit, post_join, renew_password, sign_up, start_audit, with_server }
 
 with scenarios
 
@@ -13,7 +14,7 @@ test "a client can't tell branch names, inputs, strategies or which are retired"
   two_worlds.run(with_server, worlds => {
     run = start_audit("ann").add_run(stop_at_one_in: 2)
     cy = renew_password(run.audit.add_person("cy", "client").0)
-    leave_room(2)
+    leave_room(:usual, reach: 2)
 
     // The effort and the hit counts agree. The branches' names sort in another order, and there are
     // other numbers of strategies and inputs. Only the first world has an input that's left out,

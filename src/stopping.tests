@@ -1,7 +1,8 @@
 // When a campaign may stop, and how much it has left to run.
 import json
 import server/scenarios
-import ./scenes { Run, upgrade, with_run }
+import ./campaigns { upgrade }
+import ./scenes { Run, with_run }
 
 with scenarios
 

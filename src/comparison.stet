@@ -5,6 +5,7 @@ import ./batch { Count, Effort }
 import ./branch { Branch }
 import ./campaign { Campaign }
 import ./estimate
+import ./figures
 
 pub type Amount = Int where 1 <= it <= 1_000_000_000_000_000
 
@@ -70,9 +71,8 @@ pub fn Comparison.new(campaign: Campaign, branches: [Branch], asked: AskedEffort
   var strategies = List<Standing>()
   for at, strategy in campaign.strategies {
     sightings = branches.filter_map(branch => branch.sighting_by(at))
-    seen_once = branches.count(branch => branch.is_seen_once_by(at))
-    confirmed_executions =
-      estimate.confirmed_executions(branches.map(branch => branch.sighting_by(at)?.hits else 0))
+    seen_once = figures.seen_once_by(at, branches)
+    confirmed_executions = figures.confirmed_by(at, branches)
     strategies.push(Standing {
       name: strategy.name,
       executions: strategy.effort.executions,

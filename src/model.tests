@@ -1,19 +1,64 @@
-// Sends generated batches to two campaigns, and compares every report with a plain model that keeps
-// the batches and works everything out again. The model uses none of the server's code.
+// Sends generated requests to campaigns, and compares every reply and report with a plain model
+// that keeps the batches and works everything out again. The model uses none of the server's code.
 import json
 import server/scenarios
 import ./campaigns { leave_room, upgrade }
 import ./scenes { Run, outlook, with_run }
 
+with scenarios
+
+const stop_at_one_in = 2
+const all_branches: List<Size> = [0, 1, 2, 3]
+
 type Small = Int where 0 <= it <= 3
-type Id = Int where 0 <= it <= 11
+type Odds = Int where 1 <= it <= 4
+type Build = v1 | v2
+type Strategy = random | guided
 
-// A campaign's four inputs can't list more than 16 branches.
-type Listed = Int where 0 <= it <= 16
+// What a worker ran. Branches are named by their positions in `hits`.
+data Work { strategy: Strategy, executions: Small, cpu_ms: Small, hits: [Small; 4] }
 
-// How many more branches a campaign's inputs may list, until they reach the usual limit of five
-// million, or if they're past that, the limit of six million for finds.
-data Room { left: Listed, is_past_usual: Bool }
+fn Work.seen(self, branch: Size) -> Int { min(@hits[branch], @executions) }
+fn Work.effort(self) -> Int { min(@executions, @hits.sum()) }
+
+// The branches of each input, by its id.
+type Inputs = Map<Text, List<Size>>
+
+data Batch { id: Int, build: Build, work: Work, inputs: Inputs = Map() }
+
+// Returns the ids of its faulty inputs, in order.
+fn Batch.faulty(self, saved: Inputs) -> List<Text> {
+  @inputs.filter_map((id, reached) => {
+    is_faulty = reached.is_empty()
+      or reached.any(branch => @work.seen(branch) == 0)
+      or (saved.get(id) is some(earlier) and earlier != reached)
+    if is_faulty { copy id } else { none }
+  })
+}
+
+// Returns the reply's body, or just the code of a conflict.
+fn post(run: Run, batch: Batch) -> Text {
+  var inputs = json.object()
+  for input in batch.inputs.entry_list().reversed() {
+    inputs = inputs.put(input.key, input.value.map(branch => "{branch}"))
+  }
+
+  Work { strategy, executions, cpu_ms, hits } = batch.work
+  reply = run.post(
+    "{batch.id}",
+    executions,
+    json.encode(Map.of(all_branches, branch => ("{branch}", hits[branch]))),
+    strategy.name,
+    inputs.finish(),
+    batch.build.name,
+    cpu_ms,
+  )
+  if reply.status() == 409 { reply.text_at("error") } else { reply.body }
+}
+
+// How many branches a campaign's inputs may list, until they reach the usual limit of five million,
+// or if they start past that, the limit of six million for finds.
+data Room { left: Size, is_past_usual: Bool }
 
 fn Room.usual(self) -> Int {
   if @is_past_usual { @left - 1_000_000 } else { @left }
@@ -21,135 +66,78 @@ fn Room.usual(self) -> Int {
 
 fn Room.for_finds(self) -> Int { @usual() + 1_000_000 }
 
-// Branches and inputs are named by their positions, and `inputs` says which branches each reaches.
-data Sent {
-  id: Id,
-  to_second: Bool,
-  mix_up: Small,  // At 3, its build isn't the campaign's.
-  guided: Bool,
-  executions: Small,
-  cpu_ms: Small,
-  hits: [Small; 4],
-  inputs: [[Bool; 4]?; 4],
-  is_careless: Bool,
+// All that the model knows of one campaign.
+data Model {
+  build: Build = :v1,
+  odds: Odds = stop_at_one_in,
+  room: Room = Room { left: 5_000_000, is_past_usual: false },
+  merged: List<Batch> = [],
+  old_count: Size = 0,  // how many of those were merged before the upgrade
+  retired: Set<Strategy> = Set(),
 }
 
-fn strategy_name(guided: Bool) -> Text {
-  if guided { "guided" } else { "random" }
-}
+fn Model.works(self) -> List<Work> { @merged.map(batch => batch.work) }
 
-fn Sent.strategy(self) -> Text { strategy_name(@guided) }
-
-fn Sent.is_misdirected(self) -> Bool { @mix_up == 3 }
-
-fn Sent.build(self, second_build: Str) -> Text {
-  is_for_v2 = @to_second and second_build == "v2"
-  if is_for_v2 != @is_misdirected() { "v2" } else { "v1" }
-}
-
-fn Sent.seen(self, branch: Size) -> Int { min(@hits[branch], @executions) }
-fn Sent.effort(self) -> Int { min(@executions, @hits.sum()) }
-
-// Returns its inputs' ids and branches. Unless its worker is careless, that leaves out the branches
-// that it didn't hit, and the inputs that then have none.
-fn Sent.listed(self) -> Map<Text, List<Size>> {
-  var listed = Map<Text, List<Size>>()
-  for id, input in @inputs {
-    reaches = input else continue
-    reached = all_branches.filter(branch => reaches[branch] and (@is_careless or @seen(branch) > 0))
-    if @is_careless or not reached.is_empty() { listed["input-{id}"] = reached }
+// Returns what `post` should.
+fn Model.record(edit self, batch: Batch) -> Text {
+  if batch.build != @build { return "wrong_build" }
+  if @merged.find_where(earlier => earlier.id == batch.id) is some(at) {
+    return if @merged[at] == batch { @receipt("duplicate", at) } else { "batch_conflict" }
   }
 
-  listed
+  if batch.work.effort() == 0 { return `{"outcome":"idle"}` }
+  @merged.push(batch)
+  if ends_in_find(@works()) { _ = @retired.swap_remove(batch.work.strategy) }
+  @receipt("merged", @merged.size - 1)
 }
 
-// Returns the ids of its faulty inputs, in order.
-fn Sent.faulty(self, saved: Map<Text, List<Size>>) -> List<Text> {
-  @listed().filter_map((id, reached) => {
-    is_faulty = reached.is_empty()
-      or reached.any(branch => @seen(branch) == 0)
-      or (saved.get(id) is some(earlier) and earlier != reached)
-    if is_faulty { copy id } else { none }
-  })
+// Returns the reply's status.
+fn Model.set_retired(edit self, strategy: Strategy, is_retired: Bool) -> Int {
+  if not @works().any(work => work.strategy == strategy) { return 404 }
+  if is_retired { @retired.add(strategy) } else { _ = @retired.swap_remove(strategy) }
+  200
 }
 
-const stop_at_one_in = 2
-const all_branches: List<Size> = [0, 1, 2, 3]
-
-fn Sent.hits_json(self) -> Text {
-  json.encode(Map.of(all_branches, branch => ("{branch}", @hits[branch])))
+// Returns the reply's status.
+fn Model.correct(edit self, odds: Odds?, build: Build?) -> Int {
+  if not @merged.is_empty() and (build else @build) != @build { return 409 }
+  @odds = odds else @odds
+  @build = build else @build
+  200
 }
 
-fn post(run: Run, sent: Sent, second_build: Str) -> Text {
-  var inputs = json.object()
-  for input in sent.listed().entry_list().reversed() {
-    inputs = inputs.put(input.key, input.value.map(branch => "{branch}"))
-  }
-
-  reply = run.post(
-    "{sent.id}",
-    sent.executions,
-    sent.hits_json(),
-    sent.strategy(),
-    inputs.finish(),
-    sent.build(second_build),
-    sent.cpu_ms,
-  )
-  if reply.status() == 409 { reply.text_at("error") } else { reply.body }
-}
-
-fn faulty_in_last(merged: [Sent], room: Room) -> List<Text> {
-  merged[merged.size - 1].faulty(saved_in(merged[..merged.size - 1], room))
-}
-
-// Returns whether the last of these batches had all of its inputs saved.
-fn saved_last(merged: [Sent], room: Room) -> Bool {
-  saved = saved_in(merged, room)
-  faulty_in_last(merged, room).is_empty()
-    and merged[merged.size - 1].listed().all((id, _) => saved.has(id))
-}
-
-// Returns the reply to the last of these batches.
-fn receipt(outcome: Str, merged: [Sent], room: Room) -> Text {
-  var reply = json.object().put("outcome", outcome).put("inputs_saved", saved_last(merged, room))
-  faulty = faulty_in_last(merged, room)
+// Returns the reply to the merged batch at this position.
+fn Model.receipt(self, outcome: Str, at: Size) -> Text {
+  var reply = json.object().put("outcome", outcome).put("inputs_saved", @saved_all_of(at))
+  faulty = @faulty_in(at)
   if outcome == "merged" and not faulty.is_empty() { reply = reply.put("faulty_inputs", faulty) }
   reply.finish()
 }
 
-fn expected_outcome(merged: [Sent], room: Room, sent: Sent) -> Text {
-  if sent.is_misdirected() { return "wrong_build" }
-  if merged.find_where(earlier => earlier.id == sent.id) is some(at) {
-    earlier = merged[at]
-    is_same = Sent {
-      ..earlier,
-      mix_up: sent.mix_up,
-      inputs: sent.inputs,
-      is_careless: sent.is_careless,
-    } == sent and earlier.listed() == sent.listed()
+fn Model.faulty_in(self, at: Size) -> List<Text> { @merged[at].faulty(@saved_after(at)) }
 
-    return if is_same { receipt("duplicate", merged[..at + 1], room) } else { "batch_conflict" }
-  }
-
-  if sent.effort() == 0 { return `{"outcome":"idle"}` }
-  receipt("merged", merged + [sent], room)
+fn Model.saved_all_of(self, at: Size) -> Bool {
+  saved = @saved_after(at + 1)
+  @faulty_in(at).is_empty() and @merged[at].inputs.all((id, _) => saved.has(id))
 }
 
-// Each batch's inputs that aren't faulty are saved if they all fit. Otherwise those that reach a
-// branch that no earlier batch hit are saved, if they all fit in the room for finds.
-fn saved_in(merged: [Sent], room: Room) -> Map<Text, List<Size>> {
-  var saved = Map<Text, List<Size>>()
-  for at, sent in merged {
+// Returns what the first `count` batches saved. Each one's inputs that aren't faulty are saved if
+// they all fit. Otherwise those that reach a branch that no earlier batch hit are saved, if they
+// all fit in the room for finds.
+fn Model.saved_after(self, count: Size) -> Inputs {
+  works = @works()
+  var saved: Inputs = Map()
+  for at, batch in @merged[..count] {
     var with_all = copy saved, with_finds = copy saved
-    for id, reached in sent.listed() {
-      if sent.faulty(saved).has(id) { continue }
+    for id, reached in batch.inputs {
+      if batch.faulty(saved).has(id) { continue }
       with_all[id] = reached
-      if reached.any(branch => hits_in(merged[..at], branch) == 0) { with_finds[id] = reached }
+      if reached.any(branch => hits_in(works[..at], branch) == 0) { with_finds[id] = reached }
     }
 
-    if with_all.values().sum(reached => reached.size) <= room.usual() {
+    if with_all.values().sum(reached => reached.size) <= @room.usual() {
       saved = with_all
-    } else if with_finds.values().sum(reached => reached.size) <= room.for_finds() {
+    } else if with_finds.values().sum(reached => reached.size) <= @room.for_finds() {
       saved = with_finds
     }
   }
@@ -157,42 +145,120 @@ fn saved_in(merged: [Sent], room: Room) -> Map<Text, List<Size>> {
   saved
 }
 
-fn hits_in(merged: [Sent], branch: Size) -> Int { merged.sum(sent => sent.seen(branch)) }
-
-fn found_in(merged: [Sent]) -> List<Size> {
-  all_branches.filter(branch => hits_in(merged, branch) > 0)
-}
-
-fn effort_in(merged: [Sent]) -> Int { merged.sum(sent => sent.effort()) }
-fn confirmed_in(merged: [Sent]) -> Int { all_branches.map(at => hits_in(merged, at)).max() else 0 }
-fn cpu_in(merged: [Sent]) -> Int { merged.sum(sent => sent.cpu_ms) }
-
-fn ends_in_find(merged: [Sent]) -> Bool {
-  found_in(merged).size > found_in(merged[..merged.size - 1]).size
-}
-
-// Returns the quiet executions of the batches that `is_own` picks. The first `old_count` of all the
-// batches were merged before the upgrade.
-fn quiet_in(merged: [Sent], old_count: Size, is_own: fn(Sent) -> Bool) -> Int {
+// Returns the quiet executions of the work that `is_own` picks.
+fn Model.quiet(self, is_own: fn(Work) -> Bool) -> Int {
+  works = @works()
   var at_last_find = 0
-  for at, sent in merged {
-    if not is_own(sent) or not ends_in_find(merged[..at + 1]) { continue }
-    so_far = merged[..at + 1].filter(is_own)
-    at_last_find = if at < old_count {
-      min(effort_in(so_far), confirmed_in(merged[..old_count].filter(is_own)))
+  for at, work in works {
+    if not is_own(work) or not ends_in_find(works[..at + 1]) { continue }
+    so_far = works[..at + 1].filter(is_own)
+    at_last_find = if at < @old_count {
+      min(effort_in(so_far), confirmed_in(works[..@old_count].filter(is_own)))
     } else {
       confirmed_in(so_far)
     }
   }
 
-  confirmed_in(merged.filter(is_own)) - at_last_find
+  confirmed_in(works.filter(is_own)) - at_last_find
 }
 
-fn expect_curve(run: Run, path: Str, merged: [Sent]) {
+fn hits_in(works: [Work], branch: Size) -> Int { works.sum(work => work.seen(branch)) }
+
+fn found_in(works: [Work]) -> List<Size> {
+  all_branches.filter(branch => hits_in(works, branch) > 0)
+}
+
+fn effort_in(works: [Work]) -> Int { works.sum(work => work.effort()) }
+fn confirmed_in(works: [Work]) -> Int { all_branches.map(at => hits_in(works, at)).max() else 0 }
+fn cpu_in(works: [Work]) -> Int { works.sum(work => work.cpu_ms) }
+
+fn ends_in_find(works: [Work]) -> Bool {
+  found_in(works).size > found_in(works[..works.size - 1]).size
+}
+
+// Returns how many branches the batches had found by the time that they'd spent `budget`, as JSON.
+fn found_within(works: [Work], budget: Int, spent: fn([Work]) -> Int) -> Text {
+  if spent(works) < budget { return "null" }
+  var size = works.size
+  while spent(works[..size]) > budget { size -= 1 }
+  "{found_in(works[..size]).size}"
+}
+
+// Returns the chance of new coverage, as JSON.
+fn chance(seen_once: Int, confirmed: Int) -> Text {
+  if confirmed == 0 { "null" } else { json.encode(min(F64(seen_once) / F64(confirmed), 1.0)) }
+}
+
+fn verdict(seen_once: Int, confirmed: Int, quiet: Int, odds: Int) -> Text {
+  if quiet < 3 * odds { return "discovering" }
+  if (seen_once + 1) * odds <= confirmed { "exhausted" } else { "discovering" }
+}
+
+fn expected_outlook(works: [Work], seen_once: Int, quiet: Int, odds: Int) -> Text {
+  if works.is_empty() { return "not_started (0, null, null)" }
+  confirmed = confirmed_in(works)
+  var more = 0, more_ms = 0
+  while verdict(seen_once, confirmed + more, quiet + more, odds) != "exhausted" { more += 1 }
+  while more_ms * confirmed < more * cpu_in(works) { more_ms += 1 }
+  "{verdict(seen_once, confirmed, quiet, odds)} ({quiet}, {more}, {more_ms})"
+}
+
+fn Model.expect_progress(self, run: Run) {
+  (progress, works) = (run.get("/progress"), @works())
+  seen_once = all_branches.count(branch => hits_in(works, branch) == 1)
+  expect progress.int_at("executions") == effort_in(works)
+  expect progress.int_at("confirmed_executions") == confirmed_in(works)
+  expect progress.int_at("cpu_ms") == cpu_in(works)
+  expect progress.int_at("branches") == found_in(works).size
+  expect progress.int_at("seen_once") == seen_once
+  expect progress.json_at("chance_of_new") == chance(seen_once, confirmed_in(works))
+  expect outlook(progress) == expected_outlook(works, seen_once, @quiet(_ => true), @odds)
+}
+
+fn Model.expect_advice(self, run: Run) {
+  works = @works()
+  rare = all_branches.filter(branch => hits_in(works, branch) == 1)
+  var prospects = List<Text>(), next: (Text, Int)? = none
+  for strategy, own in works.group_by(work => work.strategy) {
+    (name, is_retired) = (strategy.name, @retired.has(strategy))
+    quiet = @quiet(work => work.strategy == strategy)
+    expected = expected_outlook(own, rare.count(branch => hits_in(own, branch) == 1), quiet, @odds)
+    prospects.push(if is_retired { "{name} retired {expected}" } else { "{name} {expected}" })
+    if is_retired or expected.starts_with("exhausted") { continue }
+    if next is some((_, fewest)) and fewest <= quiet { continue }
+    next = (name, quiet)
+  }
+
+  overall = expected_outlook(works, rare.size, @quiet(_ => true), @odds)
+  expect run.prospects() == prospects
+  expect run.advice() == match next {
+    some((name, _)) => "keep_running \"{name}\""
+    none => if overall.starts_with("exhausted") { "stop null" } else { "keep_running null" }
+  }
+}
+
+// Reads the list in pages of two.
+fn Model.expect_branches(self, run: Run) {
+  works = @works()
+  var listed = List<(Text, Int)>(), cursor = ""
+  loop {
+    page = run.get("/branches?limit=2&from={cursor}")
+    for at in 0..page.int_at("items.size") {
+      listed.push((page.text_at("items.{at}.name"), page.int_at("items.{at}.hits")))
+    }
+
+    if page.json_at("next") == "null" { break }
+    cursor = page.text_at("next")
+  }
+
+  expect listed == found_in(works).map(branch => ("{branch}", hits_in(works, branch)))
+}
+
+fn expect_curve(run: Run, path: Str, works: [Work]) {
   var points = List<Text>()
-  for size in 0..=merged.size {
-    (so_far, found) = (merged[..size], found_in(merged[..size]).size)
-    if size == 0 or size == merged.size or found > found_in(merged[..size - 1]).size {
+  for size in 0..=works.size {
+    (so_far, found) = (works[..size], found_in(works[..size]).size)
+    if size == 0 or size == works.size or found > found_in(works[..size - 1]).size {
       points.push(
         json.object()
           .put("executions", effort_in(so_far))
@@ -206,82 +272,26 @@ fn expect_curve(run: Run, path: Str, merged: [Sent]) {
   expect run.get(path).json_at("points") == "[{points.join(",")}]"
 }
 
-// Returns the chance of new coverage, as JSON.
-fn chance(seen_once: Int, executions: Int) -> Text {
-  if executions == 0 { "null" } else { json.encode(min(F64(seen_once) / F64(executions), 1.0)) }
-}
-
-fn verdict(seen_once: Int, executions: Int, quiet: Int, odds: Int) -> Text {
-  if quiet < 3 * odds { return "discovering" }
-  if (seen_once + 1) * odds <= executions { "exhausted" } else { "discovering" }
-}
-
-fn expected_outlook(merged: [Sent], seen_once: Int, quiet: Int, odds: Int) -> Text {
-  if merged.is_empty() { return "not_started (0, null, null)" }
-  confirmed = confirmed_in(merged)
-  var more = 0, more_ms = 0
-  while verdict(seen_once, confirmed + more, quiet + more, odds) != "exhausted" { more += 1 }
-  while more_ms * confirmed < more * cpu_in(merged) { more_ms += 1 }
-  "{verdict(seen_once, confirmed, quiet, odds)} ({quiet}, {more}, {more_ms})"
-}
-
-fn expect_progress(run: Run, merged: [Sent], old_count: Size = 0, odds: Int = stop_at_one_in) {
-  progress = run.get("/progress")
-  seen_once = all_branches.count(branch => hits_in(merged, branch) == 1)
-  expect progress.int_at("executions") == effort_in(merged)
-  expect progress.int_at("confirmed_executions") == confirmed_in(merged)
-  expect progress.int_at("cpu_ms") == cpu_in(merged)
-  expect progress.int_at("branches") == found_in(merged).size
-  expect progress.int_at("seen_once") == seen_once
-  expect progress.json_at("chance_of_new") == chance(seen_once, confirmed_in(merged))
-  expect outlook(progress)
-    == expected_outlook(merged, seen_once, quiet_in(merged, old_count, _ => true), odds)
-}
-
-// Reads the list in pages of two.
-fn expect_branches(run: Run, merged: [Sent]) {
-  var listed = List<(Text, Int)>(), cursor = ""
-  loop {
-    page = run.get("/branches?limit=2&from={cursor}")
-    for at in 0..page.int_at("items.size") {
-      listed.push((page.text_at("items.{at}.name"), page.int_at("items.{at}.hits")))
-    }
-
-    if page.json_at("next") == "null" { break }
-    cursor = page.text_at("next")
-  }
-
-  expect listed == found_in(merged).map(branch => ("{branch}", hits_in(merged, branch)))
-}
-
-// Returns how many branches the batches had found by the time that they'd spent `budget`, as JSON.
-fn found_within(merged: [Sent], budget: Int, spent: fn([Sent]) -> Int) -> Text {
-  if spent(merged) < budget { return "null" }
-  var size = merged.size
-  while spent(merged[..size]) > budget { size -= 1 }
-  "{found_in(merged[..size]).size}"
-}
-
 type Amount = Int where 1 <= it <= 8
 data Asked { executions: Amount? = none, cpu_ms: Amount? = none }
 
-fn expect_comparison(run: Run, merged: [Sent], asked: Asked) {
+fn Model.expect_comparison(self, run: Run, asked: Asked) {
   var query = List<Text>()
   if asked.executions is some(amount) { query.push("executions={amount}") }
   if asked.cpu_ms is some(amount) { query.push("cpu_ms={amount}") }
   reply = run.get("/strategies?{query.join("&")}")
 
-  groups = merged.group_by(sent => sent.strategy())
+  groups = @works().group_by(work => work.strategy)
   executions = asked.executions else groups.values().map(group => effort_in(group)).min() else 0
   cpu_ms = asked.cpu_ms else groups.values().map(group => cpu_in(group)).min() else 0
   expect reply.int_at("common_effort.executions") == executions
   expect reply.int_at("common_effort.cpu_ms") == cpu_ms
   expect reply.int_at("strategies.size") == groups.size
-  for at, name in groups.keys() {
-    (own, others) = (groups[name], merged.filter(sent => sent.strategy() != name))
+  for at, strategy in groups.keys() {
+    (own, others) = (groups[strategy], @works().filter(work => work.strategy != strategy))
     exclusive = found_in(own).filter(branch => hits_in(others, branch) == 0)
     seen_once = exclusive.count(branch => hits_in(own, branch) == 1)
-    expect reply.text_at("strategies.{at}.name") == name
+    expect reply.text_at("strategies.{at}.name") == strategy.name
     expect reply.int_at("strategies.{at}.executions") == effort_in(own)
     expect reply.int_at("strategies.{at}.confirmed_executions") == confirmed_in(own)
     expect reply.int_at("strategies.{at}.cpu_ms") == cpu_in(own)
@@ -293,35 +303,7 @@ fn expect_comparison(run: Run, merged: [Sent], asked: Asked) {
       == found_within(own, executions, effort_in)
     expect reply.json_at("strategies.{at}.branches_at_common_cpu_ms")
       == found_within(own, cpu_ms, cpu_in)
-    expect_curve(run, "/strategies/{name}/curve", own)
-  }
-}
-
-fn expect_advice(
-  run: Run,
-  merged: [Sent],
-  old_count: Size = 0,
-  retired: Set<Text> = Set(),
-  odds: Int = stop_at_one_in,
-) {
-  rare = all_branches.filter(branch => hits_in(merged, branch) == 1)
-  var prospects = List<Text>(), next: (Text, Int)? = none
-  for name, own in merged.group_by(sent => sent.strategy()) {
-    quiet = quiet_in(merged, old_count, sent => sent.strategy() == name)
-    expected = expected_outlook(own, rare.count(branch => hits_in(own, branch) == 1), quiet, odds)
-    prospects.push(
-      if retired.has(name) { "{name} retired {expected}" } else { "{name} {expected}" }
-    )
-    if retired.has(name) or expected.starts_with("exhausted") { continue }
-    if next is some((_, fewest)) and fewest <= quiet { continue }
-    next = (name, quiet)
-  }
-
-  overall = expected_outlook(merged, rare.size, quiet_in(merged, old_count, _ => true), odds)
-  expect run.prospects() == prospects
-  expect run.advice() == match next {
-    some((name, _)) => "keep_running \"{name}\""
-    none => if overall.starts_with("exhausted") { "stop null" } else { "keep_running null" }
+    expect_curve(run, "/strategies/{strategy.name}/curve", own)
   }
 }
 
@@ -329,8 +311,8 @@ fn reached_by(ids: [Text], saved: Map<Text, List<Size>>) -> Set<Size> {
   Set.of(ids.flat_map(id => saved[id]))
 }
 
-fn expect_replay(run: Run, merged: [Sent], room: Room) {
-  (reply, saved) = (run.get("/replay"), saved_in(merged, room))
+fn Model.expect_replay(self, run: Run) {
+  (reply, saved) = (run.get("/replay"), @saved_after(@merged.size))
   ids = List.filled_by(reply.int_at("inputs.size"), at => reply.text_at("inputs.{at}.id"))
   everything = reached_by(saved.keys(), saved)
   expect reached_by(ids, saved) == everything
@@ -343,121 +325,117 @@ fn expect_replay(run: Run, merged: [Sent], room: Room) {
   }
 
   expect reply.int_at("saved_inputs") == saved.size and reply.int_at("branches") == everything.size
-  expect reply.int_at("branches_without_input") == found_in(merged).size - everything.size
+  expect reply.int_at("branches_without_input") == found_in(@works()).size - everything.size
   expect reply.int_at("batches_with_unsaved_inputs")
-    == List.filled_by(merged.size, at => saved_last(merged[..at + 1], room)).count(fit => not fit)
+    == List.filled_by(@merged.size, at => @saved_all_of(at)).count(fit => not fit)
 }
 
+type Id = Int where 0 <= it <= 11
+
+// What's drawn to make a batch for one of two campaigns. Inputs are named by their positions, and
+// `inputs` says which branches each reaches.
+data Draft {
+  id: Id,
+  to_second: Bool,
+  mix_up: Small,  // At 3, its build isn't the campaign's.
+  work: Work,
+  inputs: [[Bool; 4]?; 4],
+  is_careless: Bool,
+}
+
+// Unless the worker is careless, this leaves out the branches that it didn't hit, and the inputs
+// that then have none.
+fn Draft.batch_for(self, build: Build) -> Batch {
+  var inputs: Inputs = Map()
+  for id, input in @inputs {
+    reaches = input else continue
+    reached =
+      all_branches.filter(branch => reaches[branch] and (@is_careless or @work.seen(branch) > 0))
+    if @is_careless or not reached.is_empty() { inputs["input-{id}"] = reached }
+  }
+
+  other: Build = if build is :v1 { :v2 } else { :v1 }
+  Batch { id: @id, build: if @mix_up == 3 { other } else { build }, work: @work, inputs }
+}
+
+// A campaign's four inputs can't list more than 16 branches.
+type Listed = Int where 0 <= it <= 16
+
 test "every report agrees with a plain model" (
-  batches: List<Sent>,
-  share_a_build: Bool,
-  room: Room,
+  drafts: List<Draft>,
+  second_build: Build,
+  left: Listed,
+  is_past_usual: Bool,
   asked: Asked,
-) with scenarios {
-  second_build = if share_a_build { "v1" } else { "v2" }
+) {
   with_run(stop_at_one_in, first => {
-    runs = [first, first.start_another(second_build, stop_at_one_in)]
-    leave_room(if room.is_past_usual { :for_finds } else { :usual }, room.left)
-    var merged: [List<Sent>; 2] = [[], []]
+    runs = [first, first.start_another(second_build.name, stop_at_one_in)]
+    leave_room(if is_past_usual { :for_finds } else { :usual }, left)
+    room = Room { left, is_past_usual }
+    var models = [Model { room }, Model { build: second_build, room }]
 
     // The first two are sent again at the end, as retries.
-    for sent in batches + batches.first_items(2) {
-      at = if sent.to_second { 1 } else { 0 }
-      outcome = expected_outcome(merged[at], room, sent)
-      expect post(runs[at], sent, second_build) == outcome
-      if outcome.contains("merged") { merged[at].push(sent) }
+    for draft in drafts + drafts.first_items(2) {
+      at = if draft.to_second { 1 } else { 0 }
+      batch = draft.batch_for(models[at].build)
+      expect post(runs[at], batch) == models[at].record(batch)
     }
 
     for at, run in runs {
-      expect_progress(run, merged[at])
-      expect_branches(run, merged[at])
-      expect_curve(run, "/curve", merged[at])
-      expect_comparison(run, merged[at], Asked {})
-      expect_comparison(run, merged[at], asked)
-      expect_advice(run, merged[at])
-      expect_replay(run, merged[at], room)
+      model = models[at]
+      model.expect_progress(run)
+      model.expect_branches(run)
+      expect_curve(run, "/curve", model.works())
+      model.expect_comparison(run, Asked {})
+      model.expect_comparison(run, asked)
+      model.expect_advice(run)
+      model.expect_replay(run)
     }
   })
 }
 
-// A new batch for the first campaign, with nothing that could have it refused.
-data Work { guided: Bool, executions: Small, cpu_ms: Small, hits: [Small; 4] }
-
-fn post_work(run: Run, work: Work, edit merged: List<Sent>, build: Str = "v1") {
-  Work { guided, executions, cpu_ms, hits } = work
-  sent = Sent {
-    id: 0,
-    to_second: false,
-    mix_up: 0,
-    guided,
-    executions,
-    cpu_ms,
-    hits,
-    inputs: [none; 4],
-    is_careless: false,
-  }
-
-  _ = run.post(
-    "{merged.size}",
-    executions,
-    sent.hits_json(),
-    sent.strategy(),
-    build: build,
-    cpu_ms: cpu_ms,
-  )
-  if sent.effort() > 0 { merged.push(sent) }
+// Posts the work as a new batch, with nothing that could have it refused.
+fn post_work(run: Run, edit model: Model, work: Work) {
+  batch = Batch { id: model.merged.size, build: model.build, work }
+  expect post(run, batch) == model.record(batch)
 }
-
-type Odds = Int where 1 <= it <= 4
-type Build = v1 | v2
 
 type Step =
   | post(Work)
-  | set_retired(guided: Bool, is_retired: Bool)
+  | set_retired(strategy: Strategy, is_retired: Bool)
   | correct(odds: Odds?, build: Build?)
 
 // The test above merges too few batches into one campaign for many long quiet runs.
 test "quiet runs, retirements and corrections agree with the model at each step after an upgrade" (
   earlier: [Work?; 3],
   later: List<Step>,
-) with scenarios {
+) {
   with_run(stop_at_one_in, run => {
-    var merged = List<Sent>()
-    for work in earlier { post_work(run, work else continue, edit merged) }
+    var model = Model {}
+    for work in earlier { post_work(run, edit model, work else continue) }
 
     upgrade()
-    old_count = merged.size
-    expect_progress(run, merged, old_count)
-    expect_advice(run, merged, old_count)
+    model.old_count = model.merged.size
+    model.expect_progress(run)
+    model.expect_advice(run)
 
-    var retired = Set<Text>(), odds = stop_at_one_in, build = Build.v1
     for step in later {
       match step {
-        :post(work) => {
-          found = found_in(merged)
-          post_work(run, work, edit merged, build.name)
-          if found_in(merged) != found { _ = retired.swap_remove(strategy_name(work.guided)) }
+        :post(work) => post_work(run, edit model, work)
+        :set_retired(strategy, is_retired) => {
+          reply = run.set_retired(strategy.name, is_retired)
+          expect reply.status() == model.set_retired(strategy, is_retired)
         }
-        :set_retired(guided, is_retired) => {
-          (name, exists) = (strategy_name(guided), merged.any(sent => sent.guided == guided))
-          expect run.set_retired(name, is_retired).status() == if exists { 200 } else { 404 }
-          if exists and is_retired { retired.add(name) } else { _ = retired.swap_remove(name) }
-        }
-        :correct(new_odds, new_build) => {
+        :correct(odds, build) => {
           var body = json.object()
-          if new_odds is some(sent) { body = body.put("stop_at_one_in", sent) }
-          if new_build is some(sent) { body = body.put("build", sent.name) }
-          mixes_builds = not merged.is_empty() and (new_build else build) != build
-          expect run.correct(body.finish()).status() == if mixes_builds { 409 } else { 200 }
-          if not mixes_builds {
-            odds = new_odds else odds
-            build = new_build else build
-          }
+          if odds is some(sent) { body = body.put("stop_at_one_in", sent) }
+          if build is some(sent) { body = body.put("build", sent.name) }
+          expect run.correct(body.finish()).status() == model.correct(odds, build)
         }
       }
 
-      expect_progress(run, merged, old_count, odds)
-      expect_advice(run, merged, old_count, retired, odds)
+      model.expect_progress(run)
+      model.expect_advice(run)
     }
   })
 }

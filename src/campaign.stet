@@ -15,7 +15,8 @@ pub data Strategy {
   is_retired: Bool = false,
 }
 
-// It's exhausted once new coverage is less likely than one execution in `stop_at_one_in`.
+// It's exhausted once new coverage is less likely than one execution in `stop_at_one_in`, and it
+// has had three times that many confirmed executions since its last find.
 pub data Campaign {
   name: Title,
   build: Label,

@@ -12,9 +12,9 @@ import ./replies { Get, Report }
 import ./state { State }
 import ./tally { Tally }
 
-type Outcome = replied(Response) | refused(error.Error)
+type Answer = replied(Response) | refused(error.Error)
 
-fn outcome_of(state: State, member: Str, engagement: Str, get: Get) -> Outcome fails nothing {
+fn answer_of(state: State, member: Str, engagement: Str, get: Get) -> Answer fails nothing {
   :replied(replies.reply_to(state, member, engagement, get) catch refusal {
     return :refused(refusal)
   })
@@ -34,8 +34,8 @@ pub fn a_report_reads_only_its_campaign(
   proved require have_same_rows(a.campaigns, b.campaigns, (engagement, campaign))
   claim result
 
-  first = outcome_of(a, member, engagement, :report(campaign, report))
-  second = outcome_of(b, member, engagement, :report(campaign, report))
+  first = answer_of(a, member, engagement, :report(campaign, report))
+  second = answer_of(b, member, engagement, :report(campaign, report))
   proof_only(identical(first, second))
 }
 
@@ -57,9 +57,9 @@ pub fn a_stranger_learns_nothing(
   proved require role_of(state, member, engagement) is none
   claim result
 
-  outcome = outcome_of(state, member, engagement, get)
-  not_found = Outcome.refused(error.not_found())
-  proof_only(identical(outcome, not_found))
+  answer = answer_of(state, member, engagement, get)
+  not_found = Answer.refused(error.not_found())
+  proof_only(identical(answer, not_found))
 }
 
 // A client can't tell two campaigns apart by their branches' names, their inputs, their batches'
@@ -81,8 +81,8 @@ pub fn a_client_learns_only_progress(
     a.campaigns.branches_at((engagement, campaign)),
     b.campaigns.branches_at((engagement, campaign)),
   )
-  first = outcome_of(a, member, engagement, :report(campaign, report))
-  second = outcome_of(b, member, engagement, :report(campaign, report))
+  first = answer_of(a, member, engagement, :report(campaign, report))
+  second = answer_of(b, member, engagement, :report(campaign, report))
   prove if report is :progress { identical(first, second) } by {
     tally_in_any_order(
       a.campaigns.branches_at((engagement, campaign)),
@@ -170,8 +170,8 @@ pub fn a_client_gets_no_branches(
   proved require role_of(b, member, engagement) is some(:client)
   claim result
 
-  first = outcome_of(a, member, engagement, :branches(campaign, wanted))
-  second = outcome_of(b, member, engagement, :branches(campaign, wanted))
+  first = answer_of(a, member, engagement, :branches(campaign, wanted))
+  second = answer_of(b, member, engagement, :branches(campaign, wanted))
   proof_only(first is :refused(_) and identical(first, second))
 }
 
@@ -193,5 +193,5 @@ pub fn gets_report(
     }
   }
 
-  outcome_of(state, member, engagement, :report(campaign, report)) is :replied(_)
+  answer_of(state, member, engagement, :report(campaign, report)) is :replied(_)
 }

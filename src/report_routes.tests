@@ -80,7 +80,6 @@ test "a name can be read back even if it means something in a URL" {
   })
 }
 
-// The access test knows a leak by the text in it, and a curve has only numbers.
 test "a client reads the campaign's curve but not a strategy's, and a stranger reads neither" {
   with_run(run => {
     _ = run.post("1", 10, `{"a":10}`)

@@ -48,7 +48,7 @@ fn save_inputs(
     }
   }
 
-  Offer { new, faulty } = check_inputs(inputs, key, batch, numbers)
+  CheckedInputs { new, faulty } = check_inputs(inputs, key, batch, numbers)
   used = Usage { inputs: inputs.count_under(key), reach: saved_reach }
   kept = those_with_room(new, used, first_new)
   insert_inputs(edit inputs, key, kept)
@@ -100,14 +100,14 @@ fn those_with_room(take new: Map<Label, Reach>, used: Usage, first_new: Int) -> 
 }
 
 // A batch's inputs, apart from those that the campaign has already saved just as they are.
-data Offer { new: Map<Label, Reach> = Map(), faulty: List<Label> = [] }
+data CheckedInputs { new: Map<Label, Reach> = Map(), faulty: List<Label> = [] }
 
 fn check_inputs(
   inputs: store.Table<RowKey, Reach>,
   key: CampaignKey,
   batch: Batch,
   numbers: Map<Text, BranchNumber>,
-) -> Offer {
+) -> CheckedInputs {
   claim every id: Label {
     result.faulty.has(id) == is_faulty_in_numbers(numbers, id, batch, inputs, key)
   }
@@ -126,29 +126,29 @@ fn check_inputs(
   claim result.new.values().sum(reach => reach.size)
     <= batch.inputs.values().sum(names => names.size)
 
-  var offer = Offer {}
+  var checked = CheckedInputs {}
   for id, names in batch.inputs {
     invariant every other: Label {
-      offer.faulty.has(other)
+      checked.faulty.has(other)
         == (not _rest.has(other) and is_faulty_in_numbers(numbers, other, batch, inputs, key))
     }
 
-    invariant every other, _ in offer.new {
+    invariant every other, _ in checked.new {
       batch.inputs.has(other)
         and not _rest.has(other)
-        and not offer.faulty.has(other)
+        and not checked.faulty.has(other)
         and inputs.row((key.0, key.1, other)) is none
     }
 
     match (reach_of(names, numbers), inputs.get((key.0, key.1, id))) {
-      (none, _) => offer.faulty.push(id)
-      (some(reach), none) => offer.new[id] = reach
+      (none, _) => checked.faulty.push(id)
+      (some(reach), none) => checked.new[id] = reach
       // Two inputs that share an id would be taken for one, and replaying it would miss branches.
-      (some(reach), some(saved)) => if saved != reach { offer.faulty.push(id) }
+      (some(reach), some(saved)) => if saved != reach { checked.faulty.push(id) }
     }
   }
 
-  offer
+  checked
 }
 
 // Returns none if there are no names, or the batch didn't hit one of them.

@@ -89,7 +89,7 @@ fn those_with_room(take new: Map<Label, Reach>, used: Usage, first_new: Int) -> 
 
   claim every id, reach in old new {
     if reach.any(number => number >= first_new) and not result.has(id) {
-      result.is_empty() and not used.plus(old new).is_within(:for_finds)
+      result.is_empty() and not before.plus(old new).is_within(:for_finds)
     }
   }
 

@@ -1,21 +1,17 @@
 # Fuzzing Campaign Progress
 
-An HTTP service for auditors who fuzz smart contracts. Workers post batches of coverage. The service merges them, draws discovery curves, estimates whether more running will find anything new, says when to stop and what to run next, compares strategies and picks a small set of inputs to replay.
+This is an HTTP service for auditors who fuzz smart contracts, and have to decide when to stop. Their workers post batches of coverage. The service merges them, draws discovery curves, estimates whether more running will find anything new, and says when to stop and what to run next. It also compares strategies, and picks a small set of inputs to replay. Clients can read the progress of their own audit.
 
 An *engagement* is one audit, with its auditors, clients and worker keys. It has *campaigns*, each of which is all the fuzzing of one build, by any number of strategies.
 
-## Running it
+## Trying it
+
+Build the server and start it. It listens on 127.0.0.1:8080, and saves its data in data/.
 
     stet build
     tmp/main
 
-It listens on 127.0.0.1:8080 and saves its data in data/. `HOST`, `PORT` and `DATA` change those, and `HOSTS` lists the names that it answers to once it's deployed.
-
-**Set `JOIN_CODE` wherever strangers can reach the server.** Without it anyone may join, and any member can fill the server's memory, which stops every audit. With it, `POST /join` needs exactly that text in its field `code`, and otherwise gets 403 `wrong_code`. The server doesn't start if it's set and has fewer than 16 bytes. Guesses aren't limited, so make it random, as with `openssl rand -hex 16`. Setting or changing it leaves existing accounts, sessions and keys working.
-
-**Give the data folder 500 MB of disk, or twelve times the size of the data if that's more.** A batch saves each branch that it hit again, with every strategy's count. The server drops the stale copies once the folder passes 32 MB and four times its size after it last did so. Eight workers that had a strategy each, and posted 5,000 branches once a second, kept it under 60 MB, though they wrote over 10 MB a second. With 25,000 branches, 16 strategies and no pause, it reached 330 MB. To write less, post less often.
-
-To try a server that has no join code, run this in another shell:
+Then run this in another shell, which needs curl and python3. Ann joins, starts an engagement and a campaign, and makes a key for her workers. A worker posts one batch, and Ann reads the reports.
 
 ```sh
 api=http://127.0.0.1:8080
@@ -37,6 +33,18 @@ ann $campaign/progress  # 3 branches, 1 seen once, a chance of 0.001, "discoveri
 ann $campaign/advice    # "keep_running", with "random" to run next
 ann $campaign/replay    # just in-b
 ```
+
+Ann can only join once, so choose another name to run it again. Read [Hosting it](#hosting-it) before you let anyone else reach the server.
+
+## The three main rules
+
+SPEC.md gives three rules. [The last section](#whats-proved-and-whats-only-tested) says what their proofs take on trust, and how the other rules are checked.
+
+| Rule | Proved | Only tested |
+|-|-|-|
+| The replay set covers every branch reached by any saved input, and no member can be removed without losing one. | Its members are saved inputs. Together they reach every branch that any saved input does, and each reaches one that no other member does. | The choice is greedy, and the reply's counts are right. The set needn't be the smallest possible. |
+| Coverage from different builds is never merged. | A batch that names another build is refused and changes nothing. No batch changes another campaign's coverage, and no route changes the build of a campaign that has any. | When a first batch races a correction of the build, just one of them wins, even through a crash. |
+| Idle workers never make a campaign look exhausted. | A batch with no executions or no hits changes nothing. Any other is credited with no more executions than it has hits. | Idle executions within a busy batch never lower a chance, lengthen a quiet run or bring on `exhausted` or `stop`. |
 
 ## Routes
 
@@ -90,6 +98,8 @@ Verdicts, forecasts and the advice go by a new `stop_at_one_in` at once, as if t
 
 A batch has what a worker did since its last one, and not running totals. `hits` says how many executions reached each branch, so count a branch once for each execution, however often a loop passes it. Leave out reruns of saved inputs, such as reloading a corpus. The server can't check either of those, and both mistakes make rare branches look well known, which can bring on a false `exhausted`.
 
+A hit count above the batch's `executions` is taken to mean every execution, and a batch is credited with no more executions than it has hits.
+
 `inputs` is optional, and gives all the branches that each saved input reaches. Ids have to be unique across the campaign's workers. If a reply is lost, send the same batch again.
 
 An input is *faulty* if it lists no branches, lists one that its batch didn't hit, or has the id of one that was saved with other branches. It's left out and takes no room, and the rest of its batch is handled as usual. A `merged` reply lists the ids of any such inputs, sorted, in `faulty_inputs`.
@@ -114,7 +124,7 @@ If a batch's inputs make it malformed or too large, send it again without them. 
 
 If n executions have hit f branches exactly once, `chance_of_new` is f / n, or 1 if that's more. This is the Good-Turing estimate of the chance that the next execution reaches a new branch. **The chance runs low for guided fuzzers,** which mutate each discovery, so that a new branch is seldom seen just once.
 
-n is `confirmed_executions`, the hits of the most-hit branch, since any executions beyond those may have been idle. So have workers report a branch that every execution reaches, such as the contract's entry. Without one, n is less than `executions`, the chance is too high and `exhausted` comes late.
+n is `confirmed_executions`, the hits of the most-hit branch, since any executions beyond those may have been idle. So have workers report a branch that every execution reaches, such as the contract's entry. Without one, n is less than `executions`, the chance is too high and `exhausted` comes late. If the executions spread evenly over 20 functions, for example, the chance is 20 times too high.
 
 A *find* is a merged batch that hits a branch new to the campaign, and `quiet_executions` is how much n has grown since the end of the last one. The `verdict` is `not_started` while n is 0. It's `exhausted` when (f + 1) / n is at most 1 / `stop_at_one_in` and `quiet_executions` is at least three times `stop_at_one_in`, and otherwise `discovering`.
 
@@ -122,51 +132,128 @@ Quiet runs go by the order in which batches arrive, so work that was done alongs
 
 `more_executions` is the fewest further confirmed executions that would make it exhausted, and `more_cpu_ms` is how long that many would take at the pace so far. **A forecast assumes no more finds,** and no change in f. Each is capped at 10^15, and is null until a batch has been merged.
 
-The estimate assumes that testing goes on as before, with the same mix of strategies. A little-used strategy may still be finding things in an exhausted campaign, so look at `C/advice` before stopping. It says nothing about code that these strategies can't reach.
+The verdict in `C/progress` pools all of the campaign's strategies. The estimate assumes that testing goes on as before, with the same mix of strategies. A little-used strategy may still be finding things in an exhausted campaign, so look at `C/advice` before stopping. It says nothing about code that these strategies can't reach.
 
 ## Advice
 
-`C/advice` gives each strategy a verdict and a forecast by the same rules, from its own figures in `C/strategies` and its own last find. One that has made no find has been quiet throughout. `advice` is `stop` when the campaign is exhausted, and so is every strategy that isn't retired, and otherwise `keep_running`. `run_next` is the strategy with the fewest quiet executions, of those that are neither exhausted nor retired. A tie goes to the first listed, and it's null if there is none.
+`C/advice` gives each strategy a verdict and a forecast by the same rules, from its own figures in `C/strategies` and its own last find. Reaching a branch that another strategy has already hit isn't a find, and one that has made no find has been quiet throughout. `advice` is `stop` when the campaign is exhausted, and so is every strategy that isn't retired, and otherwise `keep_running`. `run_next` is the strategy with the fewest quiet executions, of those that are neither exhausted nor retired. A tie goes to the first listed, and it's null if there is none.
 
 The advice says whether more fuzzing is worthwhile, and not whether the campaign has room for it. A campaign that takes no more batches can stay `keep_running` for good, and the work then goes on in a new campaign.
 
 Retire an abandoned trial so that it doesn't hold up the advice. Its batches, old and new, still count in every report and limit, and a new find of its own puts it back in use.
 
-Releases from before the advice didn't save n at each find. For a find that one of them merged, it's taken to be the smaller of `executions` at that find and n at the upgrade, which can only make the quiet run shorter. Those releases won't open the data once this one has merged a batch or retired a strategy, so take a backup first.
-
 ## Equal effort
 
 `C/strategies` counts the branches that each strategy had found by `common_effort`, which by default is the fewest executions and the least CPU time that any of them has had. A short trial makes that too small to be useful, so the query may give `executions`, `cpu_ms` or both, as in `?executions=1000000`. Each is a whole number from 1 to 10^15, and replaces its own half. A strategy that has had less shows null in `branches_at_common_executions` or `branches_at_common_cpu_ms`.
 
-## What's proved, and what's tested
+## Hosting it
 
-The rules below are proved, with these gaps in common:
-- The proofs cover calls that return, and trust the store's tables to work as documented.
+`HOST` and `PORT` say where the server listens, `DATA` is the folder for its data, and `HOSTS` lists the names that it answers to once it's deployed.
+
+**Set `JOIN_CODE` wherever strangers can reach the server.** Without it anyone may join, and any member can fill the server's memory, which stops every audit. With it, `POST /join` needs exactly that text in its field `code`, and otherwise gets 403 `wrong_code`. The server doesn't start if it's set and has fewer than 16 bytes. Guesses aren't limited, so make it random, as with `openssl rand -hex 16`. Setting or changing it leaves existing accounts, sessions and keys working.
+
+**Give the data folder 500 MB of disk, or twelve times the size of the data if that's more.** A batch saves each branch that it hit again, with every strategy's count. The server drops the stale copies once the folder passes 32 MB and four times its size after it last did so. Eight workers that had a strategy each, and posted 5,000 branches once a second, kept it under 60 MB, though they wrote over 10 MB a second. With 25,000 branches, 16 strategies and no pause, it reached 330 MB. To write less, post less often.
+
+**Take a backup before you upgrade from a release that had no advice.** Those releases won't open the data once this one has merged a batch or retired a strategy. They also didn't save the confirmed executions at each find. For a find that one of them merged, that count is taken to be the smaller of `executions` at that find and `confirmed_executions` at the upgrade, which can only make the quiet run shorter.
+
+## What's proved, and what's only tested
+
+`stet prove --thorough` checks the proofs, and `stet test --thorough --scripts` runs the tests. All of the proofs, including those of [the three main rules](#the-three-main-rules), have these gaps:
+- They cover calls that return, and trust the store's tables to work as documented.
 - A sentence that says "no route" is proved of every route. Any other is proved of the code that works out the answer. Signing the caller in, reading their request, handing that code the right campaign and figures, and sending its answer are only tested.
 - Several rules need the saved data to be consistent, as src/validity.stet sets out. A new store is proved to be, and every route to keep it so, but data that's read from disk isn't checked.
 
-The rules:
-- **The replay set.** Its members are saved inputs. Together they reach every branch that any saved input does, and each reaches one that no other member does. An input is saved with just the branches that it listed, and no route changes what a saved input reaches. That the choice is greedy, and the reply's counts, are only tested. It needn't be the smallest possible set.
-- **Builds stay apart.** A batch that names another build is refused and changes nothing. No batch changes another campaign's coverage, and no route changes the build of a campaign that has any. A campaign's reports depend only on its own data and the caller's role.
-- **Lists.** A page of branches has only that campaign's, and a page of campaigns only that engagement's. That following `next` gives every branch, campaign or engagement exactly once is only tested.
-- **A batch counts at most once.** No route forgets a merged batch's id, and a later batch with that id changes nothing. Merging adds each hit count, capped at the batch's executions, to the campaign and to the batch's strategy alone. A new batch of the right build that isn't idle is merged, whatever inputs it has, unless it runs into the limit on branches, batches or strategies.
-- **Idle workers.** A batch with no executions or no hits changes nothing. A merged batch adds the same effort to the campaign and to its own strategy, and none to another. It's credited with no more executions than it has hits.
-- **The chance of new coverage.** It follows the formula in "The estimate", lies between 0 and 1, and is 0 only if no branch has been seen once. A strategy's comes from its own hits, and from the branches whose only hit is its own.
-- **When to stop.** Taking `quiet_executions` to be right, a campaign or a strategy is `exhausted` exactly when "The estimate" says, and the advice and `run_next` follow "Advice". So the advice is never `stop` until the campaign, and each strategy that isn't retired, has `quiet_executions` of at least three times `stop_at_one_in`.
-- **Quiet runs.** A find saves where the next quiet run starts, for the campaign and for its strategy, and no other batch moves a start that's been saved. That `quiet_executions` is counted from that start is only tested, and so is working out the start for a find from before the upgrade.
-- **Forecasts.** `more_executions` is 0 exactly when the verdict beside it is `exhausted`. A forecast is the fewest executions that would do, and their time rounded up, or else the cap.
-- **Retirement.** No route lets anyone but an auditor retire a strategy. Retiring one, or putting it back, changes nothing else. A merged batch puts its own strategy back in use exactly when it's a find, and leaves the others as they were. That only an auditor can put one back by hand is only tested.
-- **Corrections.** No route lets anyone but the engagement's auditors change a campaign's settings. A correction takes effect whole or not at all, and changes nothing else, such as effort, hits or saved inputs. An auditor's valid correction is refused only if there's no such campaign, or if it would change the build of one that has coverage. That a field that's left out keeps its value, and that a full campaign can still be corrected, are only tested.
-- **Equal effort.** `common_effort` is the effort that was asked for, and a strategy shows null exactly when it has had less. The default effort and the counts of branches are only tested.
-- **Faulty inputs.** A `merged` reply's `faulty_inputs` has exactly the batch's faulty inputs, and none of those is saved. `inputs_saved` is true exactly when the batch has none and all of its inputs are saved, and a retry gets the same. A merged batch adds the same effort and hits, and is a find or not, whatever becomes of its inputs. That the list is sorted, that it's absent when there are none, and that a faulty input takes no room are only tested.
-- **Room for inputs.** No route takes a campaign past the higher limits on inputs, and a campaign's limits on inputs refuse no batch. Only an input that reaches a branch new to the campaign is saved past the usual limits. An input that isn't faulty is left out only if there isn't room for all that its batch listed, and the batch then saves only inputs that reach a new branch. One of those is left out only if the higher limits haven't room for all that the batch listed, and then none is saved. That those are saved when just they would fit, that the limits are the four numbers in "Batches", that the saved inputs' branches are counted rightly, and that a repeated input or branch takes no room are only tested.
-- **Joining.** No route signs anyone up without passing the check of the join code, which accepts exactly that code. Reading `JOIN_CODE` and the request's `code` for that check, and keeping the code out of replies, the log and the saved data, are only tested.
-- **Roles.** Exactly an engagement's people may read it, its auditors manage it, and its keys post to it. No route lets anyone but an auditor change its people or start a campaign, though anyone may leave. An auditor gets each of a campaign's reports, and a client gets just its settings, progress and overall curve. That the routes for keys and batches, and the list of people, check the caller's right is only tested.
-- **What's hidden.** A signed-in stranger gets the same 404 from any well-formed GET under `E/campaigns`, whether or not the engagement exists. What a client gets from a GET under `C`, even a refusal, doesn't depend on the branch names, inputs, batch ids, strategies or retirements that are saved. It depends only on the settings, the total effort, n now and at the last find, `last_active_at`, and each branch's hits and the effort at which it was found. The other routes, and a client's list of campaigns, are only tested. Nothing covers how long a reply takes.
+### Merging batches
 
-Checked on every write, and not proved: an engagement keeps an auditor, and the other quotas hold.
+**Proved**
+- A batch counts at most once. No route forgets a merged batch's id, and a later batch with that id changes nothing.
+- A new batch of the right build that isn't idle is merged, whatever inputs it has, unless it runs into the limit on branches, batches or strategies.
+- Merging adds each hit count, capped at the batch's executions, to the campaign and to the batch's strategy alone. It adds the same effort to both, and none to another strategy.
+- A merged batch adds the same effort and hits, and is a find or not, whatever becomes of its inputs.
 
-Only tested: the curves' points, the rest of the comparison of strategies, issuing and revoking keys, adding a member by name, changing a password, telling a retry from another batch with its id, and that an acknowledged batch or correction survives crashes, disk faults and simultaneous retries.
+**Only tested**
+- A retry is told apart from another batch with its id.
+- An acknowledged batch survives crashes, disk faults and simultaneous retries.
+
+### Saving inputs
+
+**Proved**
+- An input is saved with just the branches that it listed, and no route changes what a saved input reaches.
+- A `merged` reply's `faulty_inputs` has exactly the batch's faulty inputs, and none of those is saved.
+- `inputs_saved` is true exactly when the batch has no faulty input and all of its inputs are saved. A retry gets the same.
+- No route takes a campaign past the higher limits on inputs, and a campaign's limits on inputs refuse no batch.
+- Only an input that reaches a branch new to the campaign is saved past the usual limits.
+- An input that isn't faulty is left out only if there isn't room for all that its batch listed, and the batch then saves only inputs that reach a new branch. One of those is left out only if the higher limits haven't room for all that the batch listed, and then none is saved.
+
+**Only tested**
+- `faulty_inputs` is sorted, and is absent when there are none.
+- The inputs that reach a new branch are saved when just they would fit.
+- The limits are the four numbers in "Batches", and the saved inputs' branches are counted rightly.
+- A faulty input, a repeated input and a repeated branch take no room.
+
+### The estimate and the advice
+
+**Proved**
+- The chance of new coverage follows the formula in "The estimate", lies between 0 and 1, and is 0 only if no branch has been seen once. A strategy's comes from its own hits, and from the branches whose only hit is its own.
+- Taking `quiet_executions` to be right, a campaign or a strategy is `exhausted` exactly when "The estimate" says, and the advice and `run_next` follow "Advice". So the advice is never `stop` until the campaign, and each strategy that isn't retired, has `quiet_executions` of at least three times `stop_at_one_in`.
+- A find saves where the next quiet run starts, for the campaign and for its strategy, and no other batch moves a start that's been saved.
+- `more_executions` is 0 exactly when the verdict beside it is `exhausted`.
+- A forecast is the fewest executions that would do, and their time rounded up, or else the cap.
+
+**Only tested**
+- `quiet_executions` is counted from the start that was saved.
+- The start for a find from before the upgrade is worked out as "Hosting it" says.
+
+### Other reports
+
+**Proved**
+- A campaign's reports depend only on its own data and the caller's role.
+- A page of branches has only that campaign's, and a page of campaigns only that engagement's.
+- `common_effort` is the effort that was asked for, and a strategy shows null exactly when it has had less.
+
+**Only tested**
+- Following `next` gives every branch, campaign or engagement exactly once.
+- The curves have the right points.
+- The default effort, the counts of branches and the rest of the comparison of strategies are right.
+
+### Retirements and corrections
+
+**Proved**
+- No route lets anyone but the engagement's auditors retire a strategy or change a campaign's settings.
+- Retiring a strategy, or putting it back, changes nothing else.
+- A merged batch puts its own strategy back in use exactly when it's a find, and leaves the others as they were.
+- A correction takes effect whole or not at all, and changes nothing else, such as effort, hits or saved inputs.
+- An auditor's valid correction is refused only if there's no such campaign, or if it would change the build of one that has coverage.
+
+**Only tested**
+- Only an auditor can put a strategy back by hand.
+- A field that's left out of a correction keeps its value, and a full campaign can still be corrected.
+- An acknowledged correction survives crashes, disk faults and simultaneous requests.
+
+### Access and privacy
+
+**Proved**
+- No route signs anyone up without passing the check of the join code, which accepts exactly that code.
+- Exactly an engagement's people may read it, its auditors manage it, and its keys post to it.
+- No route lets anyone but an auditor change an engagement's people or start a campaign, though anyone may leave.
+- An auditor gets each of a campaign's reports, and a client gets just its settings, progress and overall curve.
+- A signed-in stranger gets the same 404 from any well-formed GET under `E/campaigns`, whether or not the engagement exists.
+- What a client gets from a GET under `C`, even a refusal, doesn't depend on the branch names, inputs, batch ids, strategies or retirements that are saved. It depends only on the settings, the total effort, the confirmed executions now and at the last find, `last_active_at`, and each branch's hits and the effort at which it was found.
+
+**Checked on every write, and not proved**
+- An engagement keeps an auditor.
+- The limits on branches, batches, strategies, campaigns, people and engagements hold.
+
+**Only tested**
+- `JOIN_CODE` and the request's `code` are read rightly, and the code stays out of replies, the log and the saved data.
+- The routes for keys and batches, and the list of people, check the caller's right.
+- The other routes, and a client's list of campaigns, hide as much from clients and strangers.
+- Issuing and revoking keys, adding a member by name and changing a password work as described.
+
+Nothing covers what a client or a stranger could learn from how long a reply takes.
+
+### The broadest tests
+
 - src/model.tests compares the reports with a plain model on generated batches, with faulty inputs and any amount of room for the others, and with retirements and corrections after an upgrade.
 - src/idle.tests draws single executions, some of them idle, and checks that the idle ones never lower a chance, lengthen a quiet run or bring on `exhausted` or `stop`.
 - src/secrets.tests runs the server twice, with secrets that differ, and compares all that a client or a stranger is sent by the routes, byte for byte.

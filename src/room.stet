@@ -13,6 +13,8 @@ pub table Room | max_inputs: Int | max_reach: Int {
 pub data Usage { inputs: Count, reach: Count }
 
 pub fn Usage.is_within(self, room: Room) -> Bool {
+  claim result == SpecUsage { inputs: @inputs, reach: @reach }.is_within(room)
+
   @inputs <= room.max_inputs and @reach <= room.max_reach
 }
 

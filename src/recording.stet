@@ -159,6 +159,14 @@ pub fn Campaigns.record(
 
   effort = batch.counted_effort() else return :idle
   spent = row.add_effort(batch.strategy, effort, now)
+
+  // Adding effort changes no tally or retirement, even for a strategy that's new.
+  prove old @campaigns.row(key) is some(before)
+    and row.tally == before.tally
+    and tally_of(row, spent.strategy) == tally_of(before, spent.strategy)
+    and row.strategies[spent.strategy].is_retired
+      == (before.strategies.get(spent.strategy)?.is_retired else false)
+
   prove if was_valid { has_true_tallies(row, @branches, key) }
   first_new = @branches.count_under(key)  // Branches are numbered in the order that they're found.
   numbers = merge_and_tally(edit @branches, edit row, key, batch, spent)
